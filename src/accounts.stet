@@ -1,0 +1,21 @@
+// Engineers' accounts and sessions.
+import server/auth
+import server/http { Anyone, NoLimit, Request }
+import server/members
+import server/members_sql
+import server/verbs { Verbs }
+
+const accounts = members_sql.Accounts {}
+
+pub fn identify(request: http.SignInRequest) -> auth.SignIn<Text> {
+  members_sql.identify_caller(request, accounts)
+}
+
+// server/members limits sign-ups and wrong passwords itself, so the routes have no limit.
+pub fn add_routes(edit router: http.Router<Text>) {
+  router.with(members.slow, group => {
+    group.write("POST /signup", (_: Anyone<NoLimit>, request: Request) => {
+      members.sign_up_by_name(request, accounts)
+    })
+  })
+}
