@@ -1,6 +1,8 @@
 // Engineers' accounts and sessions.
+import json { Json }
+import server/account { Password }
 import server/auth
-import server/http { Anyone, NoLimit, Request }
+import server/http { Anyone, NoLimit, Request, Response, SignedIn }
 import server/members
 import server/members_sql
 import server/verbs { Verbs }
@@ -17,5 +19,29 @@ pub fn add_routes(edit router: http.Router<Text>) {
     group.write("POST /signup", (_: Anyone<NoLimit>, request: Request) => {
       members.sign_up_by_name(request, accounts)
     })
+
+    group.write("POST /login", (_: Anyone<NoLimit>, request: Request) => {
+      members.log_in_by_name(request, accounts)
+    })
+
+    group.write("POST /password", change_password)
   })
+
+  router.write("POST /logout", (caller: SignedIn<Text>, request: Request) => {
+    members.log_out(request, caller, accounts)
+  })
+}
+
+data PasswordChange is Json { password: Password, new_password: Password }
+
+// This ends all of the engineer's sessions and keys, and replies with a new session.
+fn change_password(caller: SignedIn<Text>, request: Request, change: PasswordChange) -> Response {
+  members.new_password(
+    request,
+    caller,
+    change.password,
+    change.new_password,
+    accounts,
+    (_, member) => { member.to_response() },
+  )
 }

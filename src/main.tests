@@ -3,7 +3,7 @@ import keys { FakeKeys }
 import server/db { Schema }
 import server/scenarios { anonymous }
 import server/test_db
-import ./scenes { credentials, sign_up }
+import ./scenes { change_password, credentials, log_in, password_of, sign_up }
 
 with scenarios
 
@@ -19,5 +19,28 @@ test "a name can be taken once, and needs a real password" {
     _ = sign_up("ann")
     expect anonymous().post("/signup", credentials("Ann", "another password")).status() == 409
     expect anonymous().post("/signup", credentials("bo", "short")).status() == 400
+  })
+}
+
+test "logging in takes the password, and logging out ends only that session" {
+  with_server(() => {
+    first = sign_up("ann")
+    expect anonymous().post("/login", credentials("ann", "not her password")).status() == 401
+
+    second = log_in("ann")
+    expect second.post("/logout", "").status() == 204
+    expect second.post("/logout", "").status() == 401
+    expect first.post("/logout", "").status() == 204
+  })
+}
+
+test "a new password takes the old one, and ends the other sessions" {
+  with_server(() => {
+    (ann, other) = (sign_up("ann"), log_in("ann"))
+    expect change_password(ann, "not her password", "a newer password").status() == 403
+    expect change_password(ann, password_of("ann"), "a newer password").status() == 200
+    expect other.post("/logout", "").status() == 401
+    expect anonymous().post("/login", credentials("ann", password_of("ann"))).status() == 401
+    expect anonymous().post("/login", credentials("ann", "a newer password")).status() == 200
   })
 }
