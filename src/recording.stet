@@ -1,0 +1,38 @@
+// A recording is the content of a trace: the interrupts that a device posted, in order of time.
+import json { Json }
+
+// Nanoseconds from any origin. The range holds times since 1970, with room to add a wait.
+pub type Time = Int where 0 <= it <= 4_000_000_000_000_000_000
+
+pub type Vector = u16
+
+// Postgres can't store a NUL, so a posting with one in its name could never be reported.
+pub type Name = Text
+  where 1 <= it.size <= 100 and not it.has(0), "must be 1 to 100 bytes, with no NUL"
+
+pub data Posting is Json { name: Name, vector: Vector, at_ns: Time }
+
+pub type Recording { pub readonly postings: List<Posting> }
+  claim every i in 1..@postings.size { @postings[i - 1].at_ns <= @postings[i].at_ns }
+
+pub Recording is Json { is_saved = true }
+
+// A tracer that merges several CPUs' buffers may write postings out of order, so they're sorted.
+// Those of one instant stay in the order given.
+pub fn Recording.new(take postings: List<Posting>) -> Recording {
+  claim is_permutation(result.postings, old postings)
+
+  postings.sort_by_int(posting => posting.at_ns)
+  Recording { postings }
+}
+
+// A report flags postings by name, so a trace may only use each name once.
+pub fn repeated_name(postings: [Posting]) -> Str? {
+  var seen = Set<Str>()
+  for posting in postings {
+    if seen.has(posting.name) { return posting.name }
+    seen.add(posting.name)
+  }
+
+  none
+}
