@@ -44,6 +44,13 @@ pub fn replay(recorded: Recording, policy: Policy) -> Replay {
 
   claim result.notifications.size <= all.size
 
+  // Postings are delivered in the order that they were posted.
+  claim every later in 0..result.notifications.size {
+    every earlier in 0..later {
+      result.notifications[earlier].end <= result.notifications[later].first
+    }
+  }
+
   // No notification is sent while the one before it suppresses them.
   claim every later in 1..result.notifications.size {
     result.notifications[later - 1].at_ns + policy.suppress_ns <= result.notifications[later].at_ns

@@ -1,0 +1,120 @@
+// Judges a replay against a latency bound.
+import json { Json }
+import sql { Row }
+import ./recording { Posting, Recording, Vector }
+import ./replay { Policy, Replay, Span, replay }
+
+// `lost` outranks `late`.
+pub type Verdict = pass | late | lost
+pub Verdict is Json
+pub Verdict is Row
+
+// A posting that was late, or was lost and so has no wait. `position` is its index in the
+// recording.
+pub data Flagged { position: Size, posting: Posting, wait_ns: Int? }
+
+pub data Report {
+  verdict: Verdict,
+  notification_count: Size,
+  late_count: Size,
+  lost_count: Size,
+  flagged: List<Flagged>,
+}
+
+pub fn report(recorded: Recording, policy: Policy, bound_ns: Span) -> Report {
+  spec all = recorded.postings
+  spec replayed = replay(recorded, policy)
+
+  // Every posting that waited longer than the bound is flagged, with its name and its wait.
+  claim every sent in replayed.notifications {
+    every index in sent.first..sent.end {
+      if sent.at_ns - all[index].at_ns > bound_ns {
+        any one in result.flagged {
+          one.posting == all[index] and one.wait_ns == sent.at_ns - all[index].at_ns
+        }
+      }
+    }
+  }
+
+  // Every posting that no notification carried is flagged as lost.
+  claim every index in 0..all.size {
+    if not replayed.notifications.any(sent => sent.carries(index)) {
+      any one in result.flagged { one.posting == all[index] and one.wait_ns is none }
+    }
+  }
+
+  // Nothing else is flagged.
+  claim every one in result.flagged {
+    one.position < all.size and one.posting == all[one.position] and match one.wait_ns {
+      some(wait) => wait > bound_ns and any sent in replayed.notifications {
+        sent.carries(one.position) and wait == sent.at_ns - one.posting.at_ns
+      }
+      none => every sent in replayed.notifications { not sent.carries(one.position) }
+    }
+  }
+
+  claim (result.verdict is :pass) == result.flagged.is_empty()
+  claim (result.verdict is :lost) == result.flagged.any(one => one.wait_ns is none)
+  claim result.notification_count == replayed.notifications.size <= all.size
+
+  outcome = replay(recorded, policy)
+  waits = waits_in(recorded.postings, outcome)
+  flagged = flag(recorded.postings, waits, bound_ns)
+  lost_count = flagged.count(one => one.wait_ns is none)
+  late_count = flagged.size - lost_count
+  Report {
+    verdict: if lost_count > 0 { :lost } else if late_count > 0 { :late } else { :pass },
+    notification_count: outcome.notifications.size,
+    late_count,
+    lost_count,
+    flagged,
+  }
+}
+
+// Returns how long each posting waited, or none for one that no notification carried.
+fn waits_in(postings: [Posting], outcome: Replay) -> List<Int?> {
+  spec all_sent = outcome.notifications
+  proved require every sent in all_sent { sent.first < sent.end <= postings.size }
+  proved require every a in 0..all_sent.size {
+    every b in 0..a { all_sent[b].end <= all_sent[a].first }
+  }
+
+  claim result.size == postings.size
+  claim every sent in all_sent {
+    every index in sent.first..sent.end { result[index] == sent.at_ns - postings[index].at_ns }
+  }
+
+  claim every index, wait in result {
+    (wait is not none) == any sent in all_sent { sent.carries(index) }
+  }
+
+  var waits = List<Int?>.filled(postings.size, none)
+  for sent in outcome.notifications {
+    for index in sent.first..sent.end { waits[index] = sent.at_ns - postings[index].at_ns }
+  }
+
+  waits
+}
+
+fn flag(postings: [Posting], waits: [Int?], bound_ns: Span) -> List<Flagged> {
+  claim every one in result {
+    one.position < waits.size
+      and one.posting == postings[one.position]
+      and one.wait_ns == waits[one.position]
+      and not is_on_time(one.wait_ns, bound_ns)
+  }
+
+  claim every position, wait_ns in waits {
+    is_on_time(wait_ns, bound_ns) or any one in result { one.position == position }
+  }
+
+  var flagged = List<Flagged>()
+  for position, wait_ns in waits {
+    if is_on_time(wait_ns, bound_ns) { continue }
+    flagged.push(Flagged { position, posting: postings[position], wait_ns })
+  }
+
+  flagged
+}
+
+fn is_on_time(wait_ns: Int?, bound_ns: Span) -> Bool { wait_ns is some(wait) and wait <= bound_ns }
