@@ -13,11 +13,22 @@ pub Verdict is Row
 // recording.
 pub data Flagged { position: Size, posting: Posting, wait_ns: Int? }
 
+// A lost posting has no wait, so `worst_wait_ns` is none if all of the vector's were lost.
+pub data VectorReport {
+  vector: Vector,
+  posting_count: Int = 0,
+  late_count: Int = 0,
+  lost_count: Int = 0,
+  worst_wait_ns: Int? = none,
+}
+
 pub data Report {
   verdict: Verdict,
   notification_count: Size,
   late_count: Size,
   lost_count: Size,
+  worst_wait_ns: Int?,
+  vectors: List<VectorReport>,
   flagged: List<Flagged>,
 }
 
@@ -53,6 +64,25 @@ pub fn report(recorded: Recording, policy: Policy, bound_ns: Span) -> Report {
     }
   }
 
+  // No posting waited longer than its vector's worst wait, and one of them waited just that long.
+  claim every sent in replayed.notifications {
+    every index in sent.first..sent.end {
+      any line in result.vectors {
+        line.vector == all[index].vector and line.covers(sent.at_ns - all[index].at_ns)
+      }
+    }
+  }
+
+  claim every line in result.vectors {
+    if line.worst_wait_ns is some(worst) {
+      any sent in replayed.notifications {
+        any index in sent.first..sent.end {
+          all[index].vector == line.vector and worst == sent.at_ns - all[index].at_ns
+        }
+      }
+    }
+  }
+
   claim (result.verdict is :pass) == result.flagged.is_empty()
   claim (result.verdict is :lost) == result.flagged.any(one => one.wait_ns is none)
   claim result.notification_count == replayed.notifications.size <= all.size
@@ -67,8 +97,14 @@ pub fn report(recorded: Recording, policy: Policy, bound_ns: Span) -> Report {
     notification_count: outcome.notifications.size,
     late_count,
     lost_count,
+    worst_wait_ns: waits.filter_map(wait => wait).max(),
+    vectors: by_vector(recorded.postings, waits, bound_ns),
     flagged,
   }
+}
+
+pub spec fn VectorReport.covers(self, wait_ns: Int) -> Bool {
+  @worst_wait_ns is some(worst) and wait_ns <= worst
 }
 
 // Returns how long each posting waited, or none for one that no notification carried.
@@ -115,6 +151,54 @@ fn flag(postings: [Posting], waits: [Int?], bound_ns: Span) -> List<Flagged> {
   }
 
   flagged
+}
+
+// Returns a line for each vector that was posted, lowest first.
+fn by_vector(postings: [Posting], waits: [Int?], bound_ns: Span) -> List<VectorReport> {
+  require waits.size == postings.size
+  claim every index, wait_ns in waits {
+    if wait_ns is some(wait) {
+      any line in result { line.vector == postings[index].vector and line.covers(wait) }
+    }
+  }
+
+  claim every line in result {
+    line.worst_wait_ns is none or any index in 0..waits.size {
+      postings[index].vector == line.vector and waits[index] == line.worst_wait_ns
+    }
+  }
+
+  var lines = Map<Vector, VectorReport>()
+  for index, wait_ns in waits {
+    invariant every vector, line in lines { line.vector == vector }
+    invariant every done in 0..index {
+      if waits[done] is some(wait) {
+        lines.get(postings[done].vector) is some(line) and line.covers(wait)
+      }
+    }
+
+    invariant every vector, line in lines {
+      line.worst_wait_ns is none or any done in 0..index {
+        postings[done].vector == vector and waits[done] == line.worst_wait_ns
+      }
+    }
+
+    vector = postings[index].vector
+    lines.get_or_insert(vector, VectorReport { vector }).add(wait_ns, bound_ns)
+  }
+
+  lines.values().sorted_by(line => line.vector)
+}
+
+fn VectorReport.add(edit self, wait_ns: Int?, bound_ns: Span) {
+  @posting_count += 1
+  wait = wait_ns else {
+    @lost_count += 1
+    return
+  }
+
+  if not is_on_time(wait, bound_ns) { @late_count += 1 }
+  @worst_wait_ns = max(@worst_wait_ns else wait, wait)
 }
 
 fn is_on_time(wait_ns: Int?, bound_ns: Span) -> Bool { wait_ns is some(wait) and wait <= bound_ns }

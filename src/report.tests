@@ -38,3 +38,38 @@ test "a wait that equals the bound isn't late" {
 test "an empty recording passes" {
   expect report(Recording([]), ignoring, 0) is Report { verdict: :pass, notification_count: 0, .. }
 }
+
+test "each vector has its worst wait, unless all of its postings were lost" {
+  found = report(sample(), ignoring, 10)
+  expect found.worst_wait_ns == 90
+  expect found.vectors == [
+    VectorReport { vector: 32, posting_count: 2, late_count: 1, worst_wait_ns: 90 },
+    VectorReport { vector: 33, posting_count: 2, worst_wait_ns: 10 },
+    VectorReport { vector: 34, posting_count: 1, lost_count: 1 },
+  ]
+}
+
+type FewVectors = u16 where it <= 2
+type Early = Int where 0 <= it <= 60
+type Short = Int where 0 <= it <= 12
+
+test "the vectors' lines add up to the totals" (
+  posted: List<(FewVectors, Early)>,
+  window_ns: Short,
+  suppress_ns: Short,
+  while_suppressed: Suppressed,
+  bound_ns: Short,
+) {
+  recorded = Recording(posted.map(((vector, at_ns)) => posting("any", vector, at_ns)))
+  found = report(recorded, Policy { window_ns, suppress_ns, while_suppressed }, bound_ns)
+  expect found.vectors.map(line => line.vector) == Set.of(posted.map(one => one.0)).keys().sorted()
+  expect found.vectors.filter_map(line => line.worst_wait_ns).max() == found.worst_wait_ns
+  expect found.vectors.sum(line => line.late_count) == found.late_count
+  expect found.vectors.sum(line => line.lost_count) == found.lost_count
+  for line in found.vectors {
+    own = found.flagged.filter(one => one.posting.vector == line.vector)
+    expect line.posting_count == posted.count(one => one.0 == line.vector)
+    expect line.late_count == own.count(one => one.wait_ns is not none)
+    expect line.lost_count == own.count(one => one.wait_ns is none)
+  }
+}
