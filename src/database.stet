@@ -15,5 +15,19 @@ pub Migrations is db.Schema {
     idempotency_sql.create_table,
     members_sql.create_table,
     session_sql.create_table,
+    db.step(
+      "create_trace",
+      """
+        create table trace (
+          id bigserial primary key,
+          owner_id text not null references st_member,
+          name text not null,
+          device text not null,
+          posting_count bigint not null,
+          recording text not null,
+          created_at timestamptz not null default now(),
+          unique (owner_id, id))
+        """,
+    ),
   ]
 }

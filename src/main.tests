@@ -1,9 +1,13 @@
 // These tests run the real server beside an empty database, on a simulated network and clock.
 import keys { FakeKeys }
+import server/access_test { Customer }
 import server/db { Schema }
 import server/scenarios { anonymous }
 import server/test_db
-import ./scenes { change_password, credentials, log_in, password_of, sign_up }
+import ./recording { Posting }
+import ./scenes {
+  change_password, credentials, log_in, password_of, sample_postings, sign_up, upload,
+}
 
 with scenarios
 
@@ -43,4 +47,63 @@ test "a new password takes the old one, and ends the other sessions" {
     expect anonymous().post("/login", credentials("ann", password_of("ann"))).status() == 401
     expect anonymous().post("/login", credentials("ann", "a newer password")).status() == 200
   })
+}
+
+// ## Traces
+
+test "an engineer uploads, lists and deletes traces" {
+  with_server(() => {
+    ann = sign_up("ann")
+    expect upload(anonymous(), "net").status() == 401
+    (net, block) = (upload(ann, "net"), upload(ann, "block", []))
+    expect net.status() == 201 and net.int_at("posting_count") == 5
+    expect block.int_at("posting_count") == 0
+    expect ann.get("/traces").text_at("items.0.device") == "block"
+
+    path = "/traces/{net.int_at("id")}"
+    expect ann.get(path).body == net.body
+    expect ann.delete(path).status() == 204
+    expect ann.get(path).status() == 404 and ann.delete(path).status() == 404
+    expect ann.get("/traces").int_at("items.size") == 1
+  })
+}
+
+test "a trace with a bad posting or a repeated name is refused whole" {
+  with_server(() => {
+    ann = sign_up("ann")
+    repeated = upload(ann, "net", sample_postings + [sample_postings[1]])
+    expect repeated.status() == 400 and repeated.contains("postings[5]")
+
+    early = `{"name":"t","device":"d","postings":[{"name":"a","vector":1,"at_ns":-1}]}`
+    expect ann.post("/traces", early).status() == 400
+    expect ann.get("/traces").int_at("items.size") == 0
+  })
+}
+
+test "an upload that's sent again under its idempotency key is saved once" {
+  with_server(() => {
+    ann = sign_up("ann").with_header("idempotency-key", "build 7")
+    _ = simulate(only: [:lost_reply], () => upload(ann, "net"))
+    expect upload(ann, "net").status() == 201
+    expect ann.get("/traces").int_at("items.size") == 1
+  })
+}
+
+// ## Access
+
+fn set_up_engineer(name: Str) -> Customer {
+  engineer = sign_up(name)
+  for _ in 0..2 {
+    _ = upload(engineer, name, [Posting { name, vector: 1, at_ns: 0 }])
+  }
+
+  _ = engineer.get("/traces?after={engineer.get("/traces?limit=1").text_at("next")}")
+  Customer { people: [engineer, log_in(name)] }
+}
+
+// This finds each route by itself, and fails if one engineer can see or change another's data. If
+// it can't make a request work, send that route one in the set-up.
+test "each route keeps engineers apart" {
+  set_time_limit(5m)
+  access_test.run(with_server, set_up_engineer)
 }

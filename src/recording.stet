@@ -26,11 +26,12 @@ pub fn Recording.new(take postings: List<Posting>) -> Recording {
   Recording { postings }
 }
 
-// A report flags postings by name, so a trace may only use each name once.
-pub fn repeated_name(postings: [Posting]) -> Str? {
+// A report flags postings by name, so a trace may only use each name once. Returns the index of
+// the first posting that repeats one.
+pub fn find_repeated_name(postings: [Posting]) -> Int? {
   var seen = Set<Str>()
-  for posting in postings {
-    if seen.has(posting.name) { return posting.name }
+  for index, posting in postings {
+    if seen.has(posting.name) { return index }
     seen.add(posting.name)
   }
 

@@ -8,9 +8,9 @@ test "postings are put in order of time, and ties keep their order" {
 }
 
 test "a name that's used twice is found" {
-  expect repeated_name([]) is none
-  expect repeated_name([posting("a", 1), posting("b", 1)]) is none
-  expect repeated_name([posting("a", 1), posting("b", 2), posting("a", 3)]) == "a"
+  expect find_repeated_name([]) is none
+  expect find_repeated_name([posting("a", 1), posting("b", 1)]) is none
+  expect find_repeated_name([posting("a", 1), posting("b", 2), posting("a", 3)]) == 2
 }
 
 test "a posting that's out of range isn't read" {

@@ -1,0 +1,64 @@
+// The routes for traces. A trace never changes once it's uploaded, so its runs stay true of it.
+import error
+import json { Json }
+import sql { Row }
+import server/db { Page, Tx }
+import server/http { Created, SignedIn }
+import server/owned
+import server/row
+import server/row_ids { Id }
+import server/verbs { Verbs }
+import ./access { Traces }
+import ./recording { Name, Posting, Recording }
+
+const max_postings = 200_000
+
+// The body has room for that many postings with the longest names.
+const uploading = http.Options { max_body: 40 << 20, cpu: 5s, time_limit: 2m }
+
+pub fn add_routes(edit router: http.Router<Text>) {
+  router.with(uploading, group => group.change("POST /traces", upload))
+  router.read("GET /traces", list)
+  router.query("GET /traces/:id", show)
+  router.change("DELETE /traces/:id", delete)
+}
+
+type Postings = List<Posting> where it.size <= max_postings
+
+data Upload is Json { name: Name, device: Name, postings: Postings }
+
+data Trace is Json, Row {
+  id: Id<Traces>,
+  name: Text,
+  device: Text,
+  posting_count: Int,
+  created_at: Moment,
+}
+
+fn upload(caller: SignedIn<Text>, edit tx: Tx, new: Upload) -> Created<Trace> {
+  if recording.find_repeated_name(new.postings) is some(index) {
+    fail error.bad_request(
+      "postings[{index}] has the name of an earlier one",
+      code: "repeated_name",
+    )
+  }
+
+  recorded = json.AsText(Recording(new.postings))
+  Created(row.required(tx.execute_one<Trace>("""
+    insert into {access.traces(caller.owner())} (name, device, posting_count, recording)
+    values ({new.name}, {new.device}, {new.postings.size}, {recorded})
+    returning id, name, device, posting_count, created_at
+    """)))
+}
+
+fn list(caller: SignedIn<Text>, paging: owned.Wanted<100>) -> Page<Trace> {
+  db.page<Trace>(access.traces(caller.owner()), "id desc", paging.page())
+}
+
+fn show(caller: SignedIn<Text>, edit tx: Tx, id: Id<Traces>) -> Trace {
+  error.found(tx.find<Trace>(access.traces(caller.owner()), id))
+}
+
+fn delete(caller: SignedIn<Text>, edit tx: Tx, id: Id<Traces>) {
+  tx.must_change("delete from {access.traces(caller.owner())} where id = {id}")
+}
