@@ -1,15 +1,19 @@
 // Engineers' accounts and sessions.
 import json { Json }
 import server/account { Password }
+import server/api_keys_sql
 import server/auth
 import server/http { Anyone, NoLimit, Request, Response, SignedIn }
 import server/members
 import server/members_sql
 import server/verbs { Verbs }
 
-const accounts = members_sql.Accounts {}
+pub const accounts = members_sql.Accounts {}
 
+// A bearer token is a build script's key, or else an engineer's session.
 pub fn identify(request: http.SignInRequest) -> auth.SignIn<Text> {
+  by_key = api_keys_sql.by_api_key(request.bearer(), members_sql.account_of)
+  if by_key is not :unknown { return by_key }
   members_sql.identify_caller(request, accounts)
 }
 

@@ -1,4 +1,5 @@
 // The tables.
+import server/api_keys_sql
 import server/db
 import server/idempotency_sql
 import server/members_sql
@@ -29,5 +30,6 @@ pub Migrations is db.Schema {
           unique (owner_id, id))
         """,
     ),
+    api_keys_sql.create_table,
   ]
 }

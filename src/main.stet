@@ -11,10 +11,12 @@ import server/session
 import server/session_sql
 import ./accounts
 import ./database
+import ./script_keys
 import ./traces
 
 fn add_routes(edit router: http.Router<Text>) {
   accounts.add_routes(edit router)
+  script_keys.add_routes(edit router)
   traces.add_routes(edit router)
   router.health("/healthz", () => true)
 }

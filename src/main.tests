@@ -6,7 +6,8 @@ import server/scenarios { anonymous }
 import server/test_db
 import ./recording { Posting }
 import ./scenes {
-  change_password, credentials, log_in, password_of, sample_postings, sign_up, upload,
+  add_key, script_with, change_password, credentials, log_in, password_of, sample_postings, sign_up,
+  upload,
 }
 
 with scenarios
@@ -89,6 +90,38 @@ test "an upload that's sent again under its idempotency key is saved once" {
   })
 }
 
+// ## Keys
+
+test "a build script's key uploads for its engineer, and can do nothing else" {
+  with_server(() => {
+    ann = sign_up("ann")
+    expect add_key(ann, "not her password").status() == 403
+
+    script = script_with(add_key(ann, password_of("ann")))
+    id = upload(script, "net").int_at("id")
+    expect ann.get("/traces/{id}").text_at("device") == "net"
+    for path in ["/traces", "/traces/{id}", "/keys"] { expect script.get(path).status() == 401 }
+    expect script.delete("/traces/{id}").status() == 401
+    expect add_key(script, password_of("ann")).status() == 401
+  })
+}
+
+test "a key is shown once, and ends when it's revoked or the password changes" {
+  with_server(() => {
+    ann = sign_up("ann")
+    (revoked, kept) = (add_key(ann, password_of("ann")), add_key(ann, password_of("ann")))
+    listed = ann.get("/keys")
+    expect listed.int_at("items.size") == 2 and not listed.contains(kept.text_at("key"))
+
+    expect ann.delete("/keys/{revoked.text_at("id")}").status() == 204
+    expect upload(script_with(revoked), "net").status() == 401
+    expect upload(script_with(kept), "net").status() == 201
+
+    _ = change_password(ann, password_of("ann"), "a newer password")
+    expect upload(script_with(kept), "net").status() == 401
+  })
+}
+
 // ## Access
 
 fn set_up_engineer(name: Str) -> Customer {
@@ -98,7 +131,13 @@ fn set_up_engineer(name: Str) -> Customer {
   }
 
   _ = engineer.get("/traces?after={engineer.get("/traces?limit=1").text_at("next")}")
-  Customer { people: [engineer, log_in(name)] }
+  script = script_with(add_key(engineer, password_of(name)), name)
+  _ = add_key(engineer, password_of(name))
+  _ = engineer.get("/keys?after={engineer.get("/keys?limit=1").text_at("next")}")
+  Customer {
+    people: [engineer, log_in(name), script],
+    refused: [(script, "/* except /traces /signup /login /healthz")],
+  }
 }
 
 // This finds each route by itself, and fails if one engineer can see or change another's data. If

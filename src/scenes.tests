@@ -36,3 +36,11 @@ pub fn upload(client: TestClient, device: Str, postings: [Posting] = sample_post
   body = json.object().put("name", "boot").put("device", device).put("postings", postings)
   client.post("/traces", body.finish())
 }
+
+pub fn add_key(client: TestClient, password: Str) -> Reply {
+  client.post("/keys", json.object().put("label", "nightly").put("password", password).finish())
+}
+
+pub fn script_with(added: Reply, owner: Str = "ann") -> TestClient {
+  as_user("{owner}'s script").with_header("authorization", "Bearer {added.text_at("key")}")
+}

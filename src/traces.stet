@@ -10,11 +10,17 @@ import server/row_ids { Id }
 import server/verbs { Verbs }
 import ./access { Traces }
 import ./recording { Name, Posting, Recording }
+import ./script_keys
 
 const max_postings = 200_000
 
 // The body has room for that many postings with the longest names.
-const uploading = http.Options { max_body: 40 << 20, cpu: 5s, time_limit: 2m }
+const uploading = http.Options {
+  max_body: 40 << 20,
+  cpu: 5s,
+  time_limit: 2m,
+  caller_kinds: script_keys.sessions_and_keys,
+}
 
 pub fn add_routes(edit router: http.Router<Text>) {
   router.with(uploading, group => group.change("POST /traces", upload))

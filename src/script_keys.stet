@@ -1,0 +1,44 @@
+// The keys that build scripts upload with. A key acts as the engineer who made it, and only on
+// routes whose options have `sessions_and_keys`.
+import json { Json }
+import server/account { Password }
+import server/api_keys_sql { Key }
+import server/auth
+import server/db { Page, Tx }
+import server/http { Request, Response, SignedIn }
+import server/idempotency_sql
+import server/members
+import server/members_sql
+import server/owned
+import server/verbs { Verbs }
+import ./accounts { accounts }
+import ./recording { Name }
+
+pub const sessions_and_keys: [auth.Kind] = ["_", "key"]
+
+pub fn add_routes(edit router: http.Router<Text>) {
+  router.with(members.slow, group => group.write("POST /keys", create))
+  router.read("GET /keys", list)
+  router.change("DELETE /keys/:id", revoke)
+}
+
+data NewKey is Json { label: Name, password: Password }
+
+// A key outlasts the session that makes it, so a stolen session alone mustn't be enough.
+fn create(caller: SignedIn<Text>, request: Request, new: NewKey) -> Response {
+  members.confirm_caller(request, caller, new.password, accounts)
+  idempotency_sql.write(request, caller, tx => {
+    token = auth.new_prefixed_token("key_")
+    options = api_keys_sql.Options { sessions: accounts.sessions() }
+    key = api_keys_sql.add(edit tx, caller, new.label, token, options, :member)
+    http.json(201, json.encode(key)).with_token("key", token)
+  })
+}
+
+fn list(caller: SignedIn<Text>, paging: owned.Wanted<100>) -> Page<Key> {
+  api_keys_sql.list(caller.owner(), paging.page(), members_sql.account_of)
+}
+
+fn revoke(caller: SignedIn<Text>, edit tx: Tx, id: Str) {
+  api_keys_sql.revoke(edit tx, caller.owner(), id)
+}
