@@ -18,3 +18,17 @@ pub Traces is row_ids.Table {
 }
 
 pub fn traces(owner: Owner) -> sql.Writable<Traces> { Traces.writable(owner) }
+
+pub type Policies {}
+
+Policies is tables.OfMember {
+  name = "policy"
+  member_column = "owner_id"
+}
+
+pub Policies is row_ids.Table {
+  Key = Int
+  fn column() -> row_ids.Column { Policies.whole().ids_in("id") }
+}
+
+pub fn policies(owner: Owner) -> sql.Writable<Policies> { Policies.writable(owner) }

@@ -31,5 +31,19 @@ pub Migrations is db.Schema {
         """,
     ),
     api_keys_sql.create_table,
+    db.step(
+      "create_policy",
+      """
+        create table policy (
+          id bigserial primary key,
+          owner_id text not null references st_member,
+          name text not null,
+          window_ns bigint not null,
+          suppress_ns bigint not null,
+          while_suppressed text not null,
+          unique (owner_id, name),
+          unique (owner_id, id))
+        """,
+    ),
   ]
 }

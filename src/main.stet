@@ -11,6 +11,7 @@ import server/session
 import server/session_sql
 import ./accounts
 import ./database
+import ./policies
 import ./script_keys
 import ./traces
 
@@ -18,6 +19,7 @@ fn add_routes(edit router: http.Router<Text>) {
   accounts.add_routes(edit router)
   script_keys.add_routes(edit router)
   traces.add_routes(edit router)
+  policies.add_routes(edit router)
   router.health("/healthz", () => true)
 }
 

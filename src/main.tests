@@ -6,8 +6,8 @@ import server/scenarios { anonymous }
 import server/test_db
 import ./recording { Posting }
 import ./scenes {
-  add_key, script_with, change_password, credentials, log_in, password_of, sample_postings, sign_up,
-  upload,
+  add_key, add_policy, script_with, change_password, credentials, log_in, password_of,
+  sample_postings, sign_up, upload,
 }
 
 with scenarios
@@ -122,18 +122,40 @@ test "a key is shown once, and ends when it's revoked or the password changes" {
   })
 }
 
+// ## Policies
+
+test "an engineer saves, lists and deletes policies, each under its own name" {
+  with_server(() => {
+    (ann, bo) = (sign_up("ann"), sign_up("bo"))
+    plain = ann.post("/policies", `{"name":"plain","window_ns":500}`)
+    expect plain.int_at("suppress_ns") == 0 and plain.text_at("while_suppressed") == "defer"
+    expect add_policy(ann, "plain").status() == 409
+    expect add_policy(bo, "plain").status() == 201
+    expect ann.post("/policies", `{"name":"early","window_ns":-1}`).status() == 400
+
+    path = "/policies/{plain.int_at("id")}"
+    expect ann.get(path).body == plain.body
+    expect ann.get("/policies").int_at("items.size") == 1
+    expect ann.delete(path).status() == 204
+    expect ann.get(path).status() == 404
+  })
+}
+
 // ## Access
 
 fn set_up_engineer(name: Str) -> Customer {
   engineer = sign_up(name)
-  for _ in 0..2 {
-    _ = upload(engineer, name, [Posting { name, vector: 1, at_ns: 0 }])
-  }
-
-  _ = engineer.get("/traces?after={engineer.get("/traces?limit=1").text_at("next")}")
   script = script_with(add_key(engineer, password_of(name)), name)
   _ = add_key(engineer, password_of(name))
-  _ = engineer.get("/keys?after={engineer.get("/keys?limit=1").text_at("next")}")
+  for number in 0..2 {
+    _ = upload(engineer, name, [Posting { name, vector: 1, at_ns: 0 }])
+    _ = add_policy(engineer, "{name} {number}")
+  }
+
+  for list in ["/keys", "/traces", "/policies"] {
+    _ = engineer.get("{list}?after={engineer.get("{list}?limit=1").text_at("next")}")
+  }
+
   Customer {
     people: [engineer, log_in(name), script],
     refused: [(script, "/* except /traces /signup /login /healthz")],

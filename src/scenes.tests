@@ -2,6 +2,7 @@
 import json
 import server/scenarios { Reply, TestClient, anonymous, as_user }
 import ./recording { Posting }
+import ./replay { Suppressed }
 
 pub fn password_of(name: Str) -> Text { "the password of {name}" }
 
@@ -43,4 +44,9 @@ pub fn add_key(client: TestClient, password: Str) -> Reply {
 
 pub fn script_with(added: Reply, owner: Str = "ann") -> TestClient {
   as_user("{owner}'s script").with_header("authorization", "Bearer {added.text_at("key")}")
+}
+
+pub fn add_policy(client: TestClient, name: Str, while_suppressed: Suppressed = :defer) -> Reply {
+  times = json.object().put("name", name).put("window_ns", 10).put("suppress_ns", 50)
+  client.post("/policies", times.put("while_suppressed", while_suppressed).finish())
 }
