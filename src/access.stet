@@ -32,3 +32,17 @@ pub Policies is row_ids.Table {
 }
 
 pub fn policies(owner: Owner) -> sql.Writable<Policies> { Policies.writable(owner) }
+
+pub type Runs {}
+
+Runs is tables.OfMember {
+  name = "run"
+  member_column = "owner_id"
+}
+
+pub Runs is row_ids.Table {
+  Key = Int
+  fn column() -> row_ids.Column { Runs.whole().ids_in("id") }
+}
+
+pub fn runs(owner: Owner) -> sql.Writable<Runs> { Runs.writable(owner) }

@@ -2,6 +2,7 @@
 import server/api_keys_sql
 import server/db
 import server/idempotency_sql
+import server/jobs_sql
 import server/members_sql
 import server/session_sql
 
@@ -43,6 +44,30 @@ pub Migrations is db.Schema {
           while_suppressed text not null,
           unique (owner_id, name),
           unique (owner_id, id))
+        """,
+    ),
+    jobs_sql.create_calls_table,
+    // The columns from `verdict` on are null until the run has been replayed.
+    db.step(
+      "create_run",
+      """
+        create table run (
+          id bigserial primary key,
+          owner_id text not null,
+          trace_id bigint not null,
+          policy_id bigint not null,
+          latency_bound_ns bigint not null,
+          created_at timestamptz not null default now(),
+          verdict text,
+          notification_count bigint,
+          late_count bigint,
+          lost_count bigint,
+          worst_wait_ns bigint,
+          unique (owner_id, id),
+          foreign key (owner_id, trace_id) references trace (owner_id, id) on delete cascade,
+          foreign key (owner_id, policy_id) references policy (owner_id, id));
+        create index run_by_trace on run (owner_id, trace_id);
+        create index run_by_policy on run (owner_id, policy_id)
         """,
     ),
   ]

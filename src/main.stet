@@ -12,6 +12,8 @@ import server/session_sql
 import ./accounts
 import ./database
 import ./policies
+import ./replay_jobs
+import ./runs
 import ./script_keys
 import ./traces
 
@@ -20,6 +22,8 @@ fn add_routes(edit router: http.Router<Text>) {
   script_keys.add_routes(edit router)
   traces.add_routes(edit router)
   policies.add_routes(edit router)
+  runs.add_routes(edit router)
+  router.background(replay_jobs.run)
   router.health("/healthz", () => true)
 }
 

@@ -2,12 +2,12 @@
 import keys { FakeKeys }
 import server/access_test { Customer }
 import server/db { Schema }
-import server/scenarios { anonymous }
+import server/scenarios { Reply, TestClient, anonymous }
 import server/test_db
 import ./recording { Posting }
 import ./scenes {
-  add_key, add_policy, script_with, change_password, credentials, log_in, password_of,
-  sample_postings, sign_up, upload,
+  add_key, finished, start_runs, add_policy, script_with, change_password, credentials, log_in,
+  password_of, sample_postings, sign_up, upload,
 }
 
 with scenarios
@@ -141,6 +141,67 @@ test "an engineer saves, lists and deletes policies, each under its own name" {
   })
 }
 
+// ## Runs
+
+// Uploads the sample trace, and starts it under a policy that ignores suppressed postings.
+fn start_sample(client: TestClient, bound_ns: Int = 10) -> Reply {
+  policy_id = add_policy(client, "ignoring", :ignore).int_at("id")
+  start_runs(client, [upload(client, "net").int_at("id")], [policy_id], bound_ns)
+}
+
+test "each trace is replayed under each policy, in the background" {
+  with_server(() => {
+    ann = sign_up("ann")
+    trace_ids = [upload(ann, "net").int_at("id"), upload(ann, "idle", []).int_at("id")]
+    deferring = add_policy(ann, "deferring").int_at("id")
+    ignoring = add_policy(ann, "ignoring", :ignore).int_at("id")
+    started = start_runs(ann, trace_ids, [deferring, ignoring, deferring], 39)
+    expect started.status() == 202 and started.int_at("items.size") == 4
+    expect started.text_at("items.0.status") == "queued"
+    expect started.json_at("items.0.verdict") == "null"
+
+    columns = [
+      "device", "policy", "verdict", "notification_count", "late_count", "lost_count",
+      "worst_wait_ns",
+    ]
+    lines = List.filled_by(4, index => {
+      run = finished(ann, started.int_at("items.{index}.id"))
+      columns.map(column => run.json_at(column)).join(" ")
+    })
+
+    expect lines == [
+      `"net" "deferring" "late" 4 2 0 40`,
+      `"net" "ignoring" "lost" 2 1 1 90`,
+      `"idle" "deferring" "pass" 0 0 0 null`,
+      `"idle" "ignoring" "pass" 0 0 0 null`,
+    ]
+  })
+}
+
+test "no run starts if a trace or a policy is missing, or is someone else's" {
+  with_server(() => {
+    (ann, bo) = (sign_up("ann"), sign_up("bo"))
+    (own, other) = (upload(ann, "net").int_at("id"), upload(bo, "net").int_at("id"))
+    policy_id = add_policy(ann, "deferring").int_at("id")
+    expect start_runs(ann, [own, other], [policy_id], 10).status() == 404
+    expect start_runs(ann, [own], [policy_id, 99], 10).status() == 404
+    expect start_runs(ann, [own], [], 10).status() == 400
+    expect start_runs(ann, [own], [policy_id], -1).status() == 400
+    expect test_db.rows("select id from run").is_empty()
+  })
+}
+
+test "a policy can't be deleted while a run uses it, and a trace takes its runs with it" {
+  with_server(() => {
+    ann = sign_up("ann")
+    run = finished(ann, start_sample(ann).int_at("items.0.id"))
+    expect ann.delete("/policies/{run.int_at("policy_id")}").status() == 409
+    expect ann.delete("/traces/{run.int_at("trace_id")}").status() == 204
+    expect ann.get("/runs/{run.int_at("id")}").status() == 404
+    expect ann.delete("/policies/{run.int_at("policy_id")}").status() == 204
+  })
+}
+
 // ## Access
 
 fn set_up_engineer(name: Str) -> Customer {
@@ -148,10 +209,12 @@ fn set_up_engineer(name: Str) -> Customer {
   script = script_with(add_key(engineer, password_of(name)), name)
   _ = add_key(engineer, password_of(name))
   for number in 0..2 {
-    _ = upload(engineer, name, [Posting { name, vector: 1, at_ns: 0 }])
-    _ = add_policy(engineer, "{name} {number}")
+    trace_id = upload(engineer, name, [Posting { name, vector: 1, at_ns: 0 }]).int_at("id")
+    policy_id = add_policy(engineer, "{name} {number}").int_at("id")
+    _ = finished(engineer, start_runs(engineer, [trace_id], [policy_id], 0).int_at("items.0.id"))
   }
 
+  _ = add_policy(engineer, "{name} unused")
   for list in ["/keys", "/traces", "/policies"] {
     _ = engineer.get("{list}?after={engineer.get("{list}?limit=1").text_at("next")}")
   }

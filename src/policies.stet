@@ -51,6 +51,7 @@ fn show(caller: SignedIn<Text>, edit tx: Tx, id: Id<Policies>) -> SavedPolicy {
   error.found(tx.find<SavedPolicy>(access.policies(caller.owner()), id))
 }
 
+// The foreign key refuses this with 409 while a run uses the policy.
 fn delete(caller: SignedIn<Text>, edit tx: Tx, id: Id<Policies>) {
   tx.must_change("delete from {access.policies(caller.owner())} where id = {id}")
 }

@@ -16,6 +16,7 @@ pub Suppressed is Row
 // A notification is sent `window_ns` after the posting that raised it, and suppresses others for
 // the next `suppress_ns`.
 pub data Policy { window_ns: Span, suppress_ns: Span, while_suppressed: Suppressed }
+pub Policy is Row
 
 // It carries the recording's `postings[first..end]`.
 pub data Notification { at_ns: Int, first: Size, end: Size }

@@ -1,6 +1,6 @@
 // Steps that the tests of the server share.
 import json
-import server/scenarios { Reply, TestClient, anonymous, as_user }
+import server/scenarios { Reply, TestClient, anonymous, as_user, becomes_true }
 import ./recording { Posting }
 import ./replay { Suppressed }
 
@@ -49,4 +49,15 @@ pub fn script_with(added: Reply, owner: Str = "ann") -> TestClient {
 pub fn add_policy(client: TestClient, name: Str, while_suppressed: Suppressed = :defer) -> Reply {
   times = json.object().put("name", name).put("window_ns", 10).put("suppress_ns", 50)
   client.post("/policies", times.put("while_suppressed", while_suppressed).finish())
+}
+
+pub fn start_runs(client: TestClient, trace_ids: [Int], policy_ids: [Int], bound_ns: Int) -> Reply {
+  ids = json.object().put("trace_ids", trace_ids).put("policy_ids", policy_ids)
+  client.post("/runs", ids.put("latency_bound_ns", bound_ns).finish())
+}
+
+// Waits for a run to be replayed.
+pub fn finished(client: TestClient, run_id: Int) -> Reply {
+  expect becomes_true(5m, () => client.get("/runs/{run_id}").text_at("status") == "done")
+  client.get("/runs/{run_id}")
 }

@@ -65,6 +65,7 @@ fn show(caller: SignedIn<Text>, edit tx: Tx, id: Id<Traces>) -> Trace {
   error.found(tx.find<Trace>(access.traces(caller.owner()), id))
 }
 
+// The trace's runs go with it.
 fn delete(caller: SignedIn<Text>, edit tx: Tx, id: Id<Traces>) {
   tx.must_change("delete from {access.traces(caller.owner())} where id = {id}")
 }

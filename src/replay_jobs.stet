@@ -1,0 +1,59 @@
+// Replays runs in the background. A job is saved in the transaction that adds its run, and ends in
+// the one that saves the report, so a crash can neither lose a run nor report it twice.
+import json { Json }
+import sql { Row }
+import server/auth { Owner }
+import server/db { Tx }
+import server/jobs
+import server/jobs_sql
+import ./access
+import ./recording { Recording }
+import ./replay { Policy, Span }
+import ./report { Report, report }
+
+data Replay { run_id: Int }
+Replay is Json { is_saved = true }
+
+data Replays {}
+
+Replays is jobs_sql.Queue<Owner> {
+  name = "replays"
+  Value = Replay
+}
+
+pub fn add(edit tx: Tx, owner: Owner, run_id: Int) {
+  Replays {}.add(edit tx, owner, Replay { run_id })
+}
+
+// A job is never given up, since its run would stay queued for good. Each holds a whole trace in
+// memory and then a database connection, so only a few go at once.
+pub fn run() {
+  options = jobs.Options { give_up: :not_ever, max_concurrent: 2, max_concurrent_per_owner: 1 }
+  Replays {}.run(:exact, replay_run, save, options)
+}
+
+data Inputs is Row { recording: json.AsText<Recording>, policy: Policy, latency_bound_ns: Span }
+
+// Returns none if the run has been deleted.
+fn replay_run(owner: Owner, job: jobs.Job<Replay>) -> Report? {
+  inputs = try db.one<Inputs>("""
+    select trace.recording, policy.window_ns, policy.suppress_ns, policy.while_suppressed,
+      run.latency_bound_ns
+    from {access.runs(owner)}
+    join {access.traces(owner)} on trace.id = run.trace_id
+    join {access.policies(owner)} on policy.id = run.policy_id
+    where run.id = {job.value.run_id}
+    """)
+  report(inputs.recording.value, inputs.policy, inputs.latency_bound_ns)
+}
+
+fn save(owner: Owner, edit tx: Tx, replay: Replay, answer: Report?) {
+  found = answer else return
+  tx.execute("""
+    update {access.runs(owner)}
+    set verdict = {found.verdict}, notification_count = {found.notification_count},
+      late_count = {found.late_count}, lost_count = {found.lost_count},
+      worst_wait_ns = {found.worst_wait_ns}
+    where id = {replay.run_id}
+    """)
+}

@@ -1,0 +1,96 @@
+// The routes for runs. A run is one trace, replayed under one policy and held to one bound.
+import error
+import json { Json }
+import sql { Row }
+import server/auth { Owner }
+import server/db { Tx }
+import server/http { Accepted, SignedIn }
+import server/row_ids { Id }
+import server/verbs { Verbs }
+import ./access { Policies, Runs, Traces }
+import ./replay { Span, Suppressed }
+import ./replay_jobs
+import ./report { Verdict }
+
+pub fn add_routes(edit router: http.Router<Text>) {
+  router.change("POST /runs", start)
+  router.query("GET /runs/:id", show)
+  router.change("DELETE /runs/:id", delete)
+}
+
+pub type Status = queued | done
+pub Status is Json
+pub Status is Row
+
+// The fields from `verdict` on are null while it's queued.
+pub data Run {
+  id: Id<Runs>,
+  created_at: Moment,
+  trace_id: Int,
+  trace: Text,
+  device: Text,
+  posting_count: Int,
+  policy_id: Int,
+  policy: Text,
+  window_ns: Span,
+  suppress_ns: Span,
+  while_suppressed: Suppressed,
+  latency_bound_ns: Span,
+  status: Status,
+  verdict: Verdict?,
+  notification_count: Int?,
+  late_count: Int?,
+  lost_count: Int?,
+  worst_wait_ns: Int?,
+}
+
+pub Run is Json { writes_null = true }
+pub Run is Row
+
+pub fn runs_of(owner: Owner) -> sql.Rows<Run> {
+  """
+    select run.id, run.created_at,
+      run.trace_id, trace.name as trace, trace.device, trace.posting_count,
+      run.policy_id, policy.name as policy,
+      policy.window_ns, policy.suppress_ns, policy.while_suppressed, run.latency_bound_ns,
+      case when run.verdict is null then 'queued' else 'done' end as status,
+      run.verdict, run.notification_count, run.late_count, run.lost_count, run.worst_wait_ns
+    from {access.runs(owner)}
+    join {access.traces(owner)} on trace.id = run.trace_id
+    join {access.policies(owner)} on policy.id = run.policy_id
+    """
+}
+
+type TraceIds = List<Id<Traces>> where 1 <= it.size <= 50
+type PolicyIds = List<Id<Policies>> where 1 <= it.size <= 20
+
+data Comparison is Json { trace_ids: TraceIds, policy_ids: PolicyIds, latency_bound_ns: Span }
+data Started is Json { items: List<Run> }
+
+// Queues a run of each trace under each policy. An id that's listed twice counts once.
+fn start(caller: SignedIn<Text>, edit tx: Tx, wanted: Comparison) -> Accepted<Started> {
+  owner = caller.owner()
+  ids = tx.execute_all<Int>("""
+    insert into {access.runs(owner)} (trace_id, policy_id, latency_bound_ns)
+    select trace.id, policy.id, {wanted.latency_bound_ns}
+    from {access.traces(owner)} cross join {access.policies(owner)}
+    where trace.id = any({wanted.trace_ids}) and policy.id = any({wanted.policy_ids})
+    order by trace.id, policy.id
+    returning id
+    """)
+  if ids.size != Set.of(wanted.trace_ids).size * Set.of(wanted.policy_ids).size {
+    fail error.new(404, "One of those traces or policies doesn't exist.")
+  }
+
+  for id in ids { replay_jobs.add(edit tx, owner, id) }
+  items = tx.all<Run>("select * from {runs_of(owner)} where id = any({ids}) order by id")
+  Accepted(Started { items })
+}
+
+fn show(caller: SignedIn<Text>, edit tx: Tx, id: Id<Runs>) -> Run {
+  error.found(tx.find<Run>(runs_of(caller.owner()), id))
+}
+
+fn delete(caller: SignedIn<Text>, edit tx: Tx, id: Id<Runs>) {
+  tx.must_change("delete from {access.runs(caller.owner())} where id = {id}")
+}
