@@ -46,3 +46,21 @@ pub Runs is row_ids.Table {
 }
 
 pub fn runs(owner: Owner) -> sql.Writable<Runs> { Runs.writable(owner) }
+
+pub type Vectors {}
+
+Vectors is tables.OfMember {
+  name = "run_vector"
+  member_column = "owner_id"
+}
+
+pub fn vectors(owner: Owner) -> sql.Writable<Vectors> { Vectors.writable(owner) }
+
+pub type Flagged {}
+
+Flagged is tables.OfMember {
+  name = "flagged_posting"
+  member_column = "owner_id"
+}
+
+pub fn flagged(owner: Owner) -> sql.Writable<Flagged> { Flagged.writable(owner) }

@@ -70,5 +70,31 @@ pub Migrations is db.Schema {
         create index run_by_policy on run (owner_id, policy_id)
         """,
     ),
+    db.step(
+      "create_run_details",
+      """
+        create table run_vector (
+          owner_id text not null,
+          run_id bigint not null,
+          vector integer not null,
+          posting_count bigint not null,
+          late_count bigint not null,
+          lost_count bigint not null,
+          worst_wait_ns bigint,
+          primary key (owner_id, run_id, vector),
+          foreign key (owner_id, run_id) references run (owner_id, id) on delete cascade);
+        create table flagged_posting (
+          owner_id text not null,
+          run_id bigint not null,
+          position bigint not null,
+          name text not null,
+          vector integer not null,
+          at_ns bigint not null,
+          problem text not null,
+          wait_ns bigint,
+          primary key (owner_id, run_id, position),
+          foreign key (owner_id, run_id) references run (owner_id, id) on delete cascade)
+        """,
+    ),
   ]
 }

@@ -13,6 +13,7 @@ import ./accounts
 import ./database
 import ./policies
 import ./replay_jobs
+import ./run_details
 import ./runs
 import ./script_keys
 import ./traces
@@ -23,6 +24,7 @@ fn add_routes(edit router: http.Router<Text>) {
   traces.add_routes(edit router)
   policies.add_routes(edit router)
   runs.add_routes(edit router)
+  run_details.add_routes(edit router)
   router.background(replay_jobs.run)
   router.health("/healthz", () => true)
 }

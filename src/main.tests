@@ -178,6 +178,62 @@ test "each trace is replayed under each policy, in the background" {
   })
 }
 
+fn expect_sample_report(client: TestClient, id: Int) {
+  expect finished(client, id).text_at("verdict") == "lost"
+
+  vectors = client.get("/runs/{id}/vectors")
+  expect List.filled_by(vectors.int_at("items.size"), index => vectors.json_at("items.{index}"))
+    == [
+      `{"vector":32,"posting_count":2,"late_count":1,"lost_count":0,"worst_wait_ns":90}`,
+      `{"vector":33,"posting_count":2,"late_count":0,"lost_count":0,"worst_wait_ns":10}`,
+      `{"vector":34,"posting_count":1,"late_count":0,"lost_count":1,"worst_wait_ns":null}`,
+    ]
+
+  flagged = client.get("/runs/{id}/flagged")
+  expect List.filled_by(flagged.int_at("items.size"), index => flagged.json_at("items.{index}"))
+    == [
+      `{"position":2,"name":"stranded","vector":32,"at_ns":20,"problem":"late","wait_ns":90}`,
+      `{"position":4,"name":"tail","vector":34,"at_ns":120,"problem":"lost","wait_ns":null}`,
+    ]
+}
+
+test "a report has each vector's worst wait, and names each late or lost posting" {
+  with_server(() => {
+    ann = sign_up("ann")
+    id = start_sample(ann).int_at("items.0.id")
+    expect_sample_report(ann, id)
+
+    next = ann.get("/runs/{id}/flagged?limit=1").text_at("next")
+    expect ann.get("/runs/{id}/flagged?after={next}").text_at("items.0.name") == "tail"
+
+    // The access test can't tell whose a list of vectors is, since it's all numbers.
+    expect sign_up("bo").get("/runs/{id}/vectors").status() == 404
+
+    expect ann.delete("/runs/{id}").status() == 204
+    expect ann.get("/runs/{id}/flagged").status() == 404
+    expect test_db.rows("select run_id from flagged_posting union select run_id from run_vector")
+      .is_empty()
+  })
+}
+
+test "a queued run doesn't look as if nothing was flagged" {
+  with_server(() => {
+    ann = sign_up("ann")
+    run = finished(ann, start_sample(ann).int_at("items.0.id"))
+
+    // This copy has no job, so it stays queued.
+    with db.Pool = db.new_pool(), db.Db = test_db.of_scene() {
+      _ = db.execute("""
+        insert into run (id, owner_id, trace_id, policy_id, latency_bound_ns)
+        select 99, owner_id, trace_id, policy_id, 0 from run where id = {run.int_at("id")}
+        """)
+    }
+
+    expect ann.get("/runs/99/flagged").status() == 409
+    expect ann.get("/runs/99/vectors").status() == 409
+  })
+}
+
 test "no run starts if a trace or a policy is missing, or is someone else's" {
   with_server(() => {
     (ann, bo) = (sign_up("ann"), sign_up("bo"))
@@ -208,14 +264,18 @@ fn set_up_engineer(name: Str) -> Customer {
   engineer = sign_up(name)
   script = script_with(add_key(engineer, password_of(name)), name)
   _ = add_key(engineer, password_of(name))
+  postings = List.filled_by(2, i => Posting { name: "{name} {i}", vector: u16(i), at_ns: 0 })
+  var lists: List<Text> = ["/keys", "/traces", "/policies"]
   for number in 0..2 {
-    trace_id = upload(engineer, name, [Posting { name, vector: 1, at_ns: 0 }]).int_at("id")
+    trace_id = upload(engineer, name, postings).int_at("id")
     policy_id = add_policy(engineer, "{name} {number}").int_at("id")
-    _ = finished(engineer, start_runs(engineer, [trace_id], [policy_id], 0).int_at("items.0.id"))
+    run_id = start_runs(engineer, [trace_id], [policy_id], 0).int_at("items.0.id")
+    _ = finished(engineer, run_id)
+    lists.append(["/runs/{run_id}/vectors", "/runs/{run_id}/flagged"])
   }
 
   _ = add_policy(engineer, "{name} unused")
-  for list in ["/keys", "/traces", "/policies"] {
+  for list in lists {
     _ = engineer.get("{list}?after={engineer.get("{list}?limit=1").text_at("next")}")
   }
 

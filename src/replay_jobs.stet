@@ -10,6 +10,7 @@ import ./access
 import ./recording { Recording }
 import ./replay { Policy, Span }
 import ./report { Report, report }
+import ./run_details
 
 data Replay { run_id: Int }
 Replay is Json { is_saved = true }
@@ -49,11 +50,15 @@ fn replay_run(owner: Owner, job: jobs.Job<Replay>) -> Report? {
 
 fn save(owner: Owner, edit tx: Tx, replay: Replay, answer: Report?) {
   found = answer else return
-  tx.execute("""
+
+  // This locks the run, unless it was deleted during the replay.
+  updated = tx.execute_one<Int>("""
     update {access.runs(owner)}
     set verdict = {found.verdict}, notification_count = {found.notification_count},
       late_count = {found.late_count}, lost_count = {found.lost_count},
       worst_wait_ns = {found.worst_wait_ns}
     where id = {replay.run_id}
+    returning id
     """)
+  if updated is some(run_id) { run_details.save(edit tx, owner, run_id, found) }
 }

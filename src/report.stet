@@ -22,6 +22,9 @@ pub data VectorReport {
   worst_wait_ns: Int? = none,
 }
 
+pub VectorReport is Json { writes_null = true }
+pub VectorReport is Row
+
 pub data Report {
   verdict: Verdict,
   notification_count: Size,
