@@ -16,6 +16,7 @@ import ./replay_jobs
 import ./run_details
 import ./runs
 import ./script_keys
+import ./search
 import ./traces
 
 fn add_routes(edit router: http.Router<Text>) {
@@ -25,6 +26,7 @@ fn add_routes(edit router: http.Router<Text>) {
   policies.add_routes(edit router)
   runs.add_routes(edit router)
   run_details.add_routes(edit router)
+  search.add_routes(edit router)
   router.background(replay_jobs.run)
   router.health("/healthz", () => true)
 }

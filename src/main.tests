@@ -5,6 +5,7 @@ import server/db { Schema }
 import server/scenarios { Reply, TestClient, anonymous }
 import server/test_db
 import ./recording { Posting }
+import ./replay { Suppressed }
 import ./scenes {
   add_key, finished, start_runs, add_policy, script_with, change_password, credentials, log_in,
   password_of, sample_postings, sign_up, upload,
@@ -258,6 +259,52 @@ test "a policy can't be deleted while a run uses it, and a trace takes its runs 
   })
 }
 
+// ## Search
+
+fn found_runs(client: TestClient, query: Str) -> List<Text> {
+  page = client.get("/runs?{query}")
+  List.filled_by(page.int_at("items.size"), index => {
+    "{page.text_at("items.{index}.device")} {page.text_at("items.{index}.policy")}"
+  })
+}
+
+test "past runs are found by device, policy or verdict, newest first" {
+  with_server(() => {
+    (ann, bo) = (sign_up("ann"), sign_up("bo"))
+    trace_ids = [upload(ann, "net").int_at("id"), upload(ann, "idle", []).int_at("id")]
+    policy_ids = Suppressed.all.map(mode => add_policy(ann, mode.name, mode).int_at("id"))
+    started = start_runs(ann, trace_ids, policy_ids, 39)
+    for index in 0..4 { _ = finished(ann, started.int_at("items.{index}.id")) }
+
+    expect found_runs(ann, "") == ["idle ignore", "idle defer", "net ignore", "net defer"]
+    expect found_runs(ann, "device=net") == ["net ignore", "net defer"]
+    expect found_runs(ann, "policy=defer") == ["idle defer", "net defer"]
+    expect found_runs(ann, "verdict=lost") == ["net ignore"]
+    expect found_runs(ann, "policy=defer&verdict=pass") == ["idle defer"]
+    expect found_runs(ann, "device=net&sort=worst_wait_ns") == ["net defer", "net ignore"]
+    expect found_runs(ann, "device=gpu").is_empty()
+
+    either = `verdict = "late" or device starts_with "id"`.percent_encode()
+    expect found_runs(ann, "filter={either}") == ["idle ignore", "idle defer", "net defer"]
+    expect found_runs(ann, "filter={either}&device=net") == ["net defer"]
+    expect found_runs(bo, "filter=true").is_empty()
+
+    next = ann.get("/runs?device=net&limit=1").text_at("next")
+    expect found_runs(ann, "device=net&after={next}") == ["net defer"]
+  })
+}
+
+test "a search that makes no sense is refused" {
+  with_server(() => {
+    ann = sign_up("ann")
+    for query in [
+      "verdict=fine", "filter=owner_id%3D1", "filter=(", "sort=recording", "device=%00",
+    ] {
+      expect ann.get("/runs?{query}").status() == 400
+    }
+  })
+}
+
 // ## Access
 
 fn set_up_engineer(name: Str) -> Customer {
@@ -265,7 +312,7 @@ fn set_up_engineer(name: Str) -> Customer {
   script = script_with(add_key(engineer, password_of(name)), name)
   _ = add_key(engineer, password_of(name))
   postings = List.filled_by(2, i => Posting { name: "{name} {i}", vector: u16(i), at_ns: 0 })
-  var lists: List<Text> = ["/keys", "/traces", "/policies"]
+  var lists: List<Text> = ["/keys", "/traces", "/policies", "/runs"]
   for number in 0..2 {
     trace_id = upload(engineer, name, postings).int_at("id")
     policy_id = add_policy(engineer, "{name} {number}").int_at("id")
@@ -275,6 +322,7 @@ fn set_up_engineer(name: Str) -> Customer {
   }
 
   _ = add_policy(engineer, "{name} unused")
+  _ = engineer.get("/runs?filter=late_count%3E0&sort=-late_count")
   for list in lists {
     _ = engineer.get("{list}?after={engineer.get("{list}?limit=1").text_at("next")}")
   }
