@@ -1,8 +1,9 @@
 // These tests run the real server beside an empty database, on a simulated network and clock.
 import keys { FakeKeys }
+import tasks
 import server/access_test { Customer }
 import server/db { Schema }
-import server/scenarios { Reply, TestClient, anonymous }
+import server/scenarios { Reply, TestClient, anonymous, becomes_true, wait }
 import server/test_db
 import ./recording { Posting }
 import ./replay { Suppressed }
@@ -256,6 +257,48 @@ test "a policy can't be deleted while a run uses it, and a trace takes its runs 
     expect ann.delete("/traces/{run.int_at("trace_id")}").status() == 204
     expect ann.get("/runs/{run.int_at("id")}").status() == 404
     expect ann.delete("/policies/{run.int_at("policy_id")}").status() == 204
+  })
+}
+
+// ## Failures and races
+
+test "whatever fails, a run that was accepted is reported once and whole" {
+  set_time_limit(5m)
+  with_server(() => {
+    ann = sign_up("ann")
+    trace_id = upload(ann, "net").int_at("id")
+    policy_id = add_policy(ann, "ignoring", :ignore).int_at("id")
+    retrying = ann.with_header("idempotency-key", "k")
+    simulate(() => {
+      _ = start_runs(retrying, [trace_id], [policy_id], 10)
+      wait(1s)
+    })
+
+    expect_sample_report(
+      ann,
+      start_runs(retrying, [trace_id], [policy_id], 10).int_at("items.0.id"),
+    )
+    expect ann.get("/runs").int_at("items.size") == 1
+  })
+}
+
+test "runs that start as their trace is deleted leave nothing behind" {
+  set_time_limit(5m)
+  with_server(() => {
+    ann = sign_up("ann")
+    trace_id = upload(ann, "net").int_at("id")
+    policy_id = add_policy(ann, "ignoring", :ignore).int_at("id")
+    expect start_runs(ann, [trace_id], [policy_id], 10).status() == 202
+
+    statuses = simulate(only: [], () => tasks.map_index(2, index => {
+      if index == 0 { return ann.delete("/traces/{trace_id}").status() }
+      start_runs(ann, [trace_id], [policy_id], 10).status()
+    }))
+
+    // The runs either came first, or found no trace.
+    expect statuses is [204, 202 | 404]
+    expect becomes_true(10s, () => test_db.rows("select id from st_jobs").is_empty())
+    expect test_db.rows("select id from run union select run_id from flagged_posting").is_empty()
   })
 }
 
