@@ -2,8 +2,25 @@
 // the library adds the owner's condition, so a handler can't forget it.
 import sql
 import server/auth { Owner }
+import server/db { Tx }
+import server/http { SignedIn }
 import server/row_ids
 import server/tables
+import server/verbs
+
+// An engineer who is changing their traces, policies or runs. Those changes take turns, so what
+// one has checked, such as a quota or that a trace exists, is still true when it commits.
+pub check Writer { pub readonly owner: Owner }
+
+data NoInputs {}
+
+pub Writer is verbs.Caller<Text> {
+  checks = []
+  fn admit(take by: SignedIn<Text>, _given: NoInputs, edit tx: Tx) -> Writer {
+    tx.lock(by.owner())
+    Writer { owner: by.owner() }
+  }
+}
 
 pub type Traces {}
 

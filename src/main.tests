@@ -1,5 +1,6 @@
 // These tests run the real server beside an empty database, on a simulated network and clock.
 import keys { FakeKeys }
+import sql
 import tasks
 import server/access_test { Customer }
 import server/db { Schema }
@@ -18,6 +19,11 @@ with scenarios
 with Keys, KeyChecks = FakeKeys.with_keys([("DATABASE_URL", "".bytes)])
 
 fn with_server(scene: fn()) { test_db.run(main, database.Migrations.steps, scene) }
+
+// Changes the scene's database behind the server's back.
+fn execute(statement: sql.Statement) {
+  with db.Pool = db.new_pool(), db.Db = test_db.of_scene() { _ = db.execute(statement) }
+}
 
 // ## Accounts
 
@@ -224,12 +230,10 @@ test "a queued run doesn't look as if nothing was flagged" {
     run = finished(ann, start_sample(ann).int_at("items.0.id"))
 
     // This copy has no job, so it stays queued.
-    with db.Pool = db.new_pool(), db.Db = test_db.of_scene() {
-      _ = db.execute("""
-        insert into run (id, owner_id, trace_id, policy_id, latency_bound_ns)
-        select 99, owner_id, trace_id, policy_id, 0 from run where id = {run.int_at("id")}
-        """)
-    }
+    execute("""
+      insert into run (id, owner_id, trace_id, policy_id, latency_bound_ns)
+      select 99, owner_id, trace_id, policy_id, 0 from run where id = {run.int_at("id")}
+      """)
 
     expect ann.get("/runs/99/flagged").status() == 409
     expect ann.get("/runs/99/vectors").status() == 409
@@ -345,6 +349,46 @@ test "a search that makes no sense is refused" {
     ] {
       expect ann.get("/runs?{query}").status() == 400
     }
+  })
+}
+
+// ## Quotas
+
+test "of two uploads at once, only one gets the last of the room" {
+  with_server(() => {
+    ann = sign_up("ann")
+    full = upload(ann, "net").int_at("id")
+    execute("update trace set posting_count = 20000000 - 5")
+    statuses = simulate(only: [], () => tasks.map_index(2, _ => upload(ann, "net").status()))
+    expect statuses.sorted() == [201, 409]
+    expect upload(sign_up("bo"), "net").status() == 201
+
+    expect ann.delete("/traces/{full}").status() == 204
+    expect upload(ann, "net").status() == 201
+  })
+}
+
+test "runs that would pass the quota are all refused" {
+  with_server(() => {
+    ann = sign_up("ann")
+    trace_id = upload(ann, "net").int_at("id")
+    policy_ids = ["a", "b", "c"].map(name => add_policy(ann, name).int_at("id"))
+    execute("update trace set posting_count = 25000000")
+    expect start_runs(ann, [trace_id], policy_ids, 10).status() == 409
+    expect ann.get("/runs").int_at("items.size") == 0
+    expect start_runs(ann, [trace_id], policy_ids[..2], 10).status() == 202
+  })
+}
+
+test "an engineer can have a thousand policies" {
+  with_server(() => {
+    ann = sign_up("ann")
+    execute("""
+      insert into policy (owner_id, name, window_ns, suppress_ns, while_suppressed)
+      select id, n::text, 0, 0, 'defer' from st_member, generate_series(1, 999) as n
+      """)
+    expect add_policy(ann, "last").status() == 201
+    expect add_policy(ann, "one more").status() == 409
   })
 }
 

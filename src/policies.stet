@@ -8,7 +8,8 @@ import server/http { Created, SignedIn }
 import server/owned
 import server/row_ids { Id }
 import server/verbs { Verbs }
-import ./access { Policies }
+import ./access { Policies, Writer }
+import ./quotas
 import ./recording { Name }
 import ./replay { Span, Suppressed }
 
@@ -34,12 +35,13 @@ data SavedPolicy is Json, Row {
   while_suppressed: Suppressed,
 }
 
-fn add(caller: SignedIn<Text>, edit tx: Tx, new: NewPolicy) -> Created<SavedPolicy> {
+fn add(writer: Writer, edit tx: Tx, new: NewPolicy) -> Created<SavedPolicy> {
   added = tx.execute_one<SavedPolicy>("""
-    insert into {access.policies(caller.owner())} (name, window_ns, suppress_ns, while_suppressed)
+    insert into {access.policies(writer.owner)} (name, window_ns, suppress_ns, while_suppressed)
     values ({new.name}, {new.window_ns}, {new.suppress_ns}, {new.while_suppressed})
     on conflict (owner_id, name) do nothing returning *
     """)
+  quotas.check(edit tx, writer, :policies)
   Created(added else fail error.conflict("You have a policy of that name.", code: "name_taken"))
 }
 
@@ -52,6 +54,6 @@ fn show(caller: SignedIn<Text>, edit tx: Tx, id: Id<Policies>) -> SavedPolicy {
 }
 
 // The foreign key refuses this with 409 while a run uses the policy.
-fn delete(caller: SignedIn<Text>, edit tx: Tx, id: Id<Policies>) {
-  tx.must_change("delete from {access.policies(caller.owner())} where id = {id}")
+fn delete(writer: Writer, edit tx: Tx, id: Id<Policies>) {
+  tx.must_change("delete from {access.policies(writer.owner)} where id = {id}")
 }

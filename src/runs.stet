@@ -7,7 +7,8 @@ import server/db { Tx }
 import server/http { Accepted, SignedIn }
 import server/row_ids { Id }
 import server/verbs { Verbs }
-import ./access { Policies, Runs, Traces }
+import ./access { Policies, Runs, Traces, Writer }
+import ./quotas
 import ./replay { Span, Suppressed }
 import ./replay_jobs
 import ./report { Verdict }
@@ -68,8 +69,8 @@ data Comparison is Json { trace_ids: TraceIds, policy_ids: PolicyIds, latency_bo
 data Started is Json { items: List<Run> }
 
 // Queues a run of each trace under each policy. An id that's listed twice counts once.
-fn start(caller: SignedIn<Text>, edit tx: Tx, wanted: Comparison) -> Accepted<Started> {
-  owner = caller.owner()
+fn start(writer: Writer, edit tx: Tx, wanted: Comparison) -> Accepted<Started> {
+  owner = writer.owner
   ids = tx.execute_all<Int>("""
     insert into {access.runs(owner)} (trace_id, policy_id, latency_bound_ns)
     select trace.id, policy.id, {wanted.latency_bound_ns}
@@ -82,6 +83,7 @@ fn start(caller: SignedIn<Text>, edit tx: Tx, wanted: Comparison) -> Accepted<St
     fail error.new(404, "One of those traces or policies doesn't exist.")
   }
 
+  quotas.check(edit tx, writer, :runs)
   for id in ids { replay_jobs.add(edit tx, owner, id) }
   items = tx.all<Run>("select * from {runs_of(owner)} where id = any({ids}) order by id")
   Accepted(Started { items })
@@ -91,6 +93,6 @@ fn show(caller: SignedIn<Text>, edit tx: Tx, id: Id<Runs>) -> Run {
   error.found(tx.find<Run>(runs_of(caller.owner()), id))
 }
 
-fn delete(caller: SignedIn<Text>, edit tx: Tx, id: Id<Runs>) {
-  tx.must_change("delete from {access.runs(caller.owner())} where id = {id}")
+fn delete(writer: Writer, edit tx: Tx, id: Id<Runs>) {
+  tx.must_change("delete from {access.runs(writer.owner)} where id = {id}")
 }

@@ -8,7 +8,8 @@ import server/owned
 import server/row
 import server/row_ids { Id }
 import server/verbs { Verbs }
-import ./access { Traces }
+import ./access { Traces, Writer }
+import ./quotas
 import ./recording { Name, Posting, Recording }
 import ./script_keys
 
@@ -41,7 +42,7 @@ data Trace is Json, Row {
   created_at: Moment,
 }
 
-fn upload(caller: SignedIn<Text>, edit tx: Tx, new: Upload) -> Created<Trace> {
+fn upload(writer: Writer, edit tx: Tx, new: Upload) -> Created<Trace> {
   if recording.find_repeated_name(new.postings) is some(index) {
     fail error.bad_request(
       "postings[{index}] has the name of an earlier one",
@@ -50,11 +51,13 @@ fn upload(caller: SignedIn<Text>, edit tx: Tx, new: Upload) -> Created<Trace> {
   }
 
   recorded = json.AsText(Recording(new.postings))
-  Created(row.required(tx.execute_one<Trace>("""
-    insert into {access.traces(caller.owner())} (name, device, posting_count, recording)
+  added = row.required(tx.execute_one<Trace>("""
+    insert into {access.traces(writer.owner)} (name, device, posting_count, recording)
     values ({new.name}, {new.device}, {new.postings.size}, {recorded})
     returning id, name, device, posting_count, created_at
-    """)))
+    """))
+  quotas.check(edit tx, writer, :traces)
+  Created(added)
 }
 
 fn list(caller: SignedIn<Text>, paging: owned.Wanted<100>) -> Page<Trace> {
@@ -66,6 +69,6 @@ fn show(caller: SignedIn<Text>, edit tx: Tx, id: Id<Traces>) -> Trace {
 }
 
 // The trace's runs go with it.
-fn delete(caller: SignedIn<Text>, edit tx: Tx, id: Id<Traces>) {
-  tx.must_change("delete from {access.traces(caller.owner())} where id = {id}")
+fn delete(writer: Writer, edit tx: Tx, id: Id<Traces>) {
+  tx.must_change("delete from {access.traces(writer.owner)} where id = {id}")
 }
