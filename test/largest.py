@@ -1,0 +1,114 @@
+#!/usr/bin/env python3
+# Sends the largest trace and the largest comparison through the built server, and checks the
+# reports against numbers that are worked out here.
+import json
+import os
+import subprocess
+import time
+import urllib.error
+import urllib.request
+
+MAX_POSTINGS = 200_000
+ORIGIN_NS = 1_800_000_000_000_000_000
+PASSWORD = "a password for this test"
+
+
+def call(method, path, token=None, body=None, status=200):
+    headers = {"content-type": "application/json"}
+    if token:
+        headers["authorization"] = f"Bearer {token}"
+    data = None if body is None else json.dumps(body).encode()
+    request = urllib.request.Request(os.environ["URL"] + path, data, headers, method=method)
+    try:
+        reply = urllib.request.urlopen(request, timeout=120)
+    except urllib.error.HTTPError as refusal:
+        reply = refusal
+    text = reply.read()
+    assert reply.status == status, (method, path, reply.status, text[:300])
+    return json.loads(text) if text.startswith(b"{") else None
+
+
+def all_items(path, token):
+    page = call("GET", path, token)
+    items = page["items"]
+    while page.get("next"):
+        page = call("GET", f"{path}?after={page['next']}", token)
+        items += page["items"]
+    return items
+
+
+def wait_until(condition, seconds):
+    deadline = time.monotonic() + seconds
+    while not condition():
+        assert time.monotonic() < deadline, "timed out"
+        time.sleep(0.1)
+
+
+def is_up():
+    try:
+        call("GET", "/healthz")
+        return True
+    except OSError:
+        return False
+
+
+def compare(token, trace_ids, policy_ids, bound_ns):
+    body = {"trace_ids": trace_ids, "policy_ids": policy_ids, "latency_bound_ns": bound_ns}
+    started = call("POST", "/runs", token, body, 202)["items"]
+    wait_until(lambda: not call("GET", "/runs?filter=status='queued'", token)["items"], 240)
+    return started
+
+
+def add_policy(token, name, window_ns):
+    return call("POST", "/policies", token, {"name": name, "window_ns": window_ns}, 201)["id"]
+
+
+def largest_trace(token):
+    key = call("POST", "/keys", token, {"label": "nightly", "password": PASSWORD}, 201)["key"]
+    postings = [
+        {"name": f"{n:0100}", "vector": n % 65_536, "at_ns": ORIGIN_NS + 10 * n}
+        for n in range(MAX_POSTINGS + 1)
+    ]
+    call("POST", "/traces", key, {"name": "big", "device": "net", "postings": postings}, 400)
+    postings.pop()
+    upload = {"name": "big", "device": "net", "postings": postings[::-1]}
+    trace_id = call("POST", "/traces", key, upload, 201)["id"]
+
+    # Each window takes in ten postings, which wait 95, 85, … 5, so every one of them is late.
+    [run] = compare(token, [trace_id], [add_policy(token, "tens", 95)], 4)
+    path = f"/runs/{run['id']}"
+    run = call("GET", path, token)
+    assert (run["verdict"], run["worst_wait_ns"]) == ("late", 95), run
+    assert (run["notification_count"], run["late_count"]) == (20_000, MAX_POSTINGS), run
+
+    waits = [95 - 10 * (n % 10) for n in range(MAX_POSTINGS)]
+    flagged = [(one["name"], one["wait_ns"]) for one in all_items(f"{path}/flagged", token)]
+    assert flagged == [(posting["name"], wait) for posting, wait in zip(postings, waits)]
+    vectors = [(one["vector"], one["worst_wait_ns"]) for one in all_items(f"{path}/vectors", token)]
+    assert vectors == [(vector, max(waits[vector::65_536])) for vector in range(65_536)]
+    call("DELETE", f"/traces/{trace_id}", token, status=204)
+
+
+def largest_comparison(token):
+    upload = {"name": "one", "device": "block", "postings": [{"name": "a", "vector": 1, "at_ns": 0}]}
+    trace_ids = [call("POST", "/traces", token, upload, 201)["id"] for _ in range(50)]
+    policy_ids = [add_policy(token, f"window {n}", n) for n in range(20)]
+    assert len(compare(token, trace_ids, policy_ids, 9)) == 1_000
+
+    runs = all_items("/runs", token)
+    assert len({(run["trace_id"], run["policy_id"]) for run in runs}) == len(runs) == 1_000
+    assert all(run["verdict"] == ("late" if run["window_ns"] > 9 else "pass") for run in runs)
+
+
+with open("server.log", "w") as log:
+    server = subprocess.Popen([os.environ["PROGRAM"]], stderr=log)
+try:
+    wait_until(is_up, 60)
+    session = call("POST", "/signup", body={"name": "ann", "password": PASSWORD})["token"]
+    for scene in [largest_trace, largest_comparison]:
+        began = time.monotonic()
+        scene(session)
+        print(f"{scene.__name__}: {time.monotonic() - began:.1f} s")
+finally:
+    server.terminate()
+    server.wait(60)
