@@ -39,6 +39,10 @@ pub fn report(recorded: Recording, policy: Policy, bound_ns: Span) -> Report {
   spec all = recorded.postings
   spec replayed = replay(recorded, policy)
 
+  // A job is tried until it works, so a report that crashed or hung would leave its run queued.
+  claim never panics
+  claim terminates
+
   // Every posting that waited longer than the bound is flagged, with its name and its wait.
   claim every sent in replayed.notifications {
     every index in sent.first..sent.end {
@@ -88,6 +92,8 @@ pub fn report(recorded: Recording, policy: Policy, bound_ns: Span) -> Report {
 
   claim (result.verdict is :pass) == result.flagged.is_empty()
   claim (result.verdict is :lost) == result.flagged.any(one => one.wait_ns is none)
+  claim result.lost_count == result.flagged.count(one => one.wait_ns is none)
+  claim result.late_count == result.flagged.size - result.lost_count
   claim result.notification_count == replayed.notifications.size <= all.size
 
   outcome = replay(recorded, policy)
@@ -174,6 +180,10 @@ fn by_vector(postings: [Posting], waits: [Int?], bound_ns: Span) -> List<VectorR
   var lines = Map<Vector, VectorReport>()
   for index, wait_ns in waits {
     invariant every vector, line in lines { line.vector == vector }
+    invariant every _, line in lines {
+      max(line.posting_count, max(line.late_count, line.lost_count)) <= index
+    }
+
     invariant every done in 0..index {
       if waits[done] is some(wait) {
         lines.get(postings[done].vector) is some(line) and line.covers(wait)

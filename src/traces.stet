@@ -27,7 +27,9 @@ pub fn add_routes(edit router: http.Router<Text>) {
   router.with(uploading, group => group.change("POST /traces", upload))
   router.read("GET /traces", list)
   router.query("GET /traces/:id", show)
-  router.change("DELETE /traces/:id", delete)
+
+  // A trace's runs may have tens of millions of flagged postings, which take minutes to delete.
+  router.with(http.Options { time_limit: 10m }, group => group.change("DELETE /traces/:id", delete))
 }
 
 type Postings = List<Posting> where it.size <= max_postings
