@@ -14,3 +14,20 @@
 4. The number of notifications never exceeds the number of postings.
 5. A run that was accepted gets its report, once and whole, even if the server crashes.
 6. Nobody sees or changes another engineer's traces, policies, runs or keys, and a build script's key can only upload.
+
+## Other rules
+- A posting at the very instant of a notification goes with it. One at the instant that a suppression ends isn't suppressed.
+- Postings may be uploaded in any order, and are replayed by time, with ties in the order given. A flagged posting's `position` counts from 0 in that replayed order.
+- Two postings of one vector stay two postings, each with its own wait, even if one notification carries both.
+- A lost posting has no wait, so it isn't counted as late or in a worst wait. A worst wait is null if nothing was delivered.
+- A window that's still open at the end of a trace runs out and sends its notification.
+- An empty trace is accepted, and passes.
+- Traces and policies can't be edited. An engineer's policies have different names, but their traces needn't.
+- Deleting a trace deletes its runs. Deleting a policy gets 409 while a run uses it.
+- `POST /runs` queues all of its runs or none. An id that's listed twice counts once.
+- A queued run has a null verdict, and its vectors and flagged postings get 409, not an empty list.
+- Traces, policies and runs are listed newest first. `device` and `policy` in a search match exactly, case included.
+- Another engineer's trace, policy or run gets 404. A key gets 401 on any signed-in route but the upload.
+- A name is 1 to 100 bytes, with no NUL. A vector is 0 to 65,535, `at_ns` is 0 to 4 × 10^18, and a window, a suppression or a bound is at most a day.
+- A trace has at most 200,000 postings, in a body of at most 40 MiB. One request compares at most 50 traces under 20 policies.
+- An engineer may keep 10,000 traces with 20 million postings in all, 1,000 policies, and 100,000 runs whose traces add up to 50 million postings. Past that, an addition gets 409.

@@ -1,3 +1,77 @@
 # Interrupt Posting Coalescer
 
-An HTTP service on Postgres that replays traces of a virtual device's interrupts under coalescing and suppression policies, and reports any posting that was late or lost.
+An HTTP service on Postgres for engineers who tune paravirtual devices. Upload traces of the interrupts that a device posted, and choose coalescing and suppression policies to compare. The service replays each trace under each policy in the background. It reports the worst wait per vector, how many notifications were sent, and each posting that was late or lost.
+
+## Running it
+It needs Postgres 14 or later.
+
+    stet build
+    kit/bin/with-database tmp/main    # serves http://127.0.0.1:8080, on a development database
+
+In production, build it with `stet release`, and set `DATABASE_URL`, `HOST`, `PORT` and `HOSTS` (the names that it answers to). It creates its own tables, and several copies can share one database.
+
+    url=http://127.0.0.1:8080
+    token=$(curl -s $url/signup --json '{"name": "ann", "password": "correct horse 42"}' | jq -r .token)
+    api() { path=$1; shift; curl -s "$url$path" -H "Authorization: Bearer $token" "$@"; echo; }
+
+    api /traces --json '{"name": "boot", "device": "virtio-net", "postings": [
+      {"name": "rx-1", "vector": 33, "at_ns": 0},
+      {"name": "rx-2", "vector": 33, "at_ns": 20000},
+      {"name": "tx-1", "vector": 34, "at_ns": 100000},
+      {"name": "tx-2", "vector": 34, "at_ns": 120000}]}'
+    api /policies --json '{"name": "short", "window_ns": 10000}'
+    api /policies --json '{"name": "masked", "window_ns": 10000, "suppress_ns": 50000, "while_suppressed": "ignore"}'
+    api /runs --json '{"trace_ids": [1], "policy_ids": [1, 2], "latency_bound_ns": 25000}'
+    sleep 1
+    api '/runs?device=virtio-net&verdict=lost'    # "short" passed, and "masked" didn't
+    api /runs/2/vectors                           # the worst waits are 90000 and 10000
+    api /runs/2/flagged                           # rx-2 was late, and tx-2 was lost
+
+## How a trace is replayed
+Times are whole nanoseconds. All vectors share one notification, which carries every posting that's pending when it's sent.
+
+- A posting raises a notification, unless one is raised already. It's sent `window_ns` later.
+- Each notification suppresses others for `suppress_ns` (0 by default). `while_suppressed` says what a posting does in that time:
+  - `defer` (the default): it still raises a notification, which is sent once both its window and the suppression are over.
+  - `ignore`: it raises none, and stays pending until a later posting does. If none does, it's **lost**.
+- A posting is **late** if it waits longer than the run's `latency_bound_ns`.
+- A run's verdict is `lost` if any posting was lost, else `late` if any was late, else `pass`.
+
+## Routes
+Bodies are JSON. Send a session's `token`, or a script's `key`, as a bearer token.
+
+| Route | Body, or what it does |
+|-|-|
+| `POST /signup`, `POST /login` | `name`, `password`. Replies with a `token` |
+| `POST /password` | `password`, `new_password`. Ends all sessions and keys, and replies with a new `token` |
+| `POST /logout` | Ends the session |
+| `POST /keys` | `label`, `password`. Replies, once, with a `key` that can only `POST /traces` |
+| `POST /traces` | `name`, `device`, and `postings`, each with a unique `name`, a `vector` and `at_ns` |
+| `POST /policies` | `name`, `window_ns`, and optionally `suppress_ns` and `while_suppressed` |
+| `POST /runs` | `trace_ids`, `policy_ids`, `latency_bound_ns`. Queues a run for each pair |
+| `GET /runs/:id` | Its `status` (`queued` or `done`), verdict and totals |
+| `GET /runs/:id/vectors` | Each vector's worst wait and counts |
+| `GET /runs/:id/flagged` | Each late or lost posting, by name |
+| `GET /runs` | Searches by `device`, `policy` and `verdict`, or by any of a run's fields, as in `filter=verdict != "pass" and worst_wait_ns > 5000` (URL-encoded) and `sort=-worst_wait_ns` |
+| `GET /traces`, `/policies`, `/keys` | Lists them |
+| `GET /traces/:id`, `/policies/:id` | Shows one |
+| `DELETE /traces/:id`, `/policies/:id`, `/runs/:id`, `/keys/:id` | Deletes one |
+| `GET /healthz` | Says whether it's ready |
+
+A list replies with `items`, and with `next` if there are more, which you pass back as `after`. A script that retries an upload can send an `Idempotency-Key` header, so that it's saved once. NOTES.md has the limits.
+
+## What's proved, and what's tested
+**Proved** of the replay and its report, for every trace, policy and bound:
+- Every posting is delivered in exactly one notification, or else it's reported as lost, and never both.
+- No notification carries a posting before it was posted, or is sent while the one before suppresses it.
+- There are never more notifications than postings.
+- Every posting that waits longer than the bound is flagged with its name and its wait, and only late or lost postings are flagged. A run passes exactly when nothing is flagged.
+- A vector's worst wait is the longest that one of its delivered postings waited.
+- A `defer` policy loses nothing, and no posting waits longer than the larger of its window and its suppression.
+- Working out a report always ends, and can't crash short of running out of memory.
+
+**Only tested:**
+- The exact time of each notification, and so which postings an `ignore` policy loses. These are compared with a model that steps a nanosecond at a time.
+- Each vector's counts, and a run's overall worst wait.
+- Everything around the replay: reading uploads, saving and showing reports, search, quotas, sign-in, and keeping engineers apart.
+- That an accepted run is reported once and whole, through simulated crashes and lost replies.
