@@ -90,6 +90,13 @@ pub fn report(recorded: Recording, policy: Policy, bound_ns: Span) -> Report {
     }
   }
 
+  // A vector has only one worst wait.
+  claim every line in result.vectors {
+    every other in result.vectors {
+      if other.vector == line.vector { other == line }
+    }
+  }
+
   claim (result.verdict is :pass) == result.flagged.is_empty()
   claim (result.verdict is :lost) == result.flagged.any(one => one.wait_ns is none)
   claim result.lost_count == result.flagged.count(one => one.wait_ns is none)
@@ -174,6 +181,12 @@ fn by_vector(postings: [Posting], waits: [Int?], bound_ns: Span) -> List<VectorR
   claim every line in result {
     line.worst_wait_ns is none or any index in 0..waits.size {
       postings[index].vector == line.vector and waits[index] == line.worst_wait_ns
+    }
+  }
+
+  claim every line in result {
+    every other in result {
+      if other.vector == line.vector { other == line }
     }
   }
 
