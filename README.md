@@ -64,6 +64,8 @@ A list replies with `items`, and with `next` if there are more, which you pass b
 **Proved** of the replay and its report, for every trace, policy and bound:
 - Every posting is delivered in exactly one notification, or else it's reported as lost, and never both.
 - No notification carries a posting before it was posted, or is sent while the one before suppresses it.
+- Each notification is sent at just the time that "How a trace is replayed" gives, and carries all that's pending. So it's never sent before its oldest posting has waited a whole window, and a posting that comes while nothing is suppressed is delivered within one.
+- A posting is only lost under `ignore`, and only if it came in the suppression after the last notification.
 - There are never more notifications than postings.
 - Every posting that waits longer than the bound is flagged with its name and its wait, and only late or lost postings are flagged. A run passes exactly when nothing is flagged.
 - A vector's worst wait is the longest that one of its delivered postings waited.
@@ -71,7 +73,6 @@ A list replies with `items`, and with `next` if there are more, which you pass b
 - Working out a report always ends, and can't crash short of running out of memory.
 
 **Only tested:**
-- The exact time of each notification, and so which postings an `ignore` policy loses. These are compared with a model that steps a nanosecond at a time.
 - Each vector's counts, and a run's overall worst wait.
 - Everything around the replay: reading uploads, saving and showing reports, search, quotas, sign-in, and keeping engineers apart.
 - That an accepted run is reported once and whole, through simulated crashes and lost replies.
