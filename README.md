@@ -67,12 +67,12 @@ A list replies with `items`, and with `next` if there are more, which you pass b
 - Each notification is sent at just the time that "How a trace is replayed" gives, and carries all that's pending. So it's never sent before its oldest posting has waited a whole window, and a posting that comes while nothing is suppressed is delivered within one.
 - A posting is only lost under `ignore`, and only if it came in the suppression after the last notification.
 - There are never more notifications than postings.
-- Every posting that waits longer than the bound is flagged with its name and its wait, and only late or lost postings are flagged. A run passes exactly when nothing is flagged.
-- A vector's worst wait is the longest that one of its delivered postings waited.
+- Every posting that waits longer than the bound is flagged with its name and its wait, and only late or lost postings are flagged. Each is flagged and counted once, in order. A run passes exactly when nothing is flagged.
+- A run's worst wait is the longest that one of its delivered postings waited, and so is a vector's.
 - A `defer` policy loses nothing, and no posting waits longer than the larger of its window and its suppression.
 - Working out a report always ends, and can't crash short of running out of memory.
 
 **Only tested:**
-- Each vector's counts, and a run's overall worst wait.
+- Each vector's counts.
 - Everything around the replay: reading uploads, saving and showing reports, search, quotas, sign-in, and keeping engineers apart.
 - That an accepted run is reported once and whole, through simulated crashes and lost replies.

@@ -48,7 +48,9 @@ pub fn report(recorded: Recording, policy: Policy, bound_ns: Span) -> Report {
     every index in sent.first..sent.end {
       if sent.at_ns - all[index].at_ns > bound_ns {
         any one in result.flagged {
-          one.posting == all[index] and one.wait_ns == sent.at_ns - all[index].at_ns
+          one.position == index
+            and one.posting == all[index]
+            and one.wait_ns == sent.at_ns - all[index].at_ns
         }
       }
     }
@@ -57,7 +59,9 @@ pub fn report(recorded: Recording, policy: Policy, bound_ns: Span) -> Report {
   // Every posting that no notification carried is flagged as lost.
   claim every index in 0..all.size {
     if not replayed.notifications.any(sent => sent.carries(index)) {
-      any one in result.flagged { one.posting == all[index] and one.wait_ns is none }
+      any one in result.flagged {
+        one.position == index and one.posting == all[index] and one.wait_ns is none
+      }
     }
   }
 
@@ -70,6 +74,31 @@ pub fn report(recorded: Recording, policy: Policy, bound_ns: Span) -> Report {
       none => every sent in replayed.notifications { not sent.carries(one.position) }
     }
   }
+
+  // They're in the order that they were posted, so none is flagged twice.
+  claim every later in 0..result.flagged.size {
+    every earlier in 0..later {
+      result.flagged[earlier].position < result.flagged[later].position
+    }
+  }
+
+  // No posting waited longer than the run's worst wait, and one of them waited just that long.
+  claim every sent in replayed.notifications {
+    every index in sent.first..sent.end {
+      result.worst_wait_ns is some(worst) and sent.at_ns - all[index].at_ns <= worst
+    }
+  }
+
+  claim if result.worst_wait_ns is some(worst) {
+    any sent in replayed.notifications {
+      any index in sent.first..sent.end { worst == sent.at_ns - all[index].at_ns }
+    }
+  }
+
+  // A run never passes while a posting is undelivered, or waits longer than the bound.
+  claim (result.verdict is :pass)
+    == (result.lost_count == 0 and (result.worst_wait_ns else 0) <= bound_ns)
+  claim result.lost_count == all.size - replayed.lost_from
 
   // No posting waited longer than its vector's worst wait, and one of them waited just that long.
   claim every sent in replayed.notifications {
@@ -105,6 +134,9 @@ pub fn report(recorded: Recording, policy: Policy, bound_ns: Span) -> Report {
 
   outcome = replay(recorded, policy)
   waits = waits_in(recorded.postings, outcome)
+  prove every index, wait in waits { (wait is none) == (index >= outcome.lost_from) }
+  prove waits[..outcome.lost_from].count(wait => wait is none) == 0
+  prove waits[outcome.lost_from..].count(wait => wait is none) == all.size - outcome.lost_from
   flagged = flag(recorded.postings, waits, bound_ns)
   lost_count = flagged.count(one => one.wait_ns is none)
   late_count = flagged.size - lost_count
@@ -159,6 +191,12 @@ fn flag(postings: [Posting], waits: [Int?], bound_ns: Span) -> List<Flagged> {
   claim every position, wait_ns in waits {
     is_on_time(wait_ns, bound_ns) or any one in result { one.position == position }
   }
+
+  claim every later in 0..result.size {
+    every earlier in 0..later { result[earlier].position < result[later].position }
+  }
+
+  claim result.count(one => one.wait_ns is none) == waits.count(wait => wait is none)
 
   var flagged = List<Flagged>()
   for position, wait_ns in waits {
