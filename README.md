@@ -69,10 +69,10 @@ A list replies with `items`, and with `next` if there are more, which you pass b
 - There are never more notifications than postings.
 - Every posting that waits longer than the bound is flagged with its name and its wait, and only late or lost postings are flagged. Each is flagged and counted once, in order. A run passes exactly when nothing is flagged.
 - A run's worst wait is the longest that one of its delivered postings waited, and so is a vector's.
+- Each vector that was posted has one line, which counts its postings, and those that were late and lost. The lines add up to the run's totals.
 - A `defer` policy loses nothing, and no posting waits longer than the larger of its window and its suppression.
 - Working out a report always ends, and can't crash short of running out of memory.
 
 **Only tested:**
-- Each vector's counts.
 - Everything around the replay: reading uploads, saving and showing reports, search, quotas, sign-in, and keeping engineers apart.
 - That an accepted run is reported once and whole, through simulated crashes and lost replies.

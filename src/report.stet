@@ -126,6 +126,28 @@ pub fn report(recorded: Recording, policy: Policy, bound_ns: Span) -> Report {
     }
   }
 
+  // Each vector that was posted has one line, lowest first, which counts just its own postings.
+  claim every posting in all {
+    any line in result.vectors { line.vector == posting.vector }
+  }
+
+  claim every later in 0..result.vectors.size {
+    every earlier in 0..later {
+      result.vectors[earlier].vector < result.vectors[later].vector
+    }
+  }
+
+  claim every line in result.vectors {
+    line.posting_count == all.count(posting => posting.vector == line.vector) > 0
+      and line.late_count == late_among(result.flagged, line.vector)
+      and line.lost_count == lost_among(result.flagged, line.vector)
+  }
+
+  // The lines add up to the run's totals.
+  claim result.vectors.sum(line => line.posting_count) == all.size
+  claim result.vectors.sum(line => line.late_count) == result.late_count
+  claim result.vectors.sum(line => line.lost_count) == result.lost_count
+
   claim (result.verdict is :pass) == result.flagged.is_empty()
   claim (result.verdict is :lost) == result.flagged.any(one => one.wait_ns is none)
   claim result.lost_count == result.flagged.count(one => one.wait_ns is none)
@@ -153,6 +175,38 @@ pub fn report(recorded: Recording, policy: Policy, bound_ns: Span) -> Report {
 
 pub spec fn VectorReport.covers(self, wait_ns: Int) -> Bool {
   @worst_wait_ns is some(worst) and wait_ns <= worst
+}
+
+pub spec fn late_among(flagged: [Flagged], vector: Vector) -> Int {
+  flagged.count(one => one.posting.vector == vector and one.wait_ns is not none)
+}
+
+pub spec fn lost_among(flagged: [Flagged], vector: Vector) -> Int {
+  flagged.count(one => one.posting.vector == vector and one.wait_ns is none)
+}
+
+// These count a vector's late and lost postings among the first `end`, by their waits.
+spec fn late_before(
+  end: Int,
+  postings: [Posting],
+  waits: [Int?],
+  bound_ns: Int,
+  vector: Vector,
+) -> Int {
+  range_list(0, end).count(index => {
+    postings.get(index) is some(posting)
+      and posting.vector == vector
+      and waits.get(index) is some(some(wait))
+      and wait > bound_ns
+  })
+}
+
+spec fn lost_before(end: Int, postings: [Posting], waits: [Int?], vector: Vector) -> Int {
+  range_list(0, end).count(index => {
+    postings.get(index) is some(posting)
+      and posting.vector == vector
+      and waits.get(index) is some(none)
+  })
 }
 
 // Returns how long each posting waited, or none for one that no notification carried.
@@ -197,9 +251,20 @@ fn flag(postings: [Posting], waits: [Int?], bound_ns: Span) -> List<Flagged> {
   }
 
   claim result.count(one => one.wait_ns is none) == waits.count(wait => wait is none)
+  claim result.size
+    == waits.count(wait => wait is none) + waits.count(wait => wait is some(ns) and ns > bound_ns)
+  claim every vector: Vector {
+    late_among(result, vector) == late_before(waits.size, postings, waits, bound_ns, vector)
+      and lost_among(result, vector) == lost_before(waits.size, postings, waits, vector)
+  }
 
   var flagged = List<Flagged>()
   for position, wait_ns in waits {
+    invariant every vector: Vector {
+      late_among(flagged, vector) == late_before(position, postings, waits, bound_ns, vector)
+        and lost_among(flagged, vector) == lost_before(position, postings, waits, vector)
+    }
+
     if is_on_time(wait_ns, bound_ns) { continue }
     flagged.push(Flagged { position, posting: postings[position], wait_ns })
   }
@@ -228,8 +293,41 @@ fn by_vector(postings: [Posting], waits: [Int?], bound_ns: Span) -> List<VectorR
     }
   }
 
+  claim every posting in postings {
+    any line in result { line.vector == posting.vector }
+  }
+
+  claim every later in 0..result.size {
+    every earlier in 0..later { result[earlier].vector < result[later].vector }
+  }
+
+  claim every line in result {
+    line.posting_count == postings.count(posting => posting.vector == line.vector) > 0
+      and line.late_count == late_before(waits.size, postings, waits, bound_ns, line.vector)
+      and line.lost_count == lost_before(waits.size, postings, waits, line.vector)
+  }
+
+  claim result.sum(line => line.posting_count) == postings.size
+  claim result.sum(line => line.late_count)
+    == waits.count(wait => wait is some(ns) and ns > bound_ns)
+  claim result.sum(line => line.lost_count) == waits.count(wait => wait is none)
+
   var lines = Map<Vector, VectorReport>()
   for index, wait_ns in waits {
+    invariant every done in 0..index { lines.has(postings[done].vector) }
+    invariant every _, line in lines { line.posting_count > 0 }
+    invariant every vector: Vector {
+      line = lines.get(vector) else VectorReport { vector }
+      line.posting_count == postings[..index].count(posting => posting.vector == vector)
+        and line.late_count == late_before(index, postings, waits, bound_ns, vector)
+        and line.lost_count == lost_before(index, postings, waits, vector)
+    }
+
+    invariant lines.values().sum(line => line.posting_count) == index
+    invariant lines.values().sum(line => line.late_count)
+      == waits[..index].count(wait => wait is some(ns) and ns > bound_ns)
+    invariant lines.values().sum(line => line.lost_count)
+      == waits[..index].count(wait => wait is none)
     invariant every vector, line in lines { line.vector == vector }
     invariant every _, line in lines {
       max(line.posting_count, max(line.late_count, line.lost_count)) <= index
