@@ -62,6 +62,7 @@ A list replies with `items`, and with `next` if there are more, which you pass b
 
 ## What's proved, and what's tested
 **Proved** of the replay and its report, for every trace, policy and bound:
+- Putting a trace's postings in order of time drops and repeats none, and ties keep their order. The search for a repeated name finds the first, if there is one.
 - Every posting is delivered in exactly one notification, or else it's reported as lost, and never both.
 - No notification carries a posting before it was posted, or is sent while the one before suppresses it.
 - Each notification is sent at just the time that "How a trace is replayed" gives, and carries all that's pending. So it's never sent before its oldest posting has waited a whole window, and a posting that comes while nothing is suppressed is delivered within one.

@@ -21,6 +21,7 @@ pub Recording is Json { is_saved = true }
 // Those of one instant stay in the order given.
 pub fn Recording.new(take postings: List<Posting>) -> Recording {
   claim is_permutation(result.postings, old postings)
+  claim keeps_ties(result.postings, old postings, (a, b) => a.at_ns < b.at_ns)
 
   postings.sort_by_int(posting => posting.at_ns)
   Recording { postings }
@@ -29,8 +30,20 @@ pub fn Recording.new(take postings: List<Posting>) -> Recording {
 // A report flags postings by name, so a trace may only use each name once. Returns the index of
 // the first posting that repeats one.
 pub fn find_repeated_name(postings: [Posting]) -> Int? {
+  claim every later in 0..(result else postings.size) {
+    every earlier in 0..later { postings[earlier].name != postings[later].name }
+  }
+
+  claim if result is some(later) {
+    any earlier in 0..later { postings[earlier].name == postings[later].name }
+  }
+
   var seen = Set<Str>()
   for index, posting in postings {
+    invariant every name in seen {
+      any earlier in 0..index { postings[earlier].name == name }
+    }
+
     if seen.has(posting.name) { return index }
     seen.add(posting.name)
   }
