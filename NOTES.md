@@ -12,7 +12,7 @@
 2. No notification carries a vector before that vector was posted.
 3. Any posting that waits longer than the latency bound is flagged by name, and a run with a late or lost posting never passes.
 4. The number of notifications never exceeds the number of postings.
-5. A run that was accepted gets its report, once and whole, even if the server crashes.
+5. A run that was accepted gets its report, once and whole, even if the server crashes. Its verdict and totals agree with its vectors and flagged postings.
 6. Nobody sees or changes another engineer's traces, policies, runs or keys, and a build script's key can only upload.
 
 ## Other rules

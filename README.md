@@ -74,6 +74,10 @@ A list replies with `items`, and with `next` if there are more, which you pass b
 - A `defer` policy loses nothing, and no posting waits longer than the larger of its window and its suppression.
 - Working out a report always ends, and can't crash short of running out of memory.
 
+**Checked by the database** as each report is saved, and not proved:
+- Its verdict follows from its totals, which agree with its vectors' lines. Those count every posting of the trace, and agree with the flagged postings, each of which is lost or waited longer than the bound.
+- A run's verdict and totals are saved only once.
+
 **Only tested:**
 - Everything around the replay: reading uploads, saving and showing reports, search, quotas, sign-in, and keeping engineers apart.
 - That an accepted run is reported once and whole, through simulated crashes and lost replies.

@@ -1,6 +1,7 @@
 // The tables.
 import server/api_keys_sql
 import server/db
+import server/db_rules
 import server/idempotency_sql
 import server/jobs_sql
 import server/members_sql
@@ -94,6 +95,70 @@ pub Migrations is db.Schema {
           wait_ns bigint,
           primary key (owner_id, run_id, position),
           foreign key (owner_id, run_id) references run (owner_id, id) on delete cascade)
+        """,
+    ),
+    // A run's only update is the one that saves its report.
+    db_rules.on_update("reported_once", "run", "old.verdict is null and new.verdict is not null"),
+    db.step(
+      "check_verdict",
+      """
+        alter table run add constraint verdict_fits_totals check (
+          case when verdict is null
+            then num_nonnulls(notification_count, late_count, lost_count, worst_wait_ns) = 0
+            else num_nulls(notification_count, late_count, lost_count) = 0
+              and verdict = case when lost_count > 0 then 'lost'
+                when late_count > 0 then 'late' else 'pass' end
+              and (late_count > 0) = (coalesce(worst_wait_ns, 0) > latency_bound_ns)
+              and (notification_count > 0) = (worst_wait_ns is not null)
+          end) not valid
+        """,
+    ),
+    db.step("validate_verdict", "alter table run validate constraint verdict_fits_totals"),
+    // This checks a report against its details once, as it's committed. A step of db_rules would
+    // watch each flagged posting, which made deleting a large trace ten times as slow.
+    db.step(
+      "check_report",
+      """
+        create function check_report() returns trigger language plpgsql as $$
+        begin
+          if (
+            select coalesce(sum(late_count), 0) = new.late_count
+              and coalesce(sum(lost_count), 0) = new.lost_count
+              and max(worst_wait_ns) is not distinct from new.worst_wait_ns
+              and coalesce(sum(posting_count - lost_count), 0) >= new.notification_count
+              and coalesce(sum(posting_count), 0) = (
+                select posting_count from trace where owner_id = new.owner_id and id = new.trace_id)
+            from run_vector where owner_id = new.owner_id and run_id = new.id
+          ) is not true then
+            raise check_violation using constraint = 'totals_fit_vectors';
+          end if;
+
+          if exists (
+            select from (
+              select vector, late_count as late, lost_count as lost
+              from run_vector where owner_id = new.owner_id and run_id = new.id
+              union all
+              select vector, -(problem = 'late')::int, -(problem = 'lost')::int
+              from flagged_posting where owner_id = new.owner_id and run_id = new.id
+            ) as counted
+            group by vector having sum(late) <> 0 or sum(lost) <> 0
+          ) then
+            raise check_violation using constraint = 'vectors_fit_flagged';
+          end if;
+
+          if exists (
+            select from flagged_posting where owner_id = new.owner_id and run_id = new.id
+              and problem is distinct from case when wait_ns is null then 'lost'
+                when wait_ns > new.latency_bound_ns and wait_ns <= new.worst_wait_ns then 'late' end
+          ) then
+            raise check_violation using constraint = 'flagged_are_late_or_lost';
+          end if;
+
+          return null;
+        end $$;
+        create constraint trigger report_is_whole after insert or update on run
+          deferrable initially deferred
+          for each row when (new.verdict is not null) execute function check_report()
         """,
     ),
   ]

@@ -264,6 +264,75 @@ test "a policy can't be deleted while a run uses it, and a trace takes its runs 
   })
 }
 
+// ## Saved reports
+
+type Totals {}
+
+// Saves the sample's report by hand for a new run, with these totals, after a statement that may
+// spoil its details. Returns the database's refusal.
+fn refusal_of(totals: sql.Fragment<Totals>, spoil: sql.Statement? = none) -> Text {
+  with db.Pool = db.new_pool(), db.Db = test_db.of_scene() {
+    db.transaction(tx => {
+      tx.execute("""
+        insert into run (id, owner_id, trace_id, policy_id, latency_bound_ns)
+        select 99, owner_id, trace_id, policy_id, latency_bound_ns from run
+        """)
+      tx.execute("update run_vector set run_id = 99")
+      tx.execute("update flagged_posting set run_id = 99")
+      if spoil is some(statement) { tx.execute(statement) }
+      tx.execute("""
+        update run
+        set (verdict, notification_count, late_count, lost_count, worst_wait_ns) = ({totals})
+        where id = 99
+        """)
+    }) catch e {
+      return "{e.detail()}"
+    }
+  }
+
+  "accepted"
+}
+
+test "the database refuses a report that disagrees with itself" {
+  with_server(() => {
+    ann = sign_up("ann")
+    _ = finished(ann, start_sample(ann).int_at("items.0.id"))
+
+    expect refusal_of("'pass', 2, 1, 1, 90").contains("verdict_fits_totals")
+    expect refusal_of("'late', 2, 1, 1, 90").contains("verdict_fits_totals")
+    expect refusal_of("'lost', null, 1, 1, 90").contains("verdict_fits_totals")
+    expect refusal_of("'lost', 0, 1, 1, 90").contains("verdict_fits_totals")
+    expect refusal_of("'lost', 2, 2, 1, 90").contains("totals_fit_vectors")
+    expect refusal_of("'lost', 2, 1, 2, 90").contains("totals_fit_vectors")
+    expect refusal_of("'lost', 2, 1, 1, 91").contains("totals_fit_vectors")
+    expect refusal_of("'lost', 5, 1, 1, 90").contains("totals_fit_vectors")
+
+    right: sql.Fragment<Totals> = "'lost', 2, 1, 1, 90"
+    expect refusal_of(right, "delete from run_vector where vector = 33")
+      .contains("totals_fit_vectors")
+    expect refusal_of(right, "delete from flagged_posting where name = 'tail'")
+      .contains("vectors_fit_flagged")
+    expect refusal_of(right, "update flagged_posting set vector = 33 where name = 'stranded'")
+      .contains("vectors_fit_flagged")
+    expect refusal_of(right, "update flagged_posting set wait_ns = 10 where name = 'stranded'")
+      .contains("flagged_are_late_or_lost")
+    expect refusal_of(right, "update flagged_posting set wait_ns = 91 where name = 'stranded'")
+      .contains("flagged_are_late_or_lost")
+    expect refusal_of(right, "update flagged_posting set wait_ns = 50 where name = 'tail'")
+      .contains("flagged_are_late_or_lost")
+    expect refusal_of(right) == "accepted"
+  })
+}
+
+test "the database refuses to change a report once it's saved" {
+  with_server(() => {
+    ann = sign_up("ann")
+    id = finished(ann, start_sample(ann).int_at("items.0.id")).int_at("id")
+    expect execute("update run set notification_count = 3") fails
+    expect ann.get("/runs/{id}").int_at("notification_count") == 2
+  })
+}
+
 // ## Failures and races
 
 test "whatever fails, a run that was accepted is reported once and whole" {
