@@ -74,6 +74,10 @@ A list replies with `items`, and with `next` if there are more, which you pass b
 - A `defer` policy loses nothing, and no posting waits longer than the larger of its window and its suppression.
 - Working out a report always ends, and can't crash short of running out of memory.
 
+**Proved** of the calls that the server makes. These proofs can't see what a SQL statement does, and they trust the job library:
+- Starting runs adds a job for each id that its insert returns, in the same transaction. No other code can write to the runs, apart from the delete and the job.
+- A job works out the report above from the row that it read, and only ends without saving it if that read or its update found no run. No other code can write a run's vectors or flagged postings.
+
 **Checked by the database** as each report is saved, and not proved:
 - Its verdict follows from its totals, which agree with its vectors' lines. Those count every posting of the trace, and agree with the flagged postings, each of which is lost or waited longer than the bound.
 - A run's verdict and totals are saved only once.

@@ -62,7 +62,8 @@ pub Runs is row_ids.Table {
   fn column() -> row_ids.Column { Runs.whole().ids_in("id") }
 }
 
-pub fn runs(owner: Owner) -> sql.Writable<Runs> { Runs.writable(owner) }
+pub fn runs(owner: Owner) -> sql.Rows<Runs> { Runs.readable(owner) }
+pub fn writable_runs(owner: Owner) -> sql.Writable<Runs> { Runs.writable(owner) }
 
 pub type Vectors {}
 
@@ -71,7 +72,8 @@ Vectors is tables.OfMember {
   member_column = "owner_id"
 }
 
-pub fn vectors(owner: Owner) -> sql.Writable<Vectors> { Vectors.writable(owner) }
+pub fn vectors(owner: Owner) -> sql.Rows<Vectors> { Vectors.readable(owner) }
+pub fn writable_vectors(owner: Owner) -> sql.Writable<Vectors> { Vectors.writable(owner) }
 
 pub type Flagged {}
 
@@ -80,4 +82,5 @@ Flagged is tables.OfMember {
   member_column = "owner_id"
 }
 
-pub fn flagged(owner: Owner) -> sql.Writable<Flagged> { Flagged.writable(owner) }
+pub fn flagged(owner: Owner) -> sql.Rows<Flagged> { Flagged.readable(owner) }
+pub fn writable_flagged(owner: Owner) -> sql.Writable<Flagged> { Flagged.writable(owner) }

@@ -9,6 +9,7 @@ import server/db { Db }
 import server/http
 import server/session
 import server/session_sql
+import ./access
 import ./accounts
 import ./database
 import ./policies
@@ -18,6 +19,13 @@ import ./runs
 import ./script_keys
 import ./search
 import ./traces
+
+// Only `runs.start` adds runs, and it gives each a job. Only that job writes a run's details, in
+// the transaction that saves its verdict, which is when the database checks them.
+claim never uses access.writable_runs except [runs.start, runs.delete, replay_jobs.save]
+claim never uses access.writable_vectors except [run_details.save]
+claim never uses access.writable_flagged except [run_details.save]
+claim never uses run_details.save except [replay_jobs.save]
 
 fn add_routes(edit router: http.Router<Text>) {
   accounts.add_routes(edit router)

@@ -4,7 +4,7 @@ import sql
 import tasks
 import server/access_test { Customer }
 import server/db { Schema }
-import server/scenarios { Reply, TestClient, anonymous, becomes_true, wait }
+import server/scenarios { Reply, TestClient, anonymous, becomes_true, kill, start, wait }
 import server/test_db
 import ./recording { Posting }
 import ./replay { Suppressed }
@@ -352,6 +352,28 @@ test "whatever fails, a run that was accepted is reported once and whole" {
       start_runs(retrying, [trace_id], [policy_id], 10).int_at("items.0.id"),
     )
     expect ann.get("/runs").int_at("items.size") == 1
+  })
+}
+
+test "a run whose report is refused for days keeps its job, and shows none of the report" {
+  with_server(() => {
+    ann = sign_up("ann")
+    execute("alter table flagged_posting add constraint refused check (false)")
+    id = start_sample(ann).int_at("items.0.id")
+    wait(5s)
+    kill()
+    wait(1000h)
+    start([])
+    wait(30s)
+
+    back = log_in("ann")
+    expect back.get("/runs/{id}").text_at("status") == "queued"
+    expect test_db.rows("select run_id from run_vector").is_empty()
+    expect test_db.rows("select count(*) from st_jobs where status <> 'given_up' and tries > 1")
+      == [[some("1")]]
+
+    execute("alter table flagged_posting drop constraint refused")
+    expect_sample_report(back, id)
   })
 }
 

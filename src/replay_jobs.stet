@@ -23,6 +23,8 @@ Replays is jobs_sql.Queue<Owner> {
 }
 
 pub fn add(edit tx: Tx, owner: Owner, run_id: Int) {
+  claim jobs_sql.Queue.add<Replays, Owner>(_, _, owner, _, _, _) called
+
   Replays {}.add(edit tx, owner, Replay { run_id })
 }
 
@@ -37,6 +39,12 @@ data Inputs is Row { recording: json.AsText<Recording>, policy: Policy, latency_
 
 // Returns none if the run has been deleted.
 fn replay_run(owner: Owner, job: jobs.Job<Replay>) -> Report? {
+  claim if succeeds {
+    any db.one<Inputs>(_) returned found {
+      result == found.map(one => report(one.recording.value, one.policy, one.latency_bound_ns))
+    }
+  }
+
   inputs = try db.one<Inputs>("""
     select trace.recording, policy.window_ns, policy.suppress_ns, policy.while_suppressed,
       run.latency_bound_ns
@@ -49,11 +57,16 @@ fn replay_run(owner: Owner, job: jobs.Job<Replay>) -> Report? {
 }
 
 fn save(owner: Owner, edit tx: Tx, replay: Replay, answer: Report?) {
+  // The job ends here, so it saves the report unless the update finds that its run has gone.
+  claim if succeeds and answer is some(whole) {
+    Tx.execute_one<Int>(_, _) returned none or run_details.save(_, owner, _, whole) returned _
+  }
+
   found = answer else return
 
   // This locks the run, unless it was deleted during the replay.
   updated = tx.execute_one<Int>("""
-    update {access.runs(owner)}
+    update {access.writable_runs(owner)}
     set verdict = {found.verdict}, notification_count = {found.notification_count},
       late_count = {found.late_count}, lost_count = {found.lost_count},
       worst_wait_ns = {found.worst_wait_ns}

@@ -36,9 +36,12 @@ data VectorRow is Row { run_id: Int, line: VectorReport }
 data FlaggedRow is Row { run_id: Int, posting: FlaggedPosting }
 
 pub fn save(edit tx: Tx, owner: Owner, run_id: Int, found: Report) {
-  _ = tx.insert_all(access.vectors(owner), found.vectors.map(line => VectorRow { run_id, line }))
   _ = tx.insert_all(
-    access.flagged(owner),
+    access.writable_vectors(owner),
+    found.vectors.map(line => VectorRow { run_id, line }),
+  )
+  _ = tx.insert_all(
+    access.writable_flagged(owner),
     found.flagged.map(one => {
       Posting { name, vector, at_ns } = one.posting
       problem: Problem = if one.wait_ns is none { :lost } else { :late }

@@ -70,9 +70,17 @@ data Started is Json { items: List<Run> }
 
 // Queues a run of each trace under each policy. An id that's listed twice counts once.
 fn start(writer: Writer, edit tx: Tx, wanted: Comparison) -> Accepted<Started> {
+  // Each run that it adds gets a job, in the same transaction.
+  claim if succeeds { Tx.execute_all<Int>(_, _) returned _ }
+  claim if succeeds {
+    after Tx.execute_all<Int>(_, _) returned added {
+      every id in added { replay_jobs.add(_, writer.owner, id) called }
+    }
+  }
+
   owner = writer.owner
   ids = tx.execute_all<Int>("""
-    insert into {access.runs(owner)} (trace_id, policy_id, latency_bound_ns)
+    insert into {access.writable_runs(owner)} (trace_id, policy_id, latency_bound_ns)
     select trace.id, policy.id, {wanted.latency_bound_ns}
     from {access.traces(owner)} cross join {access.policies(owner)}
     where trace.id = any({wanted.trace_ids}) and policy.id = any({wanted.policy_ids})
@@ -84,7 +92,12 @@ fn start(writer: Writer, edit tx: Tx, wanted: Comparison) -> Accepted<Started> {
   }
 
   quotas.check(edit tx, writer, :runs)
-  for id in ids { replay_jobs.add(edit tx, owner, id) }
+  for at, id in ids {
+    invariant every done in 0..at { replay_jobs.add(_, owner, ids[done]) called }
+
+    replay_jobs.add(edit tx, owner, id)
+  }
+
   items = tx.all<Run>("select * from {runs_of(owner)} where id = any({ids}) order by id")
   Accepted(Started { items })
 }
@@ -94,5 +107,5 @@ fn show(caller: SignedIn<Text>, edit tx: Tx, id: Id<Runs>) -> Run {
 }
 
 fn delete(writer: Writer, edit tx: Tx, id: Id<Runs>) {
-  tx.must_change("delete from {access.runs(writer.owner)} where id = {id}")
+  tx.must_change("delete from {access.writable_runs(writer.owner)} where id = {id}")
 }
