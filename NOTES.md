@@ -5,6 +5,7 @@
 - **How is a posting lost?** Here, only by a missed wake-up: under a policy that ignores suppressed postings, they stay pending until a later posting raises a notification. If none does before the trace ends, they're lost. So a trace that was cut off mid-burst can show losses that a longer one would show as waits.
 - **Whose is the latency bound?** Here it's given when runs are started, and isn't part of a policy, so that the policies in a comparison are held to the same bound.
 - **Do engineers share their work?** Here they don't. Anyone who can reach the service may sign up, and sees only their own traces, policies and runs.
+- **May engineers tell how busy the others are?** Here they can. Ids are counted across all engineers, so the gaps in one's own show how many traces, policies and runs the others have added, though not what they hold. Hiding that would take random ids, which changes the API.
 - **May a build script do more than upload?** Here its key can't start or read runs.
 
 ## Rules that must always hold

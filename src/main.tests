@@ -6,6 +6,7 @@ import server/access_test { Customer }
 import server/db { Schema }
 import server/scenarios { Reply, TestClient, anonymous, becomes_true, kill, start, wait }
 import server/test_db
+import server/two_worlds
 import ./recording { Posting }
 import ./replay { Suppressed }
 import ./scenes {
@@ -214,7 +215,6 @@ test "a report has each vector's worst wait, and names each late or lost posting
     next = ann.get("/runs/{id}/flagged?limit=1").text_at("next")
     expect ann.get("/runs/{id}/flagged?after={next}").text_at("items.0.name") == "tail"
 
-    // The access test can't tell whose a list of vectors is, since it's all numbers.
     expect sign_up("bo").get("/runs/{id}/vectors").status() == 404
 
     expect ann.delete("/runs/{id}").status() == 204
@@ -489,11 +489,18 @@ fn set_up_engineer(name: Str) -> Customer {
   engineer = sign_up(name)
   script = script_with(add_key(engineer, password_of(name)), name)
   _ = add_key(engineer, password_of(name))
-  postings = List.filled_by(2, i => Posting { name: "{name} {i}", vector: u16(i), at_ns: 0 })
+
+  // A list of vectors is all numbers, so each engineer has vectors and a long wait of their own.
+  own = access_test.names.find_where(other => other == name) else panic("a listed name")
+  postings = List.filled_by(2, i => {
+    Posting { name: "{name} {i}", vector: u16(51_234 + 1_000 * own + i), at_ns: 0 }
+  })
+
   var lists: List<Text> = ["/keys", "/traces", "/policies", "/runs"]
   for number in 0..2 {
     trace_id = upload(engineer, name, postings).int_at("id")
-    policy_id = add_policy(engineer, "{name} {number}").int_at("id")
+    policy_id =
+      add_policy(engineer, "{name} {number}", window_ns: 71_234_567_890_123 + own).int_at("id")
     run_id = start_runs(engineer, [trace_id], [policy_id], 0).int_at("items.0.id")
     _ = finished(engineer, run_id)
     lists.append(["/runs/{run_id}/vectors", "/runs/{run_id}/flagged"])
@@ -516,4 +523,49 @@ fn set_up_engineer(name: Str) -> Customer {
 test "each route keeps engineers apart" {
   set_time_limit(5m)
   access_test.run(with_server, set_up_engineer)
+}
+
+// Uploads the postings, and replays them under a new policy.
+fn upload_and_run(client: TestClient, label: Str, postings: [Posting]) -> Reply {
+  trace_id = upload(client, label, postings).int_at("id")
+  started = start_runs(client, [trace_id], [add_policy(client, label, :ignore).int_at("id")], 10)
+  finished(client, started.int_at("items.0.id"))
+}
+
+const searches: List<Text> = ["/runs?verdict=lost", "/runs?sort=-worst_wait_ns&limit=1"]
+
+test "nothing that others are sent depends on what an engineer's trace and report hold" {
+  set_time_limit(5m)
+  two_worlds.run(with_server, worlds => {
+    (ann, bo) = (sign_up("ann"), sign_up("bo"))
+    _ = upload_and_run(bo, "block", sample_postings[..2])
+    _ = worlds.secretly_either(
+      owner: ann,
+      outsiders: [bo, script_with(add_key(bo, password_of("bo")), "bo"), anonymous()],
+      () => upload_and_run(ann, "net", sample_postings),
+      () => upload_and_run(ann, "gpu", []),
+    )
+    worlds.also_get(searches)
+  })
+}
+
+// Ids are counted across all engineers, so a new row's id does show that others have added some.
+test "others can't tell an engineer's trace, policy or run from one that doesn't exist" {
+  set_time_limit(5m)
+  two_worlds.run(
+    with_server,
+    worlds => {
+      (ann, bo) = (sign_up("ann"), sign_up("bo"))
+      own = upload_and_run(bo, "block", sample_postings[..2])
+      hidden = worlds.secretly(owner: ann, outsiders: [bo, anonymous()], () => {
+        upload_and_run(ann, "net", sample_postings)
+      })
+
+      _ = start_runs(bo, [hidden.int_at("trace_id")], [own.int_at("policy_id")], 10)
+      _ = start_runs(bo, [own.int_at("trace_id")], [hidden.int_at("policy_id")], 10)
+      _ = change_password(bo, password_of("ann"), "a newer password")
+      worlds.also_get(searches)
+    },
+    except: ["POST /traces", "POST /policies", "POST /runs"],
+  )
 }

@@ -46,8 +46,13 @@ pub fn script_with(added: Reply, owner: Str = "ann") -> TestClient {
   as_user("{owner}'s script").with_header("authorization", "Bearer {added.text_at("key")}")
 }
 
-pub fn add_policy(client: TestClient, name: Str, while_suppressed: Suppressed = :defer) -> Reply {
-  times = json.object().put("name", name).put("window_ns", 10).put("suppress_ns", 50)
+pub fn add_policy(
+  client: TestClient,
+  name: Str,
+  while_suppressed: Suppressed = :defer,
+  window_ns: Int = 10,
+) -> Reply {
+  times = json.object().put("name", name).put("window_ns", window_ns).put("suppress_ns", 50)
   client.post("/policies", times.put("while_suppressed", while_suppressed).finish())
 }
 
