@@ -445,6 +445,10 @@ test "a search that makes no sense is refused" {
 
 // ## Quotas
 
+fn expect_over_quota(reply: Reply) {
+  expect reply.status() == 409 and reply.contains("over_quota")
+}
+
 test "of two uploads at once, only one gets the last of the room" {
   with_server(() => {
     ann = sign_up("ann")
@@ -468,6 +472,79 @@ test "runs that would pass the quota are all refused" {
     expect start_runs(ann, [trace_id], policy_ids, 10).status() == 409
     expect ann.get("/runs").int_at("items.size") == 0
     expect start_runs(ann, [trace_id], policy_ids[..2], 10).status() == 202
+  })
+}
+
+test "an engineer can have 10,000 traces, whether they or their script upload them" {
+  with_server(() => {
+    ann = sign_up("ann")
+    script = script_with(add_key(ann, password_of("ann")))
+    first = upload(ann, "net", []).int_at("id")
+    execute("""
+      insert into trace (owner_id, name, device, posting_count, recording)
+      select owner_id, name, device, posting_count, recording from trace, generate_series(1, 9998)
+      """)
+    expect upload(script, "last", []).status() == 201
+    expect_over_quota(upload(script, "one more", []))
+    expect_over_quota(upload(ann, "one more", []))
+    expect test_db.rows("select count(*) from trace") == [[some("10000")]]
+    expect upload(sign_up("bo"), "net").status() == 201
+
+    expect ann.delete("/traces/{first}").status() == 204
+    expect upload(ann, "one more", []).status() == 201
+  })
+}
+
+test "an engineer can have 100,000 runs" {
+  set_time_limit(2m)
+  with_server(() => {
+    ann = sign_up("ann")
+    trace_id = upload(ann, "idle", []).int_at("id")
+    policy_ids = ["a", "b", "c"].map(name => add_policy(ann, name).int_at("id"))
+    first = start_runs(ann, [trace_id], policy_ids[..1], 10).int_at("items.0.id")
+    execute("""
+      insert into run (owner_id, trace_id, policy_id, latency_bound_ns)
+      select owner_id, trace_id, policy_id, 10 from run, generate_series(1, 99997)
+      """)
+    expect_over_quota(start_runs(ann, [trace_id], policy_ids, 10))
+    expect start_runs(ann, [trace_id], policy_ids[..2], 10).status() == 202
+    expect_over_quota(start_runs(ann, [trace_id], policy_ids[..1], 10))
+    expect test_db.rows("select count(*) from run") == [[some("100000")]]
+    expect start_sample(sign_up("bo")).status() == 202
+
+    expect ann.delete("/runs/{first}").status() == 204
+    expect start_runs(ann, [trace_id], policy_ids[..1], 10).status() == 202
+  })
+}
+
+test "of two comparisons at once, only one gets the last of the room" {
+  with_server(() => {
+    ann = sign_up("ann")
+    trace_id = upload(ann, "net").int_at("id")
+    policy_id = add_policy(ann, "deferring").int_at("id")
+    execute("update trace set posting_count = 50000000")
+    statuses = simulate(only: [], () => {
+      tasks.map_index(2, _ => start_runs(ann, [trace_id], [policy_id], 10).status())
+    })
+
+    expect statuses.sorted() == [202, 409]
+    expect ann.get("/runs").int_at("items.size") == 1
+  })
+}
+
+test "a comparison past 50 traces, 20 policies or a day's bound is refused" {
+  with_server(() => {
+    (ann, day) = (sign_up("ann"), 86_400_000_000_000)
+    trace_id = upload(ann, "net").int_at("id")
+    policy_id = add_policy(ann, "longest", window_ns: day).int_at("id")
+    expect add_policy(ann, "too long", window_ns: day + 1).status() == 400
+    expect start_runs(ann, List.filled(51, trace_id), [policy_id], 10).status() == 400
+    expect start_runs(ann, [trace_id], List.filled(21, policy_id), 10).status() == 400
+    expect start_runs(ann, [trace_id], [policy_id], day + 1).status() == 400
+
+    started = start_runs(ann, List.filled(50, trace_id), List.filled(20, policy_id), day)
+    expect started.int_at("items.size") == 1
+    expect finished(ann, started.int_at("items.0.id")).text_at("verdict") == "pass"
   })
 }
 
