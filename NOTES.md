@@ -27,7 +27,7 @@
 - Deleting a trace deletes its runs. Deleting a policy gets 409 while a run uses it.
 - `POST /runs` queues all of its runs or none. An id that's listed twice counts once.
 - A queued run has a null verdict, and its vectors and flagged postings get 409, not an empty list.
-- Traces, policies and runs are listed newest first. `device` and `policy` in a search match exactly, case included.
+- Traces, policies and runs are listed newest first. `device` and `policy` in a search match exactly, case included. A null sorts as the largest value, so `sort=-worst_wait_ns` begins with the runs that have no worst wait.
 - Another engineer's trace, policy or run gets 404. A key gets 401 on any signed-in route but the upload.
 - A name is 1 to 100 bytes, with no NUL. A vector is 0 to 65,535, `at_ns` is 0 to 4 × 10^18, and a window, a suppression or a bound is at most a day.
 - A trace has at most 200,000 postings, in a body of at most 40 MiB. One request compares at most 50 traces under 20 policies.

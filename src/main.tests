@@ -1,4 +1,5 @@
 // These tests run the real server beside an empty database, on a simulated network and clock.
+import json
 import keys { FakeKeys }
 import sql
 import tasks
@@ -7,8 +8,9 @@ import server/db { Schema }
 import server/scenarios { Reply, TestClient, anonymous, becomes_true, kill, start, wait }
 import server/test_db
 import server/two_worlds
-import ./recording { Posting }
-import ./replay { Suppressed }
+import ./recording { Name, Posting, Recording, Time }
+import ./replay { Policy, Span, Suppressed }
+import ./report { Report, report }
 import ./scenes {
   add_key, finished, start_runs, add_policy, script_with, change_password, credentials, log_in,
   password_of, sample_postings, sign_up, upload,
@@ -266,6 +268,109 @@ test "a policy can't be deleted while a run uses it, and a trace takes its runs 
 
 // ## Saved reports
 
+// Returns each item of a list, as the JSON of the given fields. It asks for small pages.
+fn all_items(client: TestClient, path: Str, fields: [Str], query: Str = "") -> List<Text> {
+  var items = List<Text>(), after = ""
+  loop {
+    page = client.get("{path}?limit=3&{query}&after={after}")
+    for index in 0..page.int_at("items.size") {
+      items.push(fields.map(field => page.json_at("items.{index}.{field}")).join(" "))
+    }
+
+    after = json.parse(page.body).at("next").opt_text() else return items
+  }
+}
+
+fn or_null(number: Int?) -> Text {
+  if number is some(n) { "{n}" } else { "null" }
+}
+
+// Compares all that an engineer reads of a run's report with the one that's proved.
+fn expect_proved_report(client: TestClient, id: Int, proved: Report) {
+  run = finished(client, id)
+  expect run.text_at("verdict") == proved.verdict.name
+  expect run.int_at("notification_count") == proved.notification_count
+  expect run.int_at("late_count") == proved.late_count
+  expect run.int_at("lost_count") == proved.lost_count
+  expect run.json_at("worst_wait_ns") == or_null(proved.worst_wait_ns)
+
+  of_line = ["vector", "posting_count", "late_count", "lost_count", "worst_wait_ns"]
+  expect all_items(client, "/runs/{id}/vectors", of_line) == proved.vectors.map(line => {
+    counts = "{line.posting_count} {line.late_count} {line.lost_count}"
+    "{line.vector} {counts} {or_null(line.worst_wait_ns)}"
+  })
+
+  of_flagged = ["position", "name", "vector", "at_ns", "problem", "wait_ns"]
+  expect all_items(client, "/runs/{id}/flagged", of_flagged) == proved.flagged.map(one => {
+    Posting { name, vector, at_ns } = one.posting
+    outcome = if one.wait_ns is some(wait) { "\"late\" {wait}" } else { `"lost" null` }
+    "{one.position} {json.quote(name)} {vector} {at_ns} {outcome}"
+  })
+}
+
+// Replays each trace under each policy, in one comparison.
+fn expect_proved_reports(uploads: [List<Posting>], compared: [Policy], bound_ns: Span) {
+  with_server(() => {
+    ann = sign_up("ann")
+    trace_ids = uploads.map(postings => upload(ann, "net", postings).int_at("id"))
+    policy_ids = List.filled_by(compared.size, index => {
+      Policy { window_ns, suppress_ns, while_suppressed } = compared[index]
+      add_policy(ann, "policy {index}", while_suppressed, window_ns, suppress_ns).int_at("id")
+    })
+
+    started = start_runs(ann, trace_ids, policy_ids, bound_ns)
+    for row, postings in uploads {
+      for column, policy in compared {
+        item = "items.{row * compared.size + column}"
+        expect started.int_at("{item}.trace_id") == trace_ids[row]
+        expect started.int_at("{item}.policy_id") == policy_ids[column]
+        proved = report(Recording(postings), policy, bound_ns)
+        expect_proved_report(ann, started.int_at("{item}.id"), proved)
+      }
+    }
+  })
+}
+
+type FewVectors = u16 where it <= 4
+type Early = Int where 0 <= it <= 60
+type Short = Int where 0 <= it <= 12
+type Burst = List<(FewVectors, Early)> where it.size <= 16
+
+fn named(burst: Burst) -> List<Posting> {
+  List.filled_by(burst.size, n => Posting { name: "p{n}", vector: burst[n].0, at_ns: burst[n].1 })
+}
+
+test "the report that an engineer reads is the proved one" (
+  first: Burst,
+  second: Burst,
+  window_ns: Short,
+  suppress_ns: Short,
+  bound_ns: Short,
+) {
+  set_time_limit(2m)
+  compared =
+    Suppressed.all.map(while_suppressed => Policy { window_ns, suppress_ns, while_suppressed })
+  expect_proved_reports([named(first), named(second)], compared, bound_ns)
+}
+
+test "odd names and the largest numbers come through a report unchanged" {
+  (last, day) = (4_000_000_000_000_000_000, 86_400_000_000_000)
+  names: List<Name> = ["NULL", `{"a",\b}`, " it's\t\n", `\u0000`, `\N`, "割込🙂", "é".repeat(50)]
+
+  // Under `ignore`, the second waits for nearly the whole range of times, and the last two are
+  // lost.
+  times: List<Time> = [0, day + 1, last - day - 2, last - day - 2, last - 2, last - 1, last]
+  postings = List.filled_by(names.size, n => {
+    Posting { name: names[n], vector: u16(65_535 - n % 2), at_ns: times[n] }
+  })
+
+  compared = Suppressed.all.map(while_suppressed => {
+    Policy { window_ns: day, suppress_ns: day, while_suppressed }
+  })
+
+  expect_proved_reports([postings], compared, each(0, day))
+}
+
 type Totals {}
 
 // Saves the sample's report by hand for a new run, with these totals, after a statement that may
@@ -429,6 +534,25 @@ test "past runs are found by device, policy or verdict, newest first" {
 
     next = ann.get("/runs?device=net&limit=1").text_at("next")
     expect found_runs(ann, "device=net&after={next}") == ["net defer"]
+  })
+}
+
+test "paging by worst wait lists each run once, despite ties and runs that have none" {
+  with_server(() => {
+    ann = sign_up("ann")
+    trace_ids = [upload(ann, "idle", []).int_at("id"), upload(ann, "net").int_at("id")]
+    policy_ids = List.filled_by(4, n => add_policy(ann, "{n}", Suppressed.all[n % 2]).int_at("id"))
+    started = start_runs(ann, trace_ids, policy_ids, 39)
+    for index in 0..8 { _ = finished(ann, started.int_at("items.{index}.id")) }
+
+    for sort in ["sort=worst_wait_ns", "sort=-worst_wait_ns"] {
+      expect all_items(ann, "/runs", ["id"], sort).sorted() == List.filled_by(8, n => "{n + 1}")
+    }
+
+    rising: List<Text> = ["40", "40", "90", "90", "null", "null", "null", "null"]
+    expect all_items(ann, "/runs", ["worst_wait_ns"], "sort=worst_wait_ns") == rising
+    expect all_items(ann, "/runs", ["worst_wait_ns"], "sort=-worst_wait_ns") == rising.reversed()
+    expect all_items(ann, "/runs", ["worst_wait_ns"], "filter=worst_wait_ns%3E40") == ["90", "90"]
   })
 }
 

@@ -51,8 +51,10 @@ pub fn add_policy(
   name: Str,
   while_suppressed: Suppressed = :defer,
   window_ns: Int = 10,
+  suppress_ns: Int = 50,
 ) -> Reply {
-  times = json.object().put("name", name).put("window_ns", window_ns).put("suppress_ns", 50)
+  times =
+    json.object().put("name", name).put("window_ns", window_ns).put("suppress_ns", suppress_ns)
   client.post("/policies", times.put("while_suppressed", while_suppressed).finish())
 }
 
