@@ -75,13 +75,16 @@ A list replies with `items`, and with `next` if there are more, which you pass b
 - Working out a report always ends, and can't crash short of running out of memory.
 
 **Proved** of the calls that the server makes. These proofs can't see what a SQL statement does, and they trust the job library:
-- Starting runs adds a job for each id that its insert returns, in the same transaction. No other code can write to the runs, apart from the delete and the job.
-- A job works out the report above from the row that it read, and only ends without saving it if that read or its update found no run. No other code can write a run's vectors or flagged postings.
+- Starting runs adds a job for each id that its insert returns, in the same transaction. That the job holds that id is only tested.
+- A job works out the report above from the row that it read, and goes on to save it unless that read or its update found no run.
+- No other code writes runs, their vectors or their flagged postings, except by deleting a run or its trace.
 
 **Checked by the database** as each report is saved, and not proved:
-- Its verdict follows from its totals, which agree with its vectors' lines. Those count every posting of the trace, and agree with the flagged postings, each of which is lost or waited longer than the bound.
-- A run's verdict and totals are saved only once.
+- Its verdict follows from its totals, which agree with its vectors' lines. Those add up to the trace's number of postings, and their late and lost counts agree with the flagged postings, each of which is lost or waited longer than the bound.
+- A run's verdict and totals are saved only once. Its vectors and flagged postings aren't checked again after that.
 
 **Only tested:**
-- Everything around the replay: reading uploads, saving and showing reports, search, quotas, sign-in, and keeping engineers apart.
-- That an accepted run is reported once and whole, through simulated crashes and lost replies.
+- That the report which the routes show is the proved one, field for field. They're compared on small generated traces, odd names and the largest times, and the largest trace goes through the built server.
+- That an accepted run is reported once and whole, through simulated crashes, lost replies and days of refused saves, and when one of two real servers is killed.
+- That engineers are kept apart on every route, and that what one is sent doesn't depend on another's traces, policies or reports. Ids are the exception (see NOTES.md).
+- Reading uploads, search, sign-in, and each quota at its limit.
