@@ -97,8 +97,10 @@ pub Migrations is db.Schema {
           foreign key (owner_id, run_id) references run (owner_id, id) on delete cascade)
         """,
     ),
+    // Older builds keep the next four steps' rules too, so it's safe to go back past them.
     // A run's only update is the one that saves its report.
-    db_rules.on_update("reported_once", "run", "old.verdict is null and new.verdict is not null"),
+    db_rules.on_update("reported_once", "run", "old.verdict is null and new.verdict is not null")
+      .ignorable(),
     db.step(
       "check_verdict",
       """
@@ -112,8 +114,9 @@ pub Migrations is db.Schema {
               and (notification_count > 0) = (worst_wait_ns is not null)
           end) not valid
         """,
-    ),
-    db.step("validate_verdict", "alter table run validate constraint verdict_fits_totals"),
+    ).ignorable(),
+    db.step("validate_verdict", "alter table run validate constraint verdict_fits_totals")
+      .ignorable(),
     // This checks a report against its details once, as it's committed. A step of db_rules would
     // watch each flagged posting, which made deleting a large trace ten times as slow.
     db.step(
@@ -160,6 +163,6 @@ pub Migrations is db.Schema {
           deferrable initially deferred
           for each row when (new.verdict is not null) execute function check_report()
         """,
-    ),
+    ).ignorable(),
   ]
 }
