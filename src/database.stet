@@ -164,5 +164,26 @@ pub Migrations is db.Schema {
           for each row when (new.verdict is not null) execute function check_report()
         """,
     ).ignorable(),
+    // Where most rows are of a few large runs, Postgres expects a scan to find a run's soon enough.
+    db.step("check_report_by_index", "alter function check_report() set enable_seqscan = off")
+      .ignorable(),
+    // Postgres takes an engineer who isn't in its statistics to have one row, so any index that
+    // begins with owner_id looks perfect, even to find a row by its id. Only a table's key may.
+    db.step(
+      "index_run_by_trace_id",
+      "create index concurrently if not exists run_by_trace_id on run (trace_id, owner_id)",
+    ),
+    db.step(
+      "index_run_by_policy_id",
+      "create index concurrently if not exists run_by_policy_id on run (policy_id, owner_id)",
+    ),
+    db.step(
+      "index_policy_by_name",
+      "create unique index concurrently if not exists policy_by_name on policy (name, owner_id)",
+    ),
+    db.step("drop_run_by_trace", "drop index concurrently if exists run_by_trace").ignorable(),
+    db.step("drop_run_by_policy", "drop index concurrently if exists run_by_policy").ignorable(),
+    db.step("drop_policy_name_key", "alter table policy drop constraint policy_owner_id_name_key")
+      .ignorable(),
   ]
 }

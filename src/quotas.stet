@@ -33,7 +33,8 @@ fn usage(edit tx: Tx, owner: Owner, stored: Stored) -> Usage {
       tx.one<Usage>("select count(*) as items, 0 as postings from {access.policies(owner)}")
     :runs => tx.one<Usage>("""
       select count(*) as items, coalesce(sum(trace.posting_count), 0)::bigint as postings
-      from {access.runs(owner)} join {access.traces(owner)} on trace.id = run.trace_id
+      from {access.runs(owner)},
+        lateral (select * from {access.traces(owner)} where id = run.trace_id limit 1) as trace
       """)
   })
 }

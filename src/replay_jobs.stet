@@ -48,9 +48,9 @@ fn replay_run(owner: Owner, job: jobs.Job<Replay>) -> Report? {
   inputs = try db.one<Inputs>("""
     select trace.recording, policy.window_ns, policy.suppress_ns, policy.while_suppressed,
       run.latency_bound_ns
-    from {access.runs(owner)}
-    join {access.traces(owner)} on trace.id = run.trace_id
-    join {access.policies(owner)} on policy.id = run.policy_id
+    from {access.runs(owner)},
+      lateral (select * from {access.traces(owner)} where id = run.trace_id limit 1) as trace,
+      lateral (select * from {access.policies(owner)} where id = run.policy_id limit 1) as policy
     where run.id = {job.value.run_id}
     """)
   report(inputs.recording.value, inputs.policy, inputs.latency_bound_ns)

@@ -48,6 +48,8 @@ pub data Run {
 pub Run is Json { writes_null = true }
 pub Run is Row
 
+// Each `limit` makes Postgres look the row up by its id. With a plain join, it may go through all
+// of a new engineer's traces for each of their runs. test/rows_read.py would catch that.
 pub fn runs_of(owner: Owner) -> sql.Rows<Run> {
   """
     select run.id, run.created_at,
@@ -56,9 +58,9 @@ pub fn runs_of(owner: Owner) -> sql.Rows<Run> {
       policy.window_ns, policy.suppress_ns, policy.while_suppressed, run.latency_bound_ns,
       case when run.verdict is null then 'queued' else 'done' end as status,
       run.verdict, run.notification_count, run.late_count, run.lost_count, run.worst_wait_ns
-    from {access.runs(owner)}
-    join {access.traces(owner)} on trace.id = run.trace_id
-    join {access.policies(owner)} on policy.id = run.policy_id
+    from {access.runs(owner)},
+      lateral (select * from {access.traces(owner)} where id = run.trace_id limit 1) as trace,
+      lateral (select * from {access.policies(owner)} where id = run.policy_id limit 1) as policy
     """
 }
 

@@ -165,9 +165,11 @@ with serving():
     for table in TABLES:
         sql(f"alter table {table} set (autovacuum_enabled = false)")
     ann, bo = sign_up("ann"), sign_up("bo")
-    large = [add_policy(ann, f"{n}") for n in range(4)]
-    compare(ann, [upload(ann, 5_000)], large)
-fill(large[0], 2_000)
+
+    # Postgres rightly scans a table of a page or two, so each table needs more rows than that.
+    policies = [add_policy(ann, f"{n}") for n in range(900)]
+    compare(ann, [upload(ann, 5_000)], policies[:4])
+fill(policies[0], 2_000)
 sql(f"analyze {', '.join(TABLES)}")
 
 before = rows_read()
