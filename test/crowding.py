@@ -8,6 +8,7 @@ import time
 import urllib.error
 import urllib.request
 from concurrent.futures import ThreadPoolExecutor
+from http.client import HTTPConnection
 
 PASSWORD = "a test's password"
 TRACE = {"name": "t", "device": "net", "postings": [{"name": "a", "vector": 1, "at_ns": 0}]}
@@ -105,12 +106,81 @@ def uploads_behind_a_delete(other):
     assert statuses(uploads) == [201] * CROWD
 
 
+def every_route_at_once(other):
+    cy = sign_up("cy")
+    trace_id = call("POST", "/traces", cy, TRACE)["id"]
+    policy = {"name": "p", "window_ns": 1}
+    policy_id = call("POST", "/policies", cy, policy)["id"]
+    comparison = {"trace_ids": [trace_id], "policy_ids": [policy_id], "latency_bound_ns": 0}
+    run = f"/runs/{call('POST', '/runs', cy, comparison)['items'][0]['id']}"
+    wait_until(lambda: call("GET", run, cy)["status"] == "done", 60)
+
+    reads = ["/traces", f"/traces/{trace_id}", "/policies", f"/policies/{policy_id}", "/keys"]
+    reads += ["/runs", run, f"{run}/vectors", f"{run}/flagged"]
+    requests = [(200, "GET", path, None) for path in reads] + [
+        (201, "POST", "/traces", TRACE),
+        (409, "POST", "/policies", policy),
+        (202, "POST", "/runs", comparison),
+        *[(404, "DELETE", f"/{kind}/0", None) for kind in ["traces", "policies", "runs", "keys"]],
+    ]
+    with slow_delete(cy):
+        sent = [crowd(method, path, cy, body) for _, method, path, body in requests]
+        expect_served(other)
+    for request, replies in zip(requests, sent):
+        assert statuses(replies) == [request[0]] * CROWD, (request, statuses(replies))
+
+
+# A session can't end while it has a write under way, so these wait too.
+def logouts_behind_a_delete(other):
+    dee = sign_up("dee")
+    with slow_delete(dee):
+        logouts = crowd("POST", "/logout", dee)
+        expect_served(other)
+    assert 204 in statuses(logouts) and set(statuses(logouts)) <= {204, 401}, statuses(logouts)
+
+
+# An engineer whose changes are held up can still look at their traces, and revoke a key.
+def own_reads_and_keys(_):
+    eve = sign_up("eve")
+    busy, leaked = add_key(eve), add_key(eve)
+    with slow_delete(eve):
+        uploads = crowd("POST", "/traces", busy["key"], TRACE)
+        time.sleep(1)
+        trace = call("GET", "/traces", eve)["items"][0]
+        assert call("GET", f"/traces/{trace['id']}", eve) == trace
+        call("DELETE", f"/keys/{leaked['id']}", eve)
+    assert statuses(uploads) == [201] * CROWD
+
+
+# Scripts on slow links hold up nobody, not even the same engineer's other scripts.
+def slow_senders(_):
+    key = add_key(sign_up("flo"))["key"]
+    body = json.dumps(TRACE).encode().ljust(1_000_000)
+    senders = [HTTPConnection("127.0.0.1", int(os.environ["PORT"])) for _ in range(CROWD)]
+    headers = {"authorization": f"Bearer {key}", "content-type": "application/json"}
+    for sender in senders:
+        sender.request("POST", "/traces", body[:-1], {**headers, "content-length": len(body)})
+    time.sleep(1)
+    call("POST", "/traces", key, TRACE)
+    for sender in senders:
+        sender.send(body[-1:])
+    assert [sender.getresponse().status for sender in senders] == [201] * CROWD
+
+
+SCENES = [
+    uploads_behind_a_delete,
+    every_route_at_once,
+    logouts_behind_a_delete,
+    own_reads_and_keys,
+    slow_senders,
+]
+
 with open("server.log", "w") as log:
     server = subprocess.Popen([os.environ["PROGRAM"]], stderr=log)
 try:
     wait_until(is_up, 60)
     bystander = sign_up("bo")
-    for scene in [uploads_behind_a_delete]:
+    for scene in SCENES:
         scene(bystander)
 finally:
     server.terminate()
