@@ -15,6 +15,7 @@
 4. The number of notifications never exceeds the number of postings.
 5. A run that was accepted gets its report, once and whole, even if the server crashes. Its verdict and totals agree with its vectors and flagged postings.
 6. Nobody sees or changes another engineer's traces, policies, runs or keys, and a build script's key can only upload.
+7. One engineer's requests can't take all of the connections to the database, and what they've stored doesn't slow the others' work.
 
 ## Other rules
 - A posting at the very instant of a notification goes with it. One at the instant that a suppression ends isn't suppressed.
@@ -29,6 +30,7 @@
 - A queued run has a null verdict, and its vectors and flagged postings get 409, not an empty list.
 - Traces, policies and runs are listed newest first. `device` and `policy` in a search match exactly, case included. A null sorts as the largest value, so `sort=-worst_wait_ns` begins with the runs that have no worst wait.
 - Another engineer's trace, policy or run gets 404. A key gets 401 on any signed-in route but the upload.
+- Each copy of the server serves an engineer two reads, two changes and two calls on their keys or session at a time, and the rest wait. One that waits too long isn't done: an upload gets 429 or 503 after 2 minutes, and the others get 503 after 30 s.
 - A name is 1 to 100 bytes, with no NUL. A vector is 0 to 65,535, `at_ns` is 0 to 4 × 10^18, and a window, a suppression or a bound is at most a day.
 - A trace has at most 200,000 postings, in a body of at most 40 MiB. One request compares at most 50 traces under 20 policies.
 - An engineer may keep 10,000 traces with 20 million postings in all, 1,000 policies, and 100,000 runs whose traces add up to 50 million postings. Past that, an addition gets 409.

@@ -19,6 +19,7 @@ import ./runs
 import ./script_keys
 import ./search
 import ./traces
+import ./turns
 
 // Only `runs.start` adds runs, and it gives each a job. Only that job writes a run's details, in
 // the transaction that saves its verdict, which is when the database checks them.
@@ -54,7 +55,15 @@ fn main() {
 
   cores.each(config.core_count(port), _ => {
     with Db = opened, session.Sessions = session_sql.in_db() {
-      http.serve(host, port, http_config, accounts.identify, http.json_errors, add_routes)
+      http.serve(
+        host,
+        port,
+        http_config,
+        accounts.identify,
+        http.json_errors,
+        add_routes,
+        order: turns.InTurn {},
+      )
     }
   })
 }

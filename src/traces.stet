@@ -5,6 +5,7 @@ import sql { Row }
 import server/db { Page, Tx }
 import server/http { Created, SignedIn }
 import server/owned
+import server/repeats
 import server/row
 import server/row_ids { Id }
 import server/verbs { Verbs }
@@ -12,6 +13,7 @@ import ./access { Traces, Writer }
 import ./quotas
 import ./recording { Name, Posting, Recording }
 import ./script_keys
+import ./turns
 
 const max_postings = 200_000
 
@@ -24,7 +26,7 @@ const uploading = http.Options {
 }
 
 pub fn add_routes(edit router: http.Router<Text>) {
-  router.with(uploading, group => group.change("POST /traces", upload))
+  router.with(uploading, group => group.writes(upload_route, upload_in_turn))
   router.read("GET /traces", list)
   router.query("GET /traces/:id", show)
 
@@ -42,6 +44,23 @@ data Trace is Json, Row {
   device: Text,
   posting_count: Int,
   created_at: Moment,
+}
+
+const upload_route =
+  http.plan<http.Writes, Text, SignedIn<Text>>("POST /traces", [], http.taken_by<Sent>)
+
+data Sent { new: Upload }
+
+// This is `router.change`, with a wait between the body and the transaction.
+fn upload_in_turn(call: http.Call<SignedIn<Text>>) -> http.Response {
+  turns.wait_in(:changes, call.by.id, () => {
+    verbs.change_once<http.Router<Text>, Writer, Sent, Created<Trace>>(
+      call,
+      repeats.key_sent(call),
+      :optional,
+      (writer, tx) => upload(writer, edit tx, call.inputs<Sent>().new),
+    )
+  })
 }
 
 fn upload(writer: Writer, edit tx: Tx, new: Upload) -> Created<Trace> {

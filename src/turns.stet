@@ -1,0 +1,39 @@
+// Keeps one engineer from holding all of the connections to the database. Only a few of their
+// requests are served at once, and the rest wait here, where they hold none.
+import error
+import server/http
+import server/slots
+
+// Each has its own line, so an engineer whose changes are slow can still read, or revoke a key.
+pub type Line = reads | changes | account
+
+const served_at_once = 2
+
+// Before a route has begun, the wait is cut short by the server's usual time limit, of 30 s.
+pub fn wait_in<R, E>(line: Line, engineer: Str, serve: fn() -> R fails E) -> R {
+  slots.run_when_free("{line} {engineer}", () => served_at_once, 2m, serve)
+    else fail error.new(429, "Your earlier requests are still being served.", code: "busy")
+}
+
+pub data InTurn {}
+
+// Every request comes here, and is refused in the usual order.
+pub InTurn is http.Order<Text> {
+  fn answer(self, edit arrived: http.Arrived<Text>, steps: http.OrderSteps<Text>) -> http.Response {
+    arrived.require_path()
+    route = arrived.require_route()
+    line = line_for(arrived.pattern(route), route.writes) else return arrived.run(steps, route)
+    engineer = arrived.caller() else return arrived.run(steps, route)
+    wait_in(line, engineer, () => arrived.run(steps, route))
+  }
+}
+
+// An upload joins its line in traces.stet, once its body has come, since that may take a while.
+fn line_for(pattern: Str, writes: Bool) -> Line? {
+  if not writes { return :reads }
+  match pattern {
+    "/traces" => none
+    "/keys" | "/keys/:id" | "/logout" | "/password" => :account
+    else => :changes
+  }
+}
