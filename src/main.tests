@@ -656,6 +656,30 @@ test "of two comparisons at once, only one gets the last of the room" {
   })
 }
 
+// Starts a run whose job can't end, and gives the engineer `more` like it that aren't due yet.
+fn hold_up_jobs(client: TestClient, more: Int) -> Reply {
+  execute("alter table flagged_posting add constraint refused check (false)")
+  started = start_sample(client)
+  execute("""
+    insert into st_call (queue, key, owner, body, added, next, is_later)
+    select queue, key || n, owner, body, added, next * 2, true
+    from st_call, generate_series(1, {more}) as n
+    """)
+  started
+}
+
+test "the jobs of deleted runs can't pile up without end" {
+  set_time_limit(2m)
+  with_server(() => {
+    ann = sign_up("ann")
+    first = hold_up_jobs(ann, 200_000 - 1)
+    expect ann.delete("/traces/{first.int_at("items.0.trace_id")}").status() == 204
+
+    policy_ids = [first.int_at("items.0.policy_id"), add_policy(ann, "other").int_at("id")]
+    expect start_runs(ann, [upload(ann, "net").int_at("id")], policy_ids, 10).status() == 429
+  })
+}
+
 test "a comparison past 50 traces, 20 policies or a day's bound is refused" {
   with_server(() => {
     (ann, day) = (sign_up("ann"), 86_400_000_000_000)
