@@ -24,6 +24,7 @@ import ./turns
 // Only `runs.start` adds runs, and it gives each a job. Only that job writes a run's details, in
 // the transaction that saves its verdict, which is when the database checks them.
 claim never uses access.writable_runs except [runs.start, runs.delete, replay_jobs.save]
+claim never uses replay_jobs.add except [runs.start]
 claim never uses access.writable_vectors except [run_details.save]
 claim never uses access.writable_flagged except [run_details.save]
 claim never uses run_details.save except [replay_jobs.save]

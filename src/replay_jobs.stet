@@ -28,6 +28,12 @@ pub fn add(edit tx: Tx, owner: Owner, run_id: Int) {
   Replays {}.add(edit tx, owner, Replay { run_id })
 }
 
+// A deleted run keeps its job until that's reached, so the quota of runs doesn't limit them. This
+// leaves room to delete a whole quota of queued runs, and start them again.
+pub const max_per_engineer = 200_000
+
+pub fn count(edit tx: Tx, owner: Owner) -> Int { Replays {}.count_for(edit tx, owner) }
+
 // A job is never given up, since its run would stay queued for good. Each holds a whole trace in
 // memory and then a database connection, so only a few go at once.
 pub fn run() {

@@ -80,6 +80,15 @@ fn start(writer: Writer, edit tx: Tx, wanted: Comparison) -> Accepted<Started> {
     }
   }
 
+  // It's rolled back if that leaves the engineer with too many jobs.
+  claim if succeeds {
+    after replay_jobs.add(_, whose, _) returned _ {
+      any replay_jobs.count(_, counted) returned jobs {
+        counted == whose and jobs <= replay_jobs.max_per_engineer
+      }
+    }
+  }
+
   owner = writer.owner
   ids = tx.execute_all<Int>("""
     insert into {access.writable_runs(owner)} (trace_id, policy_id, latency_bound_ns)
