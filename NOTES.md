@@ -34,3 +34,4 @@
 - A name is 1 to 100 bytes, with no NUL. A vector is 0 to 65,535, `at_ns` is 0 to 4 × 10^18, and a window, a suppression or a bound is at most a day.
 - A trace has at most 200,000 postings, in a body of at most 40 MiB. One request compares at most 50 traces under 20 policies.
 - An engineer may keep 10,000 traces with 20 million postings in all, 1,000 policies, and 100,000 runs whose traces add up to 50 million postings. Past that, an addition gets 409.
+- A run that's deleted while it's queued keeps its place until its turn comes. `POST /runs` gets 429 if it would leave an engineer with over 200,000 places.

@@ -674,9 +674,20 @@ test "the jobs of deleted runs can't pile up without end" {
     ann = sign_up("ann")
     first = hold_up_jobs(ann, 200_000 - 1)
     expect ann.delete("/traces/{first.int_at("items.0.trace_id")}").status() == 204
+    expect becomes_true(1m, () => {
+      test_db.rows("select count(*) from st_call") == [[some("199999")]]
+    })
 
+    trace_ids = [upload(ann, "net").int_at("id")]
     policy_ids = [first.int_at("items.0.policy_id"), add_policy(ann, "other").int_at("id")]
-    expect start_runs(ann, [upload(ann, "net").int_at("id")], policy_ids, 10).status() == 429
+    expect start_runs(ann, trace_ids, policy_ids, 10).status() == 429
+    expect ann.get("/runs").int_at("items.size") == 0
+    expect start_runs(ann, trace_ids, policy_ids[..1], 10).status() == 202
+    expect start_runs(ann, trace_ids, policy_ids[..1], 10).status() == 429
+    expect start_sample(sign_up("bo")).status() == 202
+
+    execute("delete from st_call")
+    expect start_runs(ann, trace_ids, policy_ids, 10).status() == 202
   })
 }
 

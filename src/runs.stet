@@ -109,6 +109,10 @@ fn start(writer: Writer, edit tx: Tx, wanted: Comparison) -> Accepted<Started> {
     replay_jobs.add(edit tx, owner, id)
   }
 
+  if replay_jobs.count(edit tx, owner) > replay_jobs.max_per_engineer {
+    fail error.new(429, "Your deleted runs are still leaving the queue.", code: "queue_full")
+  }
+
   items = tx.all<Run>("select * from {runs_of(owner)} where id = any({ids}) order by id")
   Accepted(Started { items })
 }
