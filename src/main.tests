@@ -551,8 +551,26 @@ test "paging by worst wait lists each run once, despite ties and runs that have 
 
     rising: List<Text> = ["40", "40", "90", "90", "null", "null", "null", "null"]
     expect all_items(ann, "/runs", ["worst_wait_ns"], "sort=worst_wait_ns") == rising
-    expect all_items(ann, "/runs", ["worst_wait_ns"], "sort=-worst_wait_ns") == rising.reversed()
+    falling: List<Text> = ["90", "90", "40", "40", "null", "null", "null", "null"]
+    expect all_items(ann, "/runs", ["worst_wait_ns"], "sort=-worst_wait_ns") == falling
     expect all_items(ann, "/runs", ["worst_wait_ns"], "filter=worst_wait_ns%3E40") == ["90", "90"]
+  })
+}
+
+test "a queued run comes last, whichever of a report's fields is sorted and either way" {
+  with_server(() => {
+    ann = sign_up("ann")
+    run = finished(ann, start_sample(ann).int_at("items.0.id"))
+    execute("""
+      insert into run (id, owner_id, trace_id, policy_id, latency_bound_ns)
+      select 0, owner_id, trace_id, policy_id, 0 from run where id = {run.int_at("id")}
+      """)
+
+    for field in ["verdict", "notification_count", "late_count", "lost_count", "worst_wait_ns"] {
+      for sort in ["{field}", "-{field}", "device,-{field}"] {
+        expect all_items(ann, "/runs", ["status"], "sort={sort}") == [`"done"`, `"queued"`]
+      }
+    }
   })
 }
 
