@@ -28,7 +28,7 @@
 - Deleting a trace deletes its runs. Deleting a policy gets 409 while a run uses it.
 - `POST /runs` queues all of its runs or none. An id that's listed twice counts once.
 - A queued run has a null verdict, and its vectors and flagged postings get 409, not an empty list.
-- Traces, policies and runs are listed newest first. `device` and `policy` in a search match exactly, case included. A null sorts as the largest value, so `sort=-worst_wait_ns` begins with the runs that have no worst wait.
+- Traces, policies and runs are listed newest first. `device` and `policy` in a search match exactly, case included. Nulls come last in a sort, whichever way it goes.
 - Another engineer's trace, policy or run gets 404. A key gets 401 on any signed-in route but the upload.
 - Each copy of the server serves an engineer two reads, two changes and two calls on their keys or session at a time, and the rest wait. One that waits too long isn't done: an upload gets 429 or 503 after 2 minutes, and the others get 503 after 30 s.
 - A name is 1 to 100 bytes, with no NUL. A vector is 0 to 65,535, `at_ns` is 0 to 4 × 10^18, and a window, a suppression or a bound is at most a day.

@@ -33,7 +33,10 @@ fn Search.to_filter(self) -> Filter {
 }
 
 fn search(caller: SignedIn<Text>, wanted: Search, paging: owned.Wanted<100>) -> Page<Run> {
-  sort = filters.parse_sort(wanted.sort else "-id")
+  // A run that's queued or empty is neither the best nor the worst, so nulls always come last.
+  var sort = filters.parse_sort(wanted.sort else "-id")
+  for edit key in sort { key.null_is_smallest = key.descending }
+
   query = db_query.build("runs", wanted.to_filter(), sort, _ => searchable_runs(caller.owner()))
   query.page<Run>(paging.page())
 }
