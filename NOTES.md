@@ -7,6 +7,9 @@
 - **Do engineers share their work?** Here they don't. Anyone who can reach the service may sign up, and sees only their own traces, policies and runs.
 - **May engineers tell how busy the others are?** Here they can. Ids are counted across all engineers, so the gaps in one's own show how many traces, policies and runs the others have added, though not what they hold. Hiding that would take random ids, which changes the API.
 - **May a build script do more than upload?** Here its key can't start or read runs.
+- **Should sign-up be closed, or requests be rationed?** Here neither is. Every limit is for one account, so a stranger with several can fill the disk or take every connection. And the reply to a request with an `Idempotency-Key` is kept for a day outside the quotas, which is 375 KB for a comparison of 1,000 runs.
+- **Should a misspelled search be refused?** Here only some are. `verdict=Lost` gets 400, but `filter=verdict = "Lost"` finds nothing, as if nothing was lost. An unknown parameter is ignored, so `?status=queued` lists every run, unlike `filter=status = "queued"`.
+- **Will anything else write to the database?** Here nothing does. A flagged posting that's deleted by hand goes unnoticed, and leaves a `lost` run with an empty list. Watching for that made deleting a large trace ten times as slow.
 
 ## Rules that must always hold
 1. Every posted interrupt is delivered in exactly one notification, or it's reported as lost.
@@ -15,7 +18,7 @@
 4. The number of notifications never exceeds the number of postings.
 5. A run that was accepted gets its report, once and whole, even if the server crashes. Its verdict and totals agree with its vectors and flagged postings.
 6. Nobody sees or changes another engineer's traces, policies, runs or keys, and a build script's key can only upload.
-7. One engineer's requests can't take all of the connections to the database, and what they've stored doesn't slow the others' work.
+7. One engineer's requests can't take all of the connections to the database, and no statement goes through the others' rows in place of an index.
 
 ## Other rules
 - A posting at the very instant of a notification goes with it. One at the instant that a suppression ends isn't suppressed.

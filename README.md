@@ -76,6 +76,7 @@ A list replies with `items`, and with `next` if there are more, which you pass b
 
 **Proved** of the calls that the server makes. These proofs can't see what a SQL statement does, and they trust the job library:
 - Starting runs adds a job for each id that its insert returns, in the same transaction. That the job holds that id is only tested.
+- No other code adds jobs, and starting runs fails if it would leave an engineer with over 200,000. The counting is only tested.
 - A job works out the report above from the row that it read, and goes on to save it unless that read or its update found no run.
 - No other code writes runs, their vectors or their flagged postings, except by deleting a run or its trace.
 
@@ -87,4 +88,5 @@ A list replies with `items`, and with `next` if there are more, which you pass b
 - That the report which the routes show is the proved one, field for field. They're compared on small generated traces, odd names and the largest times, and the largest trace goes through the built server.
 - That an accepted run is reported once and whole, through simulated crashes, lost replies and days of refused saves, and when one of two real servers is killed.
 - That engineers are kept apart on every route, and that what one is sent doesn't depend on another's traces, policies or reports. Ids are the exception (see NOTES.md).
+- That others are still served while one engineer's requests are held up, and that an engineer's work reads few rows, in a database that another has filled.
 - Reading uploads, search, sign-in, and each quota at its limit.
