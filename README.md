@@ -8,7 +8,9 @@ It needs Postgres 14 or later.
     stet build
     kit/bin/with-database tmp/main    # serves http://127.0.0.1:8080, on a development database
 
-In production, build it with `stet release`, and set `DATABASE_URL`, `HOST`, `PORT` and `HOSTS` (the names that it answers to). It creates its own tables, and several copies can share one database.
+In production, build it with `stet release`, and set `DATABASE_URL`, `HOST`, `PORT` and `HOSTS` (the names that it answers to). It creates its own tables, and several copies can share one database. Nothing else may write to it.
+
+**Keep it on a network that only trusted engineers can reach.** Anyone who can reach it may sign up, and each limit is for one account. So a stranger with several accounts could fill the disk, or take every connection to the database.
 
     url=http://127.0.0.1:8080
     token=$(curl -s $url/signup --json '{"name": "ann", "password": "correct horse 42"}' | jq -r .token)
@@ -36,6 +38,8 @@ Times are whole nanoseconds. All vectors share one notification, which carries e
   - `ignore`: it raises none, and stays pending until a later posting does. If none does, it's **lost**.
 - A posting is **late** if it waits longer than the run's `latency_bound_ns`.
 - A run's verdict is `lost` if any posting was lost, else `late` if any was late, else `pass`.
+
+**A trace that was cut off mid-burst can show a loss that a longer one wouldn't.** The later posting that would have raised a notification is missing from it. So before you trust a loss, check that the trace ran on until the device was quiet.
 
 ## Routes
 Bodies are JSON. Send a session's `token`, or a script's `key`, as a bearer token.
