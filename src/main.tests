@@ -585,6 +585,77 @@ test "a search that makes no sense is refused" {
   })
 }
 
+// ## Requests that would be misread
+
+// Gives Ann README.md's trace, and a run of it that passed, one that's lost and one that's late.
+fn ann_with_three_runs() -> TestClient {
+  ann = sign_up("ann")
+  postings: List<Posting> = [
+    Posting { name: "rx-1", vector: 33, at_ns: 0 },
+    Posting { name: "rx-2", vector: 33, at_ns: 20_000 },
+    Posting { name: "tx-1", vector: 34, at_ns: 100_000 },
+    Posting { name: "tx-2", vector: 34, at_ns: 120_000 },
+  ]
+
+  trace_id = upload(ann, "virtio-net", postings).int_at("id")
+  policy_ids = [
+    add_policy(ann, "short", :defer, 10_000, 0).int_at("id"),
+    add_policy(ann, "masked", :ignore, 10_000, 50_000).int_at("id"),
+    add_policy(ann, "long", :defer, 30_000, 0).int_at("id"),
+  ]
+
+  started = start_runs(ann, [trace_id], policy_ids, 25_000)
+  for index in 0..3 { _ = finished(ann, started.int_at("items.{index}.id")) }
+  ann
+}
+
+fn filtered(client: TestClient, filter: Str) -> Reply {
+  client.get("/runs?filter={filter.percent_encode()}")
+}
+
+fn policies_in(page: Reply) -> List<Text> {
+  List.filled_by(page.int_at("items.size"), index => page.text_at("items.{index}.policy"))
+}
+
+fn expect_refusal(reply: Reply, naming: [Str]) {
+  expect reply.status() == 400
+  for word in naming { expect reply.text_at("error").contains(word) }
+}
+
+test "a filter with a misspelled word is refused, whether or not there are runs" {
+  with_server(() => {
+    ann = ann_with_three_runs()
+    refusal = filtered(ann, `verdict = "Lost"`)
+    expect_refusal(refusal, ["verdict", "Lost", "pass", "late", "lost"])
+    expect filtered(sign_up("bo"), `verdict = "Lost"`).body == refusal.body
+
+    for filter in [
+      `verdict != "passed"`,
+      `"Lost" = verdict`,
+      `verdict in ("late", "loss")`,
+      `verdict = ""`,
+      `status = "pass"`,
+      `not (while_suppressed = "drop")`,
+      `device = "virtio-net" and (late_count > 99 or status = "Queued")`,
+    ] {
+      expect filtered(ann, filter).status() == 400
+    }
+  })
+}
+
+test "a filter may have a field's own words, null, other fields, other operators and free text" {
+  with_server(() => {
+    ann = ann_with_three_runs()
+    expect policies_in(filtered(ann, `verdict = "lost"`)) == ["masked"]
+    expect policies_in(filtered(ann, `verdict in ("late", "lost")`)) == ["long", "masked"]
+    expect policies_in(filtered(ann, `verdict starts_with "l"`)) == ["long", "masked"]
+    expect policies_in(filtered(ann, "verdict != null")) == ["long", "masked", "short"]
+    for filter in ["verdict = status", `policy = "Lost"`, `device = "Virtio-Net"`] {
+      expect policies_in(filtered(ann, filter)).is_empty()
+    }
+  })
+}
+
 // ## Quotas
 
 fn expect_over_quota(reply: Reply) {
