@@ -1,7 +1,7 @@
 # Notes
 
 ## Open questions about the spec
-- **Should a misspelled search be refused?** Here only some are. `verdict=Lost` gets 400, but `filter=verdict = "Lost"` finds nothing, as if nothing was lost. An unknown parameter is ignored, so `?status=queued` lists every run, unlike `filter=status = "queued"`.
+- **Should a misspelled search be refused?** Here only some are. An unknown parameter is ignored, so `?status=queued` lists every run, unlike `filter=status = "queued"`.
 
 ## Rules that must always hold
 1. Every posted interrupt is delivered in exactly one notification, or it's reported as lost.
@@ -11,6 +11,7 @@
 5. A run that was accepted gets its report, once and whole, even if the server crashes. Its verdict and totals agree with its vectors and flagged postings.
 6. Nobody sees or changes another engineer's traces, policies, runs or keys, and a build script's key can only upload.
 7. One engineer's requests can't take all of the connections to the database, and no statement goes through the others' rows in place of an index.
+8. A filter that compares `verdict`, `status` or `while_suppressed` with a text that isn't one of that field's words, by `=`, `!=` or `in`, is refused, wherever in the filter that is.
 
 ## Other rules
 - Suppression is the policy's alone. A trace doesn't record the guest's own masking.

@@ -6,10 +6,13 @@ import server/db_query { column }
 import server/http { SignedIn }
 import server/owned
 import server/verbs { Verbs }
+import ./fixed_words
 import ./report { Verdict }
 import ./runs { Run }
 
-pub fn add_routes(edit router: http.Router<Text>) { router.read("GET /runs", search) }
+pub fn add_routes(edit router: http.Router<Text>) {
+  router.with_errors(fixed_words.json_errors, group => group.read("GET /runs", search))
+}
 
 // A run has to match all that's given. `filter` is an expression over a run's fields.
 data Search is http.Query {
@@ -33,15 +36,21 @@ fn Search.to_filter(self) -> Filter {
 }
 
 fn search(caller: SignedIn<Text>, wanted: Search, paging: owned.Wanted<100>) -> Page<Run> {
+  // No search is run until its words have been checked.
+  claim before db_query.build(_, searched, _, _, _) { fixed_words.check(searched) returned _ }
+
   // A run that's queued or empty is neither the best nor the worst, so nulls always come last.
   var sort = filters.parse_sort(wanted.sort else "-id")
   for edit key in sort { key.null_is_smallest = key.descending }
 
-  query = db_query.build("runs", wanted.to_filter(), sort, _ => searchable_runs(caller.owner()))
+  filter = wanted.to_filter()
+  fixed_words.check(filter)
+  query = db_query.build("runs", filter, sort, _ => searchable_runs(caller.owner()))
   query.page<Run>(paging.page())
 }
 
-// The rows are already the owner's alone, so they need no other rule.
+// The rows are already the owner's alone, so they need no other rule. A text column that has fixed
+// words also belongs in fixed_words.stet.
 fn searchable_runs(owner: Owner) -> db_query.Table {
   db_query.table(
     runs.runs_of(owner),
