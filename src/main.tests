@@ -761,6 +761,55 @@ test "a filter is refused just if it has a wrong word, and else finds the runs t
   })
 }
 
+test "a list refuses a parameter that it doesn't take, and reads those that it does" {
+  with_server(() => {
+    ann = ann_with_three_runs()
+    expect_refusal(ann.get("/runs?status=queued"), ["status"])
+    expect_refusal(ann.get("/runs?Verdict=lost"), ["Verdict"])
+    expect_refusal(ann.get("/runs?verdict=lost&devise="), ["devise"])
+    expect_refusal(ann.get("/traces?device=zz"), ["device"])
+
+    found = ann.get("/runs?device=virtio-net&verdict=lost&limit=1&sort=-worst_wait_ns")
+    expect policies_in(found) == ["masked"]
+    expect policies_in(ann.get("/runs?device=")) == ["long", "masked", "short"]
+
+    flagged = "/runs/{found.int_at("items.0.id")}/flagged"
+    expect_refusal(ann.get("{flagged}?page=2"), ["page"])
+    first = ann.get("{flagged}?limit=1")
+    expect first.int_at("items.size") == 1 and first.text_at("items.0.name") == "rx-2"
+    expect ann.get("{flagged}?after={first.text_at("next")}").text_at("items.0.name") == "tx-2"
+  })
+}
+
+test "a delete with an unknown parameter deletes nothing, and doesn't show whose run it is" {
+  with_server(() => {
+    (ann, bo) = (ann_with_three_runs(), sign_up("bo"))
+    run = "/runs/{ann.get("/runs?policy=short").int_at("items.0.id")}"
+    expect_refusal(ann.delete("{run}?dry_run=true"), ["dry_run"])
+    expect ann.get(run).status() == 200
+
+    (hidden, missing) = (bo.delete("{run}?dry_run=true"), bo.delete("/runs/99?dry_run=true"))
+    expect hidden.status() == missing.status() and hidden.body == missing.body
+    expect anonymous().delete("{run}?dry_run=true").status() == 401
+  })
+}
+
+test "an upload with an unknown parameter isn't saved, and the health check takes any" {
+  with_server(() => {
+    ann = ann_with_three_runs()
+    script = script_with(add_key(ann, password_of("ann"))).with_header("idempotency-key", "build 7")
+    body = `{"name":"boot","device":"virtio-net","postings":[]}`
+    expect_refusal(script.post("/traces?replace=true", body), ["replace"])
+    expect ann.get("/traces").int_at("items.size") == 1
+    expect script.get("/runs?status=queued").status() == 401
+    expect anonymous().get("/healthz?probe=1").status() == 200
+
+    // The refusal didn't use up the idempotency key, and a repeat is refused as the first was.
+    expect script.post("/traces", body).status() == 201
+    expect_refusal(script.post("/traces?replace=true", body), ["replace"])
+  })
+}
+
 // ## Quotas
 
 fn expect_over_quota(reply: Reply) {
