@@ -6,7 +6,9 @@ import sql
 import tasks
 import server/access_test { Customer }
 import server/db { Schema }
-import server/scenarios { Reply, TestClient, anonymous, becomes_true, kill, start, wait }
+import server/scenarios {
+  Reply, TestClient, anonymous, becomes_true, kill, served_routes, start, wait,
+}
 import server/test_db
 import server/two_worlds
 import ./recording { Name, Posting, Recording, Time }
@@ -807,6 +809,92 @@ test "an upload with an unknown parameter isn't saved, and the health check take
     // The refusal didn't use up the idempotency key, and a repeat is refused as the first was.
     expect script.post("/traces", body).status() == 201
     expect_refusal(script.post("/traces?replace=true", body), ["replace"])
+  })
+}
+
+// Returns a request that would work for Ann on each route but the health check. A route that's
+// added later is among them, with no body.
+fn request_for_each_route(key: Reply) -> List<(Text, Text, Text)> {
+  password = json.quote(password_of("ann"))
+  served_routes().filter(route => route.1 != "/healthz").map(((method, pattern)) => {
+    id = if pattern == "/keys/:id" { key.text_at("id") } else { "1" }
+    body: Text = match "{method} {pattern}" {
+      "POST /signup" => credentials("cy", password_of("cy"))
+      "POST /login" => credentials("ann", password_of("ann"))
+      "POST /password" => "\{\"password\":{password},\"new_password\":\"a newer password\"}"
+      "POST /keys" => "\{\"label\":\"weekly\",\"password\":{password}}"
+      "POST /traces" => `{"name":"t","device":"d","postings":[]}`
+      "POST /policies" => `{"name":"new","window_ns":1}`
+      "POST /runs" => `{"trace_ids":[1],"policy_ids":[1],"latency_bound_ns":1}`
+      else => ""
+    }
+
+    (method, pattern.replace(":id", id), body)
+  })
+}
+
+const parameter_names: [Str] = [
+  "after", "limit", "device", "policy", "verdict", "filter", "sort", "id", "name", "Limit",
+  "limit ", "limit[]", "device.name", "a&b=c", "é",
+]
+
+// This has no list of what each route takes. One that reads a parameter refuses to get it twice, so
+// any other answer means that the parameter was ignored.
+test "no route ignores a parameter, and a refusal changes nothing and is the same for everyone" {
+  with_server(() => {
+    (ann, bo) = (ann_with_three_runs(), sign_up("bo"))
+    requests = request_for_each_route(add_key(ann, password_of("ann")))
+    expect requests.size >= 21
+
+    (rows, sessions) = (test_db.read_rows(), test_db.rows("select s::text from st_session s"))
+    for (method, path, body) in requests {
+      for name in parameter_names {
+        sent = "{name.percent_encode()}=1"
+        expect_refusal(ann.call(method, "{path}?{sent}&{sent}", body), [name])
+      }
+
+      for query in ["extra=1", "extra=", "extra", "&%65xtra=%zz"] {
+        refusal = ann.call(method, "{path}?{query}", body)
+        expect_refusal(refusal, ["extra"])
+        expect bo.call(method, "{path}?{query}", body).body == refusal.body
+      }
+    }
+
+    expect test_db.read_rows() == rows
+    expect test_db.rows("select s::text from st_session s") == sessions
+  })
+}
+
+test "whoever gets 401 from a route still does with an unknown parameter, and nobody else does" {
+  with_server(() => {
+    (ann, logged_out) = (ann_with_three_runs(), log_in("ann"))
+    expect logged_out.post("/logout", "").status() == 204
+    key = add_key(ann, password_of("ann"))
+    for (method, path, body) in request_for_each_route(key) {
+      for client in [anonymous(), logged_out, script_with(key)] {
+        status = client.call(method, "{path}?extra=1", body).status()
+        expect status == if client.call(method, path, body).status() == 401 { 401 } else { 400 }
+      }
+    }
+  })
+}
+
+test "each list takes its parameters however they're written, and by HEAD too" {
+  with_server(() => {
+    ann = ann_with_three_runs()
+    _ = add_key(ann, password_of("ann"))
+    for list in ["/keys", "/traces", "/policies", "/runs", "/runs/2/vectors", "/runs/2/flagged"] {
+      for query in ["limit=1", "after=&limit=1", "&%6Cimit=1&&"] {
+        expect ann.get("{list}?{query}").int_at("items.size") == 1
+        expect ann.call("HEAD", "{list}?{query}", "").status() == 200
+      }
+
+      expect ann.call("HEAD", "{list}?extra=1", "").status() == 400
+    }
+
+    expect ann.get("/runs?device=&policy=&verdict=&filter=&sort=&after=").body
+      == ann.get("/runs").body
+    expect ann.get("/runs/1?").status() == 200
   })
 }
 
