@@ -1,7 +1,7 @@
 # Notes
 
 ## Open questions about the spec
-- **Should a misspelled search be refused?** Here only some are. An unknown parameter is ignored, so `?status=queued` lists every run, unlike `filter=status = "queued"`.
+None.
 
 ## Rules that must always hold
 1. Every posted interrupt is delivered in exactly one notification, or it's reported as lost.
@@ -12,6 +12,8 @@
 6. Nobody sees or changes another engineer's traces, policies, runs or keys, and a build script's key can only upload.
 7. One engineer's requests can't take all of the connections to the database, and no statement goes through the others' rows in place of an index.
 8. A filter that compares `verdict`, `status` or `while_suppressed` with a text that isn't one of that field's words, by `=`, `!=` or `in`, is refused, wherever in the filter that is.
+9. A request with a query parameter that its route doesn't take is refused, and changes nothing. The health check is the one exception.
+10. A refusal tells nobody whether another engineer's trace, policy, run or key exists.
 
 ## Other rules
 - Suppression is the policy's alone. A trace doesn't record the guest's own masking.
@@ -30,6 +32,7 @@
 - Traces, policies and runs are listed newest first. `device` and `policy` in a search match exactly, case included. Nulls come last in a sort, whichever way it goes.
 - Engineers share nothing, but ids are counted across all of them. So the gaps in one's own may show how many traces, policies and runs the others have added, though not what they hold.
 - Another engineer's trace, policy or run gets 404. A key gets 401 on any signed-in route but the upload.
+- An unknown query parameter is refused after the path, the method and the token have been checked, and before the id or the body is looked at. So a missing run with one gets 400, and so does `POST /login`, which doesn't try the password. If there are several, the error names the first.
 - Each copy of the server serves an engineer two reads, two changes and two calls on their keys or session at a time, and the rest wait. One that waits too long isn't done: an upload gets 429 or 503 after 2 minutes, and the others get 503 after 30 s.
 - A name is 1 to 100 bytes, with no NUL. A vector is 0 to 65,535, `at_ns` is 0 to 4 × 10^18, and a window, a suppression or a bound is at most a day.
 - A trace has at most 200,000 postings, in a body of at most 40 MiB. One request compares at most 50 traces under 20 policies.

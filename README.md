@@ -62,7 +62,9 @@ Bodies are JSON. Send a session's `token`, or a script's `key`, as a bearer toke
 | `DELETE /traces/:id`, `/policies/:id`, `/runs/:id`, `/keys/:id` | Deletes one |
 | `GET /healthz` | Says whether it's ready |
 
-A list replies with `items`, and with `next` if there are more, which you pass back as `after`. A script that retries an upload can send an `Idempotency-Key` header, so that it's saved once. NOTES.md has the limits.
+A list replies with `items`, and with `next` if there are more, which you pass back as `after`. `limit` asks for a smaller page. A script that retries an upload can send an `Idempotency-Key` header, so that it's saved once. NOTES.md has the limits.
+
+A query parameter that its route doesn't take gets 400 with the code `unknown_name`, even if its value is empty, and nothing is done. Case counts, and the error names it. Only `GET /healthz` ignores its query.
 
 Three fields of a run have fixed words: `verdict` (`pass`, `late`, `lost`), `status` (`queued`, `done`) and `while_suppressed` (`defer`, `ignore`). A filter that compares one with any other text, by `=`, `!=` or `in`, gets 400 with the code `unknown_word`. Case counts. The error names the field, the first wrong word and the allowed words.
 
@@ -85,7 +87,7 @@ Three fields of a run have fixed words: `verdict` (`pass`, `late`, `lost`), `sta
 - No other code adds jobs, and starting runs fails if it would leave an engineer with over 200,000. The counting is only tested.
 - A job works out the report above from the row that it read, and goes on to save it unless that read or its update found no run.
 - No other code writes runs, their vectors or their flagged postings, except by deleting a run or its trace.
-- A search is run only after its filter has passed the check for wrong words. What that check refuses is only tested.
+- A route is run only after the request has passed the check for unknown query parameters, and a search only after its filter has passed the check for wrong words. What those checks refuse is only tested.
 
 **Checked by the database** as each report is saved, and not proved:
 - Its verdict follows from its totals, which agree with its vectors' lines. Those add up to the trace's number of postings, and their late and lost counts agree with the flagged postings, each of which is lost or waited longer than the bound.
@@ -96,5 +98,6 @@ Three fields of a run have fixed words: `verdict` (`pass`, `late`, `lost`), `sta
 - That an accepted run is reported once and whole, through simulated crashes, lost replies and days of refused saves, and when one of two real servers is killed.
 - That engineers are kept apart on every route, and that what one is sent doesn't depend on another's traces, policies or reports. Ids are the exception (see NOTES.md).
 - That others are still served while one engineer's requests are held up, and that an engineer's work reads few rows, in a database that another has filled.
+- That each route but the health check refuses a query parameter that it doesn't read, changes nothing then, and still gives 401 to a caller who may not use it.
 - That a filter with a wrong word is refused, and that others find the runs that match, on generated filters.
 - Reading uploads, search, sign-in, and each quota at its limit.

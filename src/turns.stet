@@ -3,6 +3,7 @@
 import error
 import server/http
 import server/slots
+import ./parameters
 
 // Each has its own line, so an engineer whose changes are slow can still read, or revoke a key.
 pub type Line = reads | changes | account
@@ -17,11 +18,16 @@ pub fn wait_in<R, E>(line: Line, engineer: Str, serve: fn() -> R fails E) -> R {
 
 pub data InTurn {}
 
-// Every request comes here, and is refused in the usual order.
+// Every request comes here, but for the health check, and is refused in the usual order. One with
+// an unknown parameter is refused before it waits.
 pub InTurn is http.Order<Text> {
   fn answer(self, edit arrived: http.Arrived<Text>, steps: http.OrderSteps<Text>) -> http.Response {
+    // No route runs until the request's parameters have been checked against it.
+    claim before http.Arrived<Text>.run(_, _, ran) { parameters.check(_, ran) returned _ }
+
     arrived.require_path()
     route = arrived.require_route()
+    parameters.check(edit arrived, route)
     line = line_for(arrived.pattern(route), route.writes) else return arrived.run(steps, route)
     engineer = arrived.caller() else return arrived.run(steps, route)
     wait_in(line, engineer, () => arrived.run(steps, route))

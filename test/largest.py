@@ -72,6 +72,7 @@ def largest_trace(token):
     call("POST", "/traces", key, {"name": "big", "device": "net", "postings": postings}, 400)
     postings.pop()
     upload = {"name": "big", "device": "net", "postings": postings[::-1]}
+    assert call("POST", "/traces?replace=true", key, upload, 400)["field"] == "replace"
     trace_id = call("POST", "/traces", key, upload, 201)["id"]
 
     # Each window takes in ten postings, which wait 95, 85, … 5, so every one of them is late.
