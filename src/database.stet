@@ -185,5 +185,13 @@ pub Migrations is db.Schema {
     db.step("drop_run_by_policy", "drop index concurrently if exists run_by_policy").ignorable(),
     db.step("drop_policy_name_key", "alter table policy drop constraint policy_owner_id_name_key")
       .ignorable(),
+    db.step(
+      "add_policy_tuning",
+      """
+        alter table policy
+          add column max_pending bigint not null default 0,
+          add column vectors text not null default '[]'
+        """,
+    ),
   ]
 }

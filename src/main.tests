@@ -317,7 +317,7 @@ fn expect_proved_reports(uploads: [List<Posting>], compared: [Policy], bound_ns:
     ann = sign_up("ann")
     trace_ids = uploads.map(postings => upload(ann, "net", postings).int_at("id"))
     policy_ids = List.filled_by(compared.size, index => {
-      Policy { window_ns, suppress_ns, while_suppressed } = compared[index]
+      Policy { window_ns, suppress_ns, while_suppressed, .. } = compared[index]
       add_policy(ann, "policy {index}", while_suppressed, window_ns, suppress_ns).int_at("id")
     })
 

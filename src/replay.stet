@@ -1,22 +1,52 @@
 // Replays a recording under a policy, to find which notifications would have been sent.
 import json { Json }
 import sql { Row }
-import ./recording { Posting, Recording }
+import ./recording { Posting, Recording, Vector }
 
 // A length of time in nanoseconds, up to a day.
 pub type Span = Int where 0 <= it <= 86_400_000_000_000
 
+// How many of a vector's postings may be pending before one asks for a notification at once. 0 is
+// no limit.
+pub type PendingLimit = Int where 0 <= it <= 200_000
+
 // What a posting does if it comes while notifications are suppressed. It stays pending either way.
-// - `defer`: it still raises a notification, which waits for the suppression to end.
-// - `ignore`: it raises none, and so depends on a later posting to raise one.
+// - `defer`: it still asks for a notification, which waits for the suppression to end.
+// - `ignore`: it asks for none, and so depends on a later posting to ask.
 pub type Suppressed = defer | ignore
 pub Suppressed is Json
 pub Suppressed is Row
 
-// A notification is sent `window_ns` after the posting that raised it, and suppresses others for
-// the next `suppress_ns`.
-pub data Policy { window_ns: Span, suppress_ns: Span, while_suppressed: Suppressed }
+// When a vector's postings ask for a notification.
+pub data Tuning { vector: Vector, window_ns: Span, max_pending: PendingLimit }
+pub Tuning is Json { is_saved = true }
+
+// `window_ns` and `max_pending` are for each vector that isn't in `vectors`. Every notification
+// suppresses others for the next `suppress_ns`.
+pub data Policy {
+  window_ns: Span,
+  suppress_ns: Span,
+  while_suppressed: Suppressed,
+  max_pending: PendingLimit = 0,
+  vectors: json.AsText<List<Tuning>> = json.AsText(List<Tuning>()),
+}
+
 pub Policy is Row
+
+pub fn Policy.tuning_of(self, vector: Vector) -> Tuning {
+  claim result.vector == vector
+  claim if @vectors.value.any(entry => entry.vector == vector) {
+    @vectors.value.has(result)
+  } else {
+    result.window_ns == @window_ns and result.max_pending == @max_pending
+  }
+
+  @vectors.value.first_where(entry => entry.vector == vector)
+    else Tuning { vector, window_ns: @window_ns, max_pending: @max_pending }
+}
+
+// Whether it has just one window, for all vectors, and no limit.
+pub spec fn Policy.is_plain(self) -> Bool { @max_pending == 0 and @vectors.value.is_empty() }
 
 // It carries the recording's `postings[first..end]`.
 pub data Notification { at_ns: Int, first: Size, end: Size }
@@ -36,14 +66,43 @@ pub spec fn suppression_end(sent: [Notification], count: Int, policy: Policy) ->
   if 0 < count <= sent.size { sent[count - 1].at_ns + policy.suppress_ns } else { 0 }
 }
 
-// Whether the policy lets a posting raise no notification, given when the suppression ends.
+// Whether the policy lets a posting ask for no notification, given when the suppression ends.
 pub spec fn is_ignored(posting: Posting, policy: Policy, until_ns: Int) -> Bool {
   policy.while_suppressed is :ignore and posting.at_ns < until_ns
 }
 
+// The time that `all[index]` asks for, if the postings from `first` on are pending.
+pub spec fn asked_time(all: [Posting], first: Int, index: Int, policy: Policy) -> Int {
+  require 0 <= first <= index < all.size
+
+  posting = all[index]
+  own = policy.tuning_of(posting.vector)
+  pending = all[first..index + 1].count(other => other.vector == posting.vector)
+  if 0 < own.max_pending <= pending { posting.at_ns } else { posting.at_ns + own.window_ns }
+}
+
+// It was sent at the earliest time that one of its postings asked for, or when the suppression
+// ended if that's later.
+pub spec fn Notification.is_sent_when_due(
+  self,
+  all: [Posting],
+  policy: Policy,
+  until_ns: Int,
+) -> Bool {
+  @end <= all.size
+    and any asker in @first..@end {
+      not is_ignored(all[asker], policy, until_ns)
+        and @at_ns == max(asked_time(all, @first, asker, policy), until_ns)
+    }
+    and every index in @first..@end {
+      is_ignored(all[index], policy, until_ns)
+        or @at_ns <= max(asked_time(all, @first, index, policy), until_ns)
+    }
+}
+
 // The first of its postings that isn't ignored raised it, and it was sent as soon as both that
 // posting's window and the suppression were over.
-pub spec fn Notification.is_sent_when_due(
+pub spec fn Notification.is_sent_after_one_window(
   self,
   all: [Posting],
   policy: Policy,
@@ -95,6 +154,14 @@ pub fn replay(recorded: Recording, policy: Policy) -> Replay {
     every index in sent.end..all.size { sent.at_ns < all[index].at_ns }
   }
 
+  // A plain policy's are sent when they were before vectors could be tuned.
+  claim if policy.is_plain() {
+    every number, sent in result.notifications {
+      until_ns = suppression_end(result.notifications, number, policy)
+      sent.is_sent_after_one_window(all, policy, until_ns)
+    }
+  }
+
   // A posting is only lost if it was ignored, in the suppression after the last notification.
   claim every index in result.lost_from..all.size {
     policy.while_suppressed is :ignore
@@ -102,25 +169,37 @@ pub fn replay(recorded: Recording, policy: Policy) -> Replay {
       and last.at_ns < all[index].at_ns < last.at_ns + policy.suppress_ns
   }
 
-  // No policy looks better than it is: a notification holds its oldest posting for a whole window.
+  // No policy looks better than it is: a notification holds some posting for its whole window,
+  // unless it carries as many of a vector as that's limited to. A plain one holds its oldest.
   claim every sent in result.notifications {
-    all[sent.first].at_ns + policy.window_ns <= sent.at_ns
+    any index in sent.first..sent.end {
+      own = policy.tuning_of(all[index].vector)
+      all[index].at_ns + own.window_ns <= sent.at_ns
+        or 0 < own.max_pending <= all[sent.first..sent.end].count(one => one.vector == own.vector)
+    }
   }
 
-  // Nor worse: a posting that comes while nothing is suppressed is delivered within a window.
+  claim if policy.is_plain() {
+    every sent in result.notifications { all[sent.first].at_ns + policy.window_ns <= sent.at_ns }
+  }
+
+  // Nor worse: a posting that comes while nothing is suppressed is delivered within its window.
   claim every index, posting in all {
     if result.notifications.all(sent => not sent.suppresses(posting, policy)) {
       any sent in result.notifications {
-        sent.carries(index) and sent.at_ns <= posting.at_ns + policy.window_ns
+        sent.carries(index)
+          and sent.at_ns <= posting.at_ns + policy.tuning_of(posting.vector).window_ns
       }
     }
   }
 
-  // A policy that never ignores a posting loses none, and holds none past its own two times.
+  // A policy that never ignores a posting loses none, and holds none past the larger of its own
+  // vector's window and the suppression.
   claim if policy.while_suppressed is :defer or policy.suppress_ns == 0 {
     result.lost_from == all.size and every sent in result.notifications {
       every index in sent.first..sent.end {
-        sent.at_ns - all[index].at_ns <= max(policy.window_ns, policy.suppress_ns)
+        sent.at_ns - all[index].at_ns
+          <= max(policy.tuning_of(all[index].vector).window_ns, policy.suppress_ns)
       }
     }
   }
@@ -138,21 +217,49 @@ pub fn replay(recorded: Recording, policy: Policy) -> Replay {
       sent.is_sent_when_due(all, policy, suppression_end(notifications, number, policy))
     }
 
-    pending = postings[first..]
-    raiser = pending.first_where(posting => policy.raises(posting, suppressed_until)) else break
-    at_ns = max(raiser.at_ns + policy.window_ns, suppressed_until)
-    end = first + (pending.find_where(posting => posting.at_ns > at_ns) else pending.size)
-    notifications.push(Notification { at_ns, first, end })
-    first = end
-    suppressed_until = at_ns + policy.suppress_ns
+    sent = next_notification(postings, first, policy, suppressed_until) else break
+    notifications.push(sent)
+    first = sent.end
+    suppressed_until = sent.at_ns + policy.suppress_ns
   }
 
   Replay { notifications, lost_from: first }
 }
 
-fn Policy.raises(self, posting: Posting, suppressed_until: Int) -> Bool {
+// Takes in the postings from `first` on, until the next one comes after the notification is due.
+// Returns none if none of them asks for one.
+fn next_notification(
+  postings: [Posting],
+  first: Size,
+  policy: Policy,
+  suppressed_until: Int,
+) -> Notification? {
+  var pending = Map<Vector, Int>(), due_ns: Int? = none, end = first
+  while end < postings.size {
+    posting = postings[end]
+    if due_ns is some(due) and posting.at_ns > due { break }
+
+    pending.increment(posting.vector)
+    if policy.lets_ask(posting, suppressed_until) {
+      delay_ns = policy.tuning_of(posting.vector).delay(pending[posting.vector])
+      wanted_ns = max(posting.at_ns + delay_ns, suppressed_until)
+      due_ns = min(due_ns else wanted_ns, wanted_ns)
+    }
+
+    end += 1
+  }
+
+  Notification { at_ns: try due_ns, first, end }
+}
+
+fn Policy.lets_ask(self, posting: Posting, suppressed_until: Int) -> Bool {
   match @while_suppressed {
     :defer => true
     :ignore => posting.at_ns >= suppressed_until
   }
+}
+
+// How long a posting is willing to wait, if it makes `pending` of its vector.
+fn Tuning.delay(self, pending: Int) -> Span {
+  if @max_pending > 0 and pending >= @max_pending { 0 } else { @window_ns }
 }

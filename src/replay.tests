@@ -8,10 +8,27 @@ fn policy_of(window_ns: Span, suppress_ns: Span, while_suppressed: Suppressed) -
   Policy { window_ns, suppress_ns, while_suppressed }
 }
 
-// Returns each notification's time, and how many postings it carries.
-fn sent(times: [Time], policy: Policy) -> List<(Int, Int)> {
-  replay(posted_at(times), policy).notifications.map(one => (one.at_ns, one.end - one.first))
+fn posted_on(posted: [(Vector, Time)]) -> Recording {
+  Recording(posted.map(((vector, at_ns)) => Posting { name: "at {at_ns}", vector, at_ns }))
 }
+
+// Each entry is a vector, its window and its `max_pending`.
+fn Policy.tuned(
+  self,
+  max_pending: PendingLimit,
+  entries: [(Vector, Span, PendingLimit)] = [],
+) -> Policy {
+  vectors =
+    entries.map(entry => Tuning { vector: entry.0, window_ns: entry.1, max_pending: entry.2 })
+  Policy { ..self, max_pending, vectors: json.AsText(vectors) }
+}
+
+// Returns each notification's time, and how many postings it carries.
+fn sent_for(recorded: Recording, policy: Policy) -> List<(Int, Int)> {
+  replay(recorded, policy).notifications.map(one => (one.at_ns, one.end - one.first))
+}
+
+fn sent(times: [Time], policy: Policy) -> List<(Int, Int)> { sent_for(posted_at(times), policy) }
 
 test "an empty recording sends nothing" {
   expect replay(posted_at([]), policy_of(5, 5, :defer))
@@ -44,44 +61,86 @@ test "the latest time and the longest policy don't overflow" {
     == [(last - 1, 1), (last + day, 1)]
 }
 
-// A device and a guest, stepped one nanosecond at a time, as README.md describes them.
-fn model(times: [Time], policy: Policy) -> (List<(Int, Int)>, Int) {
-  var notifications = List<(Int, Int)>(), pending = 0, masked_for = 0
-  var is_raised = false, window_left = 0
+test "a later posting with a shorter window brings a notification forward, and none puts it back" {
+  mixed = posted_on([(34, 0), (33, 30_000), (34, 50_000), (34, 60_000)])
+  split = policy_of(100_000, 0, :defer).tuned(0, [(33, 10_000, 0)])
+  expect sent_for(mixed, split) == [(40_000, 2), (150_000, 2)]
+  expect sent_for(posted_on([(33, 0), (34, 5_000)]), split) == [(10_000, 2)]
+}
+
+test "a vector that reaches its limit asks at once, and the rest of that instant go too" {
+  burst = posted_on([(33, 0), (33, 1_000), (33, 2_000), (33, 2_000), (33, 5_000), (34, 500)])
+  policy = policy_of(50_000, 0, :defer)
+  expect sent_for(burst, policy.tuned(3)) == [(2_000, 5), (55_000, 1)]
+  expect sent_for(burst, policy.tuned(3, [(33, 50_000, 0)])) == [(50_000, 6)]
+}
+
+test "a notification empties every vector's count" {
+  posted = posted_on([(34, 0), (33, 1), (33, 2), (34, 3)])
+  expect sent_for(posted, policy_of(50, 0, :defer).tuned(2)) == [(2, 3), (53, 1)]
+}
+
+test "a limit waits for a suppression, and an ignored posting counts toward its own vector's" {
+  storm: List<(Vector, Time)> = [(33, 0), (33, 1_000), (33, 2_000), (33, 3_000)]
+  deferring = policy_of(50_000, 10_000, :defer).tuned(2)
+  expect sent_for(posted_on(storm + [(33, 20_000)]), deferring)
+    == [(1_000, 2), (11_000, 2), (70_000, 1)]
+
+  ignoring = policy_of(50_000, 10_000, :ignore).tuned(2)
+  expect sent_for(posted_on(storm + [(33, 20_000)]), ignoring) == [(1_000, 2), (20_000, 3)]
+  expect sent_for(posted_on(storm + [(34, 20_000)]), ignoring) == [(1_000, 2), (70_000, 3)]
+  expect sent_for(posted_on(storm), ignoring) == [(1_000, 2)]
+  expect replay(posted_on(storm), ignoring).lost_from == 2
+}
+
+// A device and a guest, stepped one nanosecond at a time, as README.md describes them. Each posting
+// that asks for a notification has a timer of its own.
+fn model(recorded: Recording, policy: Policy) -> (List<(Int, Int)>, Int) {
+  var notifications = List<(Int, Int)>(), pending = List<Vector>(), timers = List<Int>()
+  var masked_for = 0
   for now in 0..100 {
-    for _ in 0..times.count(time => time == now) {
-      pending += 1
-      if not is_raised and (masked_for == 0 or policy.while_suppressed is :defer) {
-        is_raised = true
-        window_left = policy.window_ns
+    for posting in recorded.postings {
+      if posting.at_ns != now { continue }
+      pending.push(posting.vector)
+      if masked_for > 0 and policy.while_suppressed is :ignore { continue }
+
+      var window: Int = policy.window_ns, limit: Int = policy.max_pending
+      for entry in reverse policy.vectors.value {
+        if entry.vector == posting.vector { (window, limit) = (entry.window_ns, entry.max_pending) }
       }
+
+      is_full = limit != 0 and pending.count(vector => vector == posting.vector) >= limit
+      timers.push(if is_full { 0 } else { window })
     }
 
-    if is_raised and window_left == 0 and masked_for == 0 {
-      notifications.push((now, pending))
-      pending = 0
-      is_raised = false
+    if timers.has(0) and masked_for == 0 {
+      notifications.push((now, pending.size))
+      pending.clear()
+      timers.clear()
       masked_for = policy.suppress_ns
     }
 
-    if window_left > 0 { window_left -= 1 }
+    for edit left in timers {
+      if left > 0 { left -= 1 }
+    }
+
     if masked_for > 0 { masked_for -= 1 }
   }
 
-  (notifications, pending)
+  (notifications, pending.size)
 }
 
-fn expect_same_as_model(times: [Time], policy: Policy) {
-  lost = times.size - replay(posted_at(times), policy).lost_from
-  expect (sent(times, policy), lost) == model(times, policy)
+fn expect_same_as_model(recorded: Recording, policy: Policy) {
+  lost = recorded.postings.size - replay(recorded, policy).lost_from
+  expect (sent_for(recorded, policy), lost) == model(recorded, policy)
 }
 
 type Early = Int where 0 <= it <= 60
 type Short = Int where 0 <= it <= 12
 
 test "a replay agrees with the model" (times: List<Early>, window: Short, suppress: Short) {
-  expect_same_as_model(times.map(time => time), policy_of(window, suppress, :defer))
-  expect_same_as_model(times.map(time => time), policy_of(window, suppress, :ignore))
+  expect_same_as_model(posted_at(times.map(time => time)), policy_of(window, suppress, :defer))
+  expect_same_as_model(posted_at(times.map(time => time)), policy_of(window, suppress, :ignore))
 }
 
 test "every small replay agrees with the model" {
@@ -94,7 +153,46 @@ test "every small replay agrees with the model" {
     for window in 0..4 {
       for suppress in 0..5 {
         for mode in Suppressed.all {
-          expect_same_as_model(times, policy_of(window, suppress, mode))
+          expect_same_as_model(posted_at(times), policy_of(window, suppress, mode))
+        }
+      }
+    }
+  }
+}
+
+type FewVectors = u16 where it <= 3
+type Few = Int where 0 <= it <= 4
+
+test "a replay with tuned vectors agrees with the model" (
+  posted: List<(FewVectors, Early)>,
+  window: Short,
+  suppress: Short,
+  limit: Few,
+  entries: List<(FewVectors, Short, Few)>,
+) {
+  recorded = posted_on(posted.map(one => (one.0, one.1)))
+  for mode in Suppressed.all {
+    policy =
+      policy_of(window, suppress, mode).tuned(limit, entries.map(one => (one.0, one.1, one.2)))
+    expect_same_as_model(recorded, policy)
+  }
+}
+
+test "every small replay of two vectors agrees with the model" {
+  // Each of four instants has a posting on neither vector, on one of them, or on both.
+  for instants in 0..256 {
+    var posted = List<(Vector, Time)>()
+    for slot in 0..8 {
+      if ((instants >> slot) & 1) == 1 { posted.push((u16(slot % 2), slot / 2)) }
+    }
+
+    for window in 0..4 {
+      for limit in 0..4 {
+        for suppress in [0, 2] {
+          for mode in Suppressed.all {
+            policy = policy_of(2, suppress, mode).tuned(2, [(1, window, limit)])
+            expect_same_as_model(posted_on(posted), policy)
+          }
         }
       }
     }
