@@ -11,7 +11,7 @@ import server/scenarios {
 }
 import server/test_db
 import server/two_worlds
-import ./recording { Name, Posting, Recording, Time }
+import ./recording { Name, Posting, Recording, Time, Vector }
 import ./replay { Policy, Span, Suppressed }
 import ./report { Report, report }
 import ./scenes {
@@ -155,6 +155,74 @@ test "an engineer saves, lists and deletes policies, each under its own name" {
   })
 }
 
+// Returns a policy with a window of 500, and these fields as well.
+fn policy_with(fields: Str, name: Str = "tuned") -> Text {
+  "\{\"name\":{json.quote(name)},\"window_ns\":500,{fields}}"
+}
+
+// Returns a JSON list of entries for the vectors below `count`, each followed by `rest`.
+fn entries(count: Size, rest: Str = "") -> Text {
+  "[{List.filled_by(count, vector => "\{\"vector\":{vector}{rest}}").join(",")}]"
+}
+
+test "a policy shows its entries lowest first, and fills them in from its own settings" {
+  with_server(() => {
+    ann = sign_up("ann")
+    listed =
+      `[{"vector":34},{"vector":33},{"vector":65535,"window_ns":0},{"vector":0,"max_pending":0}]`
+    added = ann.post("/policies", policy_with("\"max_pending\":200000,\"vectors\":{listed}"))
+    expect added.status() == 201 and added.int_at("max_pending") == 200_000
+    expect List.filled_by(added.int_at("vectors.size"), n => added.json_at("vectors.{n}")) == [
+      `{"vector":0,"window_ns":500,"max_pending":0}`,
+      `{"vector":33,"window_ns":500,"max_pending":200000}`,
+      `{"vector":34,"window_ns":500,"max_pending":200000}`,
+      `{"vector":65535,"window_ns":0,"max_pending":200000}`,
+    ]
+
+    expect ann.get("/policies/{added.int_at("id")}").body == added.body
+    expect ann.get("/policies").json_at("items.0") == added.body
+
+    for plain in [
+      add_policy(ann, "plain"),
+      ann.post("/policies", policy_with(`"vectors":[]`, "0")),
+    ] {
+      expect plain.int_at("max_pending") == 0 and plain.json_at("vectors") == "[]"
+    }
+
+    expect ann.post("/policies", policy_with("\"vectors\":{entries(256)}", "256"))
+        .int_at("vectors.size")
+      == 256
+  })
+}
+
+test "a policy with a bad limit, a bad entry or a repeated vector isn't saved" {
+  with_server(() => {
+    ann = sign_up("ann")
+    for fields in [
+      `"max_pending":-1`,
+      `"max_pending":200001`,
+      `"max_pending":null`,
+      `"vectors":null`,
+      `"vectors":[{}]`,
+      `"vectors":[{"vector":-1}]`,
+      `"vectors":[{"vector":65536}]`,
+      `"vectors":[{"vector":33,"suppress_ns":0}]`,
+      `"vectors":[{"vector":33,"window_ns":-1}]`,
+      `"vectors":[{"vector":33,"window_ns":86400000000001}]`,
+      `"vectors":[{"vector":33,"window_ns":null}]`,
+      `"vectors":[{"vector":33,"max_pending":-1}]`,
+      `"vectors":[{"vector":33,"max_pending":200001}]`,
+      "\"vectors\":{entries(257)}",
+    ] {
+      expect ann.post("/policies", policy_with(fields)).status() == 400
+    }
+
+    twice = policy_with(`"vectors":[{"vector":33},{"vector":7},{"vector":33}]`)
+    expect_refusal(ann.post("/policies", twice), ["vectors", "33"])
+    expect test_db.rows("select id from policy").is_empty()
+  })
+}
+
 // ## Runs
 
 // Uploads the sample trace, and starts it under a policy that ignores suppressed postings.
@@ -266,6 +334,88 @@ test "a policy can't be deleted while a run uses it, and a trace takes its runs 
     expect ann.delete("/traces/{run.int_at("trace_id")}").status() == 204
     expect ann.get("/runs/{run.int_at("id")}").status() == 404
     expect ann.delete("/policies/{run.int_at("policy_id")}").status() == 204
+  })
+}
+
+// ## Tuning each vector
+
+fn upload_timed(client: TestClient, postings: [(Name, Vector, Time)]) -> Int {
+  listed = postings.map(((name, vector, at_ns)) => Posting { name, vector, at_ns })
+  upload(client, "net", listed).int_at("id")
+}
+
+// Replays a trace under a new policy, and returns the finished run.
+fn run_under(client: TestClient, trace_id: Int, policy: Str, bound_ns: Int) -> Reply {
+  policy_id = client.post("/policies", policy).int_at("id")
+  finished(client, start_runs(client, [trace_id], [policy_id], bound_ns).int_at("items.0.id"))
+}
+
+fn flagged_in(client: TestClient, run: Reply) -> Text {
+  all_items(client, "/runs/{run.int_at("id")}/flagged", ["name", "wait_ns"]).join(", ")
+}
+
+test "a limit cuts a burst short, unless the vector's entry lifts it" {
+  with_server(() => {
+    ann = sign_up("ann")
+    burst = upload_timed(ann, [
+      ("a", 33, 0),
+      ("b", 33, 1_000),
+      ("c", 33, 2_000),
+      ("d", 33, 2_000),
+      ("e", 33, 5_000),
+      ("x", 34, 500),
+    ])
+
+    limited = run_under(ann, burst, `{"name":"limited","window_ns":50000,"max_pending":3}`, 1_000)
+    expect limited.int_at("notification_count") == 2 and limited.int_at("max_pending") == 3
+    expect flagged_in(ann, limited) == `"a" 2000, "x" 1500, "e" 50000`
+
+    policy = `{"name":"lifted","window_ns":50000,"max_pending":3,"vectors":[{"vector":33,"max_pending":0}]}`
+    lifted = run_under(ann, burst, policy, 1_000)
+    expect lifted.int_at("notification_count") == 1 and lifted.int_at("worst_wait_ns") == 50_000
+
+    _ = run_under(ann, burst, `{"name":"plain","window_ns":50000}`, 1_000)
+    expect policies_in(filtered(ann, "max_pending = 3")) == ["lifted", "limited"]
+    expect all_items(ann, "/runs", ["max_pending"], "sort=-max_pending") == ["3", "3", "0"]
+  })
+}
+
+// Runs a storm on vector 33, and then any `last` posting, under a limit of 2 and a suppression.
+fn run_storm(client: TestClient, mode: Suppressed, last: [(Name, Vector, Time)]) -> Reply {
+  storm: List<(Name, Vector, Time)> = [
+    ("p0", 33, 0),
+    ("p1", 33, 1_000),
+    ("p2", 33, 2_000),
+    ("p3", 33, 3_000),
+  ]
+  trace_id = upload_timed(client, storm + last)
+  policy = json.object()
+    .put("name", "for {trace_id}")
+    .put("window_ns", 50_000)
+    .put("max_pending", 2)
+    .put("suppress_ns", 10_000)
+    .put("while_suppressed", mode)
+  run_under(client, trace_id, policy.finish(), 5_000)
+}
+
+test "a storm waits out a suppression, or else depends on a later posting" {
+  with_server(() => {
+    ann = sign_up("ann")
+    deferred = run_storm(ann, :defer, [("p4", 33, 20_000)])
+    expect deferred.int_at("notification_count") == 3
+    expect flagged_in(ann, deferred) == `"p2" 9000, "p3" 8000, "p4" 50000`
+
+    ignored = run_storm(ann, :ignore, [("p4", 33, 20_000)])
+    expect ignored.int_at("notification_count") == 2
+    expect flagged_in(ann, ignored) == `"p2" 18000, "p3" 17000`
+
+    by_another = run_storm(ann, :ignore, [("p4", 34, 20_000)])
+    expect by_another.int_at("notification_count") == 2
+    expect flagged_in(ann, by_another) == `"p2" 68000, "p3" 67000, "p4" 50000`
+
+    stranded = run_storm(ann, :ignore, [])
+    expect stranded.int_at("notification_count") == 1 and stranded.text_at("verdict") == "lost"
+    expect flagged_in(ann, stranded) == `"p2" null, "p3" null`
   })
 }
 
@@ -1073,7 +1223,11 @@ fn set_up_engineer(name: Str) -> Customer {
     lists.append(["/runs/{run_id}/vectors", "/runs/{run_id}/flagged"])
   }
 
-  _ = add_policy(engineer, "{name} unused")
+  tuned = policy_with(
+    "\"max_pending\":3,\"vectors\":{entries(2, `,"window_ns":1,"max_pending":2`)}",
+    "{name} unused",
+  )
+  _ = engineer.post("/policies", tuned)
   _ = engineer.get("/runs?filter=late_count%3E0&sort=-late_count")
   for list in lists {
     _ = engineer.get("{list}?after={engineer.get("{list}?limit=1").text_at("next")}")

@@ -10,8 +10,9 @@ import server/row_ids { Id }
 import server/verbs { Verbs }
 import ./access { Policies, Writer }
 import ./quotas
-import ./recording { Name }
-import ./replay { Span, Suppressed }
+import ./recording { Name, Vector }
+import ./replay { PendingLimit, Span, Suppressed, Tuning }
+import ./vector_lists
 
 pub fn add_routes(edit router: http.Router<Text>) {
   router.change("POST /policies", add)
@@ -20,11 +21,28 @@ pub fn add_routes(edit router: http.Router<Text>) {
   router.change("DELETE /policies/:id", delete)
 }
 
+// What it leaves out is the policy's own.
+data NewEntry { vector: Vector, window_ns: Span?, max_pending: PendingLimit? }
+NewEntry is Json { null_is_none = false }
+
+type NewEntries = List<NewEntry> where it.size <= vector_lists.max_entries
+
 data NewPolicy is Json {
   name: Name,
   window_ns: Span,
   suppress_ns: Span = 0,
   while_suppressed: Suppressed = :defer,
+  max_pending: PendingLimit = 0,
+  vectors: NewEntries = [],
+}
+
+// Returns its entries, lowest vector first, with both settings filled in.
+fn NewPolicy.tunings(self) -> List<Tuning> {
+  @vectors.sorted_by(entry => entry.vector).map(entry => Tuning {
+    vector: entry.vector,
+    window_ns: entry.window_ns else @window_ns,
+    max_pending: entry.max_pending else @max_pending,
+  })
 }
 
 data SavedPolicy is Json, Row {
@@ -33,12 +51,17 @@ data SavedPolicy is Json, Row {
   window_ns: Span,
   suppress_ns: Span,
   while_suppressed: Suppressed,
+  max_pending: PendingLimit,
+  vectors: json.AsText<List<Tuning>>,
 }
 
 fn add(writer: Writer, edit tx: Tx, new: NewPolicy) -> Created<SavedPolicy> {
+  vector_lists.refuse_repeats("vectors", new.vectors.map(entry => entry.vector))
   added = tx.execute_one<SavedPolicy>("""
-    insert into {access.policies(writer.owner)} (name, window_ns, suppress_ns, while_suppressed)
-    values ({new.name}, {new.window_ns}, {new.suppress_ns}, {new.while_suppressed})
+    insert into {access.policies(writer.owner)}
+      (name, window_ns, suppress_ns, while_suppressed, max_pending, vectors)
+    values ({new.name}, {new.window_ns}, {new.suppress_ns}, {new.while_suppressed},
+      {new.max_pending}, {json.AsText(new.tunings())})
     on conflict (owner_id, name) do nothing returning *
     """)
   quotas.check(edit tx, writer, :policies)

@@ -9,7 +9,7 @@ import server/row_ids { Id }
 import server/verbs { Verbs }
 import ./access { Policies, Runs, Traces, Writer }
 import ./quotas
-import ./replay { Span, Suppressed }
+import ./replay { PendingLimit, Span, Suppressed }
 import ./replay_jobs
 import ./report { Verdict }
 
@@ -36,6 +36,7 @@ pub data Run {
   window_ns: Span,
   suppress_ns: Span,
   while_suppressed: Suppressed,
+  max_pending: PendingLimit,
   latency_bound_ns: Span,
   status: Status,
   verdict: Verdict?,
@@ -55,7 +56,8 @@ pub fn runs_of(owner: Owner) -> sql.Rows<Run> {
     select run.id, run.created_at,
       run.trace_id, trace.name as trace, trace.device, trace.posting_count,
       run.policy_id, policy.name as policy,
-      policy.window_ns, policy.suppress_ns, policy.while_suppressed, run.latency_bound_ns,
+      policy.window_ns, policy.suppress_ns, policy.while_suppressed, policy.max_pending,
+      run.latency_bound_ns,
       case when run.verdict is null then 'queued' else 'done' end as status,
       run.verdict, run.notification_count, run.late_count, run.lost_count, run.worst_wait_ns
     from {access.runs(owner)},

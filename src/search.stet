@@ -66,6 +66,7 @@ fn searchable_runs(owner: Owner) -> db_query.Table {
       column("window_ns", :int),
       column("suppress_ns", :int),
       column("while_suppressed", :text),
+      column("max_pending", :int),
       column("latency_bound_ns", :int),
       column("status", :text),
       column("verdict", :text),
