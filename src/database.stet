@@ -193,5 +193,15 @@ pub Migrations is db.Schema {
           add column vectors text not null default '[]'
         """,
     ),
+    // These are null in a line that was saved before them, to which its run's own values applied.
+    db.step(
+      "add_run_vector_settings",
+      """
+        alter table run_vector
+          add column window_ns bigint,
+          add column max_pending bigint,
+          add column latency_bound_ns bigint
+        """,
+    ),
   ]
 }

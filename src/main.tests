@@ -7,7 +7,7 @@ import tasks
 import server/access_test { Customer }
 import server/db { Schema }
 import server/scenarios {
-  Reply, TestClient, anonymous, becomes_true, kill, served_routes, start, wait,
+  Reply, TestClient, anonymous, as_user, becomes_true, kill, served_routes, start, wait,
 }
 import server/test_db
 import server/two_worlds
@@ -266,9 +266,9 @@ fn expect_sample_report(client: TestClient, id: Int) {
   vectors = client.get("/runs/{id}/vectors")
   expect List.filled_by(vectors.int_at("items.size"), index => vectors.json_at("items.{index}"))
     == [
-      `{"vector":32,"posting_count":2,"late_count":1,"lost_count":0,"worst_wait_ns":90}`,
-      `{"vector":33,"posting_count":2,"late_count":0,"lost_count":0,"worst_wait_ns":10}`,
-      `{"vector":34,"posting_count":1,"late_count":0,"lost_count":1,"worst_wait_ns":null}`,
+      `{"vector":32,"posting_count":2,"late_count":1,"lost_count":0,"worst_wait_ns":90,"window_ns":10,"max_pending":0,"latency_bound_ns":10}`,
+      `{"vector":33,"posting_count":2,"late_count":0,"lost_count":0,"worst_wait_ns":10,"window_ns":10,"max_pending":0,"latency_bound_ns":10}`,
+      `{"vector":34,"posting_count":1,"late_count":0,"lost_count":1,"worst_wait_ns":null,"window_ns":10,"max_pending":0,"latency_bound_ns":10}`,
     ]
 
   flagged = client.get("/runs/{id}/flagged")
@@ -419,6 +419,62 @@ test "a storm waits out a suppression, or else depends on a later posting" {
   })
 }
 
+// README.md's example as it was saved before vectors could be tuned, with a run that's still queued
+// and one of an empty trace.
+const rows_before_tuning: Sql = """
+  insert into st_member (id, name, login_name, stamp) values ('m1', 'ann', 'ann', '');
+  insert into trace (owner_id, name, device, posting_count, recording) values
+    ('m1', 'boot', 'virtio-net', 4, '\{"postings":[
+      \{"name":"rx-1","vector":33,"at_ns":0}, \{"name":"rx-2","vector":33,"at_ns":20000},
+      \{"name":"tx-1","vector":34,"at_ns":100000}, \{"name":"tx-2","vector":34,"at_ns":120000}]}'),
+    ('m1', 'idle', 'virtio-net', 0, '\{"postings":[]}');
+  insert into policy (owner_id, name, window_ns, suppress_ns, while_suppressed) values
+    ('m1', 'short', 10000, 0, 'defer'), ('m1', 'masked', 10000, 50000, 'ignore');
+  with lines as (insert into run_vector values
+    ('m1', 1, 33, 2, 0, 0, 10000), ('m1', 1, 34, 2, 0, 0, 10000),
+    ('m1', 2, 33, 2, 1, 0, 90000), ('m1', 2, 34, 2, 0, 1, 10000)),
+  flagged as (insert into flagged_posting values
+    ('m1', 2, 1, 'rx-2', 33, 20000, 'late', 90000), ('m1', 2, 3, 'tx-2', 34, 120000, 'lost', null))
+  insert into run (owner_id, trace_id, policy_id, latency_bound_ns,
+    verdict, notification_count, late_count, lost_count, worst_wait_ns) values
+    ('m1', 1, 1, 25000, 'pass', 4, 0, 0, 10000),
+    ('m1', 1, 2, 25000, 'lost', 2, 1, 1, 90000),
+    ('m1', 1, 2, 25000, null, null, null, null, null),
+    ('m1', 2, 1, 25000, 'pass', 0, 0, 0, null);
+  insert into st_call (queue, key, owner, body, added, next)
+    values ('replays/members', 'queued', 'm1', '\{"run_id":3}', 0, 0)
+  """
+
+const migrations_before_tuning = 21
+
+fn settings_in(client: TestClient, run_id: Int) -> Text {
+  fields = ["vector", "window_ns", "max_pending", "latency_bound_ns", "worst_wait_ns"]
+  all_items(client, "/runs/{run_id}/vectors", fields).join(", ")
+}
+
+test "policies and runs from before vectors could be tuned show the new fields" {
+  steps = database.Migrations.steps[..migrations_before_tuning]
+  test_db.run(main, steps, inserts: [rows_before_tuning], () => {
+    // Ann borrows the hash of Bo's password.
+    _ = sign_up("bo")
+    execute("update st_member set stamp = (select stamp from st_member where name = 'bo')")
+    ann = as_user("ann")
+      .with_login(anonymous().post("/login", credentials("ann", password_of("bo"))))
+
+    expect all_items(ann, "/policies", ["name", "max_pending", "vectors"])
+      == [`"masked" 0 []`, `"short" 0 []`]
+
+    _ = finished(ann, 3)
+    expect all_items(ann, "/runs", ["verdict", "max_pending"], "sort=id")
+      == [`"pass" 0`, `"lost" 0`, `"lost" 0`, `"pass" 0`]
+    expect settings_in(ann, 1) == "33 10000 0 25000 10000, 34 10000 0 25000 10000"
+    expect settings_in(ann, 2) == "33 10000 0 25000 90000, 34 10000 0 25000 10000"
+    for part in ["vectors", "flagged"] {
+      expect ann.get("/runs/3/{part}").body == ann.get("/runs/2/{part}").body
+    }
+  })
+}
+
 // ## Saved reports
 
 // Returns each item of a list, as the JSON of the given fields. It asks for small pages.
@@ -447,10 +503,14 @@ fn expect_proved_report(client: TestClient, id: Int, proved: Report) {
   expect run.int_at("lost_count") == proved.lost_count
   expect run.json_at("worst_wait_ns") == or_null(proved.worst_wait_ns)
 
-  of_line = ["vector", "posting_count", "late_count", "lost_count", "worst_wait_ns"]
+  of_line = [
+    "vector", "posting_count", "late_count", "lost_count", "worst_wait_ns", "window_ns",
+    "max_pending", "latency_bound_ns",
+  ]
   expect all_items(client, "/runs/{id}/vectors", of_line) == proved.vectors.map(line => {
     counts = "{line.posting_count} {line.late_count} {line.lost_count}"
-    "{line.vector} {counts} {or_null(line.worst_wait_ns)}"
+    applied = "{line.window_ns} {line.max_pending} {line.latency_bound_ns}"
+    "{line.vector} {counts} {or_null(line.worst_wait_ns)} {applied}"
   })
 
   of_flagged = ["position", "name", "vector", "at_ns", "problem", "wait_ns"]

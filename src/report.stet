@@ -2,7 +2,7 @@
 import json { Json }
 import sql { Row }
 import ./recording { Posting, Recording, Vector }
-import ./replay { Policy, Replay, Span, replay }
+import ./replay { PendingLimit, Policy, Replay, Span, Tuning, replay }
 
 // `lost` outranks `late`.
 pub type Verdict = pass | late | lost
@@ -20,6 +20,9 @@ pub data VectorReport {
   late_count: Int = 0,
   lost_count: Int = 0,
   worst_wait_ns: Int? = none,
+  window_ns: Span,
+  max_pending: PendingLimit,
+  latency_bound_ns: Span,
 }
 
 pub VectorReport is Json { writes_null = true }
@@ -143,6 +146,9 @@ pub fn report(recorded: Recording, policy: Policy, bound_ns: Span) -> Report {
       and line.lost_count == lost_among(result.flagged, line.vector)
   }
 
+  // Each line shows the settings and the bound that applied to its vector.
+  claim every line in result.vectors { line.shows(policy, bound_ns) }
+
   // The lines add up to the run's totals.
   claim result.vectors.sum(line => line.posting_count) == all.size
   claim result.vectors.sum(line => line.late_count) == result.late_count
@@ -168,13 +174,18 @@ pub fn report(recorded: Recording, policy: Policy, bound_ns: Span) -> Report {
     late_count,
     lost_count,
     worst_wait_ns: waits.filter_map(wait => wait).max(),
-    vectors: by_vector(recorded.postings, waits, bound_ns),
+    vectors: by_vector(recorded.postings, waits, policy, bound_ns),
     flagged,
   }
 }
 
 pub spec fn VectorReport.covers(self, wait_ns: Int) -> Bool {
   @worst_wait_ns is some(worst) and wait_ns <= worst
+}
+
+pub spec fn VectorReport.shows(self, policy: Policy, bound_ns: Span) -> Bool {
+  own = policy.tuning_of(@vector)
+  @window_ns == own.window_ns and @max_pending == own.max_pending and @latency_bound_ns == bound_ns
 }
 
 pub spec fn late_among(flagged: [Flagged], vector: Vector) -> Int {
@@ -273,7 +284,12 @@ fn flag(postings: [Posting], waits: [Int?], bound_ns: Span) -> List<Flagged> {
 }
 
 // Returns a line for each vector that was posted, lowest first.
-fn by_vector(postings: [Posting], waits: [Int?], bound_ns: Span) -> List<VectorReport> {
+fn by_vector(
+  postings: [Posting],
+  waits: [Int?],
+  policy: Policy,
+  bound_ns: Span,
+) -> List<VectorReport> {
   require waits.size == postings.size
   claim every index, wait_ns in waits {
     if wait_ns is some(wait) {
@@ -307,6 +323,7 @@ fn by_vector(postings: [Posting], waits: [Int?], bound_ns: Span) -> List<VectorR
       and line.lost_count == lost_before(waits.size, postings, waits, line.vector)
   }
 
+  claim every line in result { line.shows(policy, bound_ns) }
   claim result.sum(line => line.posting_count) == postings.size
   claim result.sum(line => line.late_count)
     == waits.count(wait => wait is some(ns) and ns > bound_ns)
@@ -317,7 +334,7 @@ fn by_vector(postings: [Posting], waits: [Int?], bound_ns: Span) -> List<VectorR
     invariant every done in 0..index { lines.has(postings[done].vector) }
     invariant every _, line in lines { line.posting_count > 0 }
     invariant every vector: Vector {
-      line = lines.get(vector) else VectorReport { vector }
+      line = lines.get(vector) else empty_line(vector, policy, bound_ns)
       line.posting_count == postings[..index].count(posting => posting.vector == vector)
         and line.late_count == late_before(index, postings, waits, bound_ns, vector)
         and line.lost_count == lost_before(index, postings, waits, vector)
@@ -328,7 +345,7 @@ fn by_vector(postings: [Posting], waits: [Int?], bound_ns: Span) -> List<VectorR
       == waits[..index].count(wait => wait is some(ns) and ns > bound_ns)
     invariant lines.values().sum(line => line.lost_count)
       == waits[..index].count(wait => wait is none)
-    invariant every vector, line in lines { line.vector == vector }
+    invariant every vector, line in lines { line.vector == vector and line.shows(policy, bound_ns) }
     invariant every _, line in lines {
       max(line.posting_count, max(line.late_count, line.lost_count)) <= index
     }
@@ -346,20 +363,25 @@ fn by_vector(postings: [Posting], waits: [Int?], bound_ns: Span) -> List<VectorR
     }
 
     vector = postings[index].vector
-    lines.get_or_insert(vector, VectorReport { vector }).add(wait_ns, bound_ns)
+    lines.get_or_insert_by(vector, () => empty_line(vector, policy, bound_ns)).add(wait_ns)
   }
 
   lines.values().sorted_by(line => line.vector)
 }
 
-fn VectorReport.add(edit self, wait_ns: Int?, bound_ns: Span) {
+fn empty_line(vector: Vector, policy: Policy, bound_ns: Span) -> VectorReport {
+  Tuning { window_ns, max_pending, .. } = policy.tuning_of(vector)
+  VectorReport { vector, window_ns, max_pending, latency_bound_ns: bound_ns }
+}
+
+fn VectorReport.add(edit self, wait_ns: Int?) {
   @posting_count += 1
   wait = wait_ns else {
     @lost_count += 1
     return
   }
 
-  if not is_on_time(wait, bound_ns) { @late_count += 1 }
+  if not is_on_time(wait, @latency_bound_ns) { @late_count += 1 }
   @worst_wait_ns = max(@worst_wait_ns else wait, wait)
 }
 

@@ -42,11 +42,24 @@ test "an empty recording passes" {
 test "each vector has its worst wait, unless all of its postings were lost" {
   found = report(sample(), ignoring, 10)
   expect found.worst_wait_ns == 90
+  line = VectorReport { vector: 32, window_ns: 10, max_pending: 0, latency_bound_ns: 10 }
   expect found.vectors == [
-    VectorReport { vector: 32, posting_count: 2, late_count: 1, worst_wait_ns: 90 },
-    VectorReport { vector: 33, posting_count: 2, worst_wait_ns: 10 },
-    VectorReport { vector: 34, posting_count: 1, lost_count: 1 },
+    VectorReport { ..line, vector: 32, posting_count: 2, late_count: 1, worst_wait_ns: 90 },
+    VectorReport { ..line, vector: 33, posting_count: 2, worst_wait_ns: 10 },
+    VectorReport { ..line, vector: 34, posting_count: 1, lost_count: 1 },
   ]
+}
+
+test "a line shows its vector's own settings, and a vector that wasn't posted gets none" {
+  entries: List<Tuning> = [
+    Tuning { vector: 7, window_ns: 0, max_pending: 1 },
+    Tuning { vector: 33, window_ns: 5, max_pending: 0 },
+  ]
+
+  found =
+    report(sample(), Policy { ..deferring, max_pending: 9, vectors: json.AsText(entries) }, 10)
+  expect found.vectors.map(line => "{line.vector} {line.window_ns} {line.max_pending}")
+    == ["32 10 9", "33 5 0", "34 10 9"]
 }
 
 type FewVectors = u16 where it <= 2

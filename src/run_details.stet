@@ -11,6 +11,7 @@ import server/verbs { Verbs }
 import ./access { Runs }
 import ./recording { Posting }
 import ./report { Report, VectorReport }
+import ./runs { Run }
 
 pub fn add_routes(edit router: http.Router<Text>) {
   router.query("GET /runs/:id/vectors", list_vectors)
@@ -68,12 +69,17 @@ fn list_vectors(
   id: Id<Runs>,
   paging: Paging,
 ) -> Page<VectorReport> {
-  check_replayed(edit tx, caller.owner(), id)
-  tx.page<VectorReport>(
-    access.vectors(caller.owner()).where("run_id = {id}"),
-    "vector",
-    paging.page(),
-  )
+  run = replayed_run(edit tx, caller.owner(), id)
+
+  // A line that was saved before vectors could be tuned has no settings of its own.
+  lines: sql.Rows<VectorReport> = """
+    select vector, posting_count, late_count, lost_count, worst_wait_ns,
+      coalesce(window_ns, {run.window_ns}) as window_ns,
+      coalesce(max_pending, {run.max_pending}) as max_pending,
+      coalesce(latency_bound_ns, {run.latency_bound_ns}) as latency_bound_ns
+    from {access.vectors(caller.owner())} where run_id = {id}
+    """
+  tx.page<VectorReport>(lines, "vector", paging.page())
 }
 
 fn list_flagged(
@@ -82,15 +88,17 @@ fn list_flagged(
   id: Id<Runs>,
   paging: Paging,
 ) -> Page<FlaggedPosting> {
-  check_replayed(edit tx, caller.owner(), id)
+  _ = replayed_run(edit tx, caller.owner(), id)
   rows = access.flagged(caller.owner()).where("run_id = {id}")
   tx.page<FlaggedPosting>(rows, "position", paging.page())
 }
 
 // A queued run has no rows yet, and an empty list would read as if nothing was late or lost.
-fn check_replayed(edit tx: Tx, owner: Owner, id: Id<Runs>) {
-  is_done = tx.one<Bool>("select verdict is not null from {access.runs(owner)} where id = {id}")
-  if not error.found(is_done) {
+fn replayed_run(edit tx: Tx, owner: Owner, id: Id<Runs>) -> Run {
+  run = error.found(tx.find<Run>(runs.runs_of(owner), id))
+  if run.status is :queued {
     fail error.conflict("That run hasn't been replayed yet.", code: "still_queued")
   }
+
+  run
 }
