@@ -203,5 +203,7 @@ pub Migrations is db.Schema {
           add column latency_bound_ns bigint
         """,
     ),
+    // This is null in a report that was saved before it, too. `runs.runs_of` works that one's out.
+    db.step("add_run_headroom", "alter table run add column headroom_ns bigint"),
   ]
 }

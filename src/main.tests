@@ -241,10 +241,11 @@ test "each trace is replayed under each policy, in the background" {
     expect started.status() == 202 and started.int_at("items.size") == 4
     expect started.text_at("items.0.status") == "queued"
     expect started.json_at("items.0.verdict") == "null"
+    expect started.json_at("items.0.headroom_ns") == "null"
 
     columns = [
       "device", "policy", "verdict", "notification_count", "late_count", "lost_count",
-      "worst_wait_ns",
+      "worst_wait_ns", "headroom_ns",
     ]
     lines = List.filled_by(4, index => {
       run = finished(ann, started.int_at("items.{index}.id"))
@@ -252,10 +253,10 @@ test "each trace is replayed under each policy, in the background" {
     })
 
     expect lines == [
-      `"net" "deferring" "late" 4 2 0 40`,
-      `"net" "ignoring" "lost" 2 1 1 90`,
-      `"idle" "deferring" "pass" 0 0 0 null`,
-      `"idle" "ignoring" "pass" 0 0 0 null`,
+      `"net" "deferring" "late" 4 2 0 40 -1`,
+      `"net" "ignoring" "lost" 2 1 1 90 -51`,
+      `"idle" "deferring" "pass" 0 0 0 null null`,
+      `"idle" "ignoring" "pass" 0 0 0 null null`,
     ]
   })
 }
@@ -369,6 +370,7 @@ test "a limit cuts a burst short, unless the vector's entry lifts it" {
     limited = run_under(ann, burst, `{"name":"limited","window_ns":50000,"max_pending":3}`, 1_000)
     expect limited.int_at("notification_count") == 2 and limited.int_at("max_pending") == 3
     expect flagged_in(ann, limited) == `"a" 2000, "x" 1500, "e" 50000`
+    expect limited.int_at("headroom_ns") == -49_000
 
     policy = `{"name":"lifted","window_ns":50000,"max_pending":3,"vectors":[{"vector":33,"max_pending":0}]}`
     lifted = run_under(ann, burst, policy, 1_000)
@@ -416,6 +418,7 @@ test "a storm waits out a suppression, or else depends on a later posting" {
     stranded = run_storm(ann, :ignore, [])
     expect stranded.int_at("notification_count") == 1 and stranded.text_at("verdict") == "lost"
     expect flagged_in(ann, stranded) == `"p2" null, "p3" null`
+    expect stranded.int_at("headroom_ns") == 4_000
   })
 }
 
@@ -465,8 +468,11 @@ test "policies and runs from before vectors could be tuned show the new fields" 
       == [`"masked" 0 []`, `"short" 0 []`]
 
     _ = finished(ann, 3)
-    expect all_items(ann, "/runs", ["verdict", "max_pending"], "sort=id")
-      == [`"pass" 0`, `"lost" 0`, `"lost" 0`, `"pass" 0`]
+    expect all_items(ann, "/runs", ["verdict", "max_pending", "headroom_ns"], "sort=id")
+      == [`"pass" 0 15000`, `"lost" 0 -65000`, `"lost" 0 -65000`, `"pass" 0 null`]
+    expect policies_in(filtered(ann, "headroom_ns < 0")) == ["masked", "masked"]
+    expect all_items(ann, "/runs", ["id"], "sort=-headroom_ns,id") == ["1", "2", "3", "4"]
+    expect all_items(ann, "/runs", ["id"], "sort=headroom_ns,id") == ["2", "3", "1", "4"]
     expect settings_in(ann, 1) == "33 10000 0 25000 10000, 34 10000 0 25000 10000"
     expect settings_in(ann, 2) == "33 10000 0 25000 90000, 34 10000 0 25000 10000"
     for part in ["vectors", "flagged"] {
@@ -502,6 +508,7 @@ fn expect_proved_report(client: TestClient, id: Int, proved: Report) {
   expect run.int_at("late_count") == proved.late_count
   expect run.int_at("lost_count") == proved.lost_count
   expect run.json_at("worst_wait_ns") == or_null(proved.worst_wait_ns)
+  expect run.json_at("headroom_ns") == or_null(proved.headroom_ns)
 
   of_line = [
     "vector", "posting_count", "late_count", "lost_count", "worst_wait_ns", "window_ns",
@@ -779,7 +786,9 @@ test "a queued run comes last, whichever of a report's fields is sorted and eith
       select 0, owner_id, trace_id, policy_id, 0 from run where id = {run.int_at("id")}
       """)
 
-    for field in ["verdict", "notification_count", "late_count", "lost_count", "worst_wait_ns"] {
+    for field in [
+      "verdict", "notification_count", "late_count", "lost_count", "worst_wait_ns", "headroom_ns",
+    ] {
       for sort in ["{field}", "-{field}", "device,-{field}"] {
         expect all_items(ann, "/runs", ["status"], "sort={sort}") == [`"done"`, `"queued"`]
       }

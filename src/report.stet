@@ -28,12 +28,14 @@ pub data VectorReport {
 pub VectorReport is Json { writes_null = true }
 pub VectorReport is Row
 
+// `headroom_ns` is the least that a delivered posting had left of its bound.
 pub data Report {
   verdict: Verdict,
   notification_count: Size,
   late_count: Size,
   lost_count: Size,
   worst_wait_ns: Int?,
+  headroom_ns: Int?,
   vectors: List<VectorReport>,
   flagged: List<Flagged>,
 }
@@ -97,6 +99,23 @@ pub fn report(recorded: Recording, policy: Policy, bound_ns: Span) -> Report {
       any index in sent.first..sent.end { worst == sent.at_ns - all[index].at_ns }
     }
   }
+
+  // No posting had less of its bound left than the run's headroom, and one had just that much.
+  claim every sent in replayed.notifications {
+    every index in sent.first..sent.end {
+      result.headroom_ns is some(least) and least <= bound_ns - (sent.at_ns - all[index].at_ns)
+    }
+  }
+
+  claim if result.headroom_ns is some(least) {
+    any sent in replayed.notifications {
+      any index in sent.first..sent.end { least == bound_ns - (sent.at_ns - all[index].at_ns) }
+    }
+  }
+
+  // It's also the least of the lines', and it's negative just if a posting was late.
+  claim is_least_headroom(result.headroom_ns, result.vectors)
+  claim ((result.headroom_ns else 0) < 0) == (result.late_count > 0)
 
   // A run never passes while a posting is undelivered, or waits longer than the bound.
   claim (result.verdict is :pass)
@@ -168,13 +187,15 @@ pub fn report(recorded: Recording, policy: Policy, bound_ns: Span) -> Report {
   flagged = flag(recorded.postings, waits, bound_ns)
   lost_count = flagged.count(one => one.wait_ns is none)
   late_count = flagged.size - lost_count
+  vectors = by_vector(recorded.postings, waits, policy, bound_ns)
   Report {
     verdict: if lost_count > 0 { :lost } else if late_count > 0 { :late } else { :pass },
     notification_count: outcome.notifications.size,
     late_count,
     lost_count,
     worst_wait_ns: waits.filter_map(wait => wait).max(),
-    vectors: by_vector(recorded.postings, waits, policy, bound_ns),
+    headroom_ns: least_headroom(vectors),
+    vectors,
     flagged,
   }
 }
@@ -186,6 +207,19 @@ pub spec fn VectorReport.covers(self, wait_ns: Int) -> Bool {
 pub spec fn VectorReport.shows(self, policy: Policy, bound_ns: Span) -> Bool {
   own = policy.tuning_of(@vector)
   @window_ns == own.window_ns and @max_pending == own.max_pending and @latency_bound_ns == bound_ns
+}
+
+pub spec fn is_least_headroom(headroom_ns: Int?, lines: [VectorReport]) -> Bool {
+  every line in lines {
+    if line.worst_wait_ns is some(worst) {
+      headroom_ns is some(least) and least <= line.latency_bound_ns - worst
+    }
+  }
+    and if headroom_ns is some(least) {
+      any line in lines {
+        line.worst_wait_ns is some(worst) and least == line.latency_bound_ns - worst
+      }
+    }
 }
 
 pub spec fn late_among(flagged: [Flagged], vector: Vector) -> Int {
@@ -383,6 +417,12 @@ fn VectorReport.add(edit self, wait_ns: Int?) {
 
   if not is_on_time(wait, @latency_bound_ns) { @late_count += 1 }
   @worst_wait_ns = max(@worst_wait_ns else wait, wait)
+}
+
+fn least_headroom(lines: [VectorReport]) -> Int? {
+  claim is_least_headroom(result, lines)
+
+  lines.filter_map(line => line.latency_bound_ns - (try line.worst_wait_ns)).min()
 }
 
 fn is_on_time(wait_ns: Int?, bound_ns: Span) -> Bool { wait_ns is some(wait) and wait <= bound_ns }

@@ -39,6 +39,14 @@ test "an empty recording passes" {
   expect report(Recording([]), ignoring, 0) is Report { verdict: :pass, notification_count: 0, .. }
 }
 
+test "the headroom is what the closest delivered posting had left of its bound" {
+  expect report(sample(), deferring, 45).headroom_ns == 5
+  expect report(sample(), deferring, 40).headroom_ns == 0
+  expect report(sample(), ignoring, 10).headroom_ns == -80
+  expect report(sample(), ignoring, 100) is Report { verdict: :lost, headroom_ns: some(10), .. }
+  expect report(Recording([]), ignoring, 10).headroom_ns is none
+}
+
 test "each vector has its worst wait, unless all of its postings were lost" {
   found = report(sample(), ignoring, 10)
   expect found.worst_wait_ns == 90

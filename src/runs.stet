@@ -44,6 +44,7 @@ pub data Run {
   late_count: Int?,
   lost_count: Int?,
   worst_wait_ns: Int?,
+  headroom_ns: Int?,
 }
 
 pub Run is Json { writes_null = true }
@@ -51,6 +52,8 @@ pub Run is Row
 
 // Each `limit` makes Postgres look the row up by its id. With a plain join, it may go through all
 // of a new engineer's traces for each of their runs. test/rows_read.py would catch that.
+// A report that was saved with no headroom had one bound for all vectors, so its worst wait gives
+// it.
 pub fn runs_of(owner: Owner) -> sql.Rows<Run> {
   """
     select run.id, run.created_at,
@@ -59,7 +62,8 @@ pub fn runs_of(owner: Owner) -> sql.Rows<Run> {
       policy.window_ns, policy.suppress_ns, policy.while_suppressed, policy.max_pending,
       run.latency_bound_ns,
       case when run.verdict is null then 'queued' else 'done' end as status,
-      run.verdict, run.notification_count, run.late_count, run.lost_count, run.worst_wait_ns
+      run.verdict, run.notification_count, run.late_count, run.lost_count, run.worst_wait_ns,
+      coalesce(run.headroom_ns, run.latency_bound_ns - run.worst_wait_ns) as headroom_ns
     from {access.runs(owner)},
       lateral (select * from {access.traces(owner)} where id = run.trace_id limit 1) as trace,
       lateral (select * from {access.policies(owner)} where id = run.policy_id limit 1) as policy

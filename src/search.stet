@@ -74,6 +74,7 @@ fn searchable_runs(owner: Owner) -> db_query.Table {
       column("late_count", :int),
       column("lost_count", :int),
       column("worst_wait_ns", :int),
+      column("headroom_ns", :int),
     ],
     rule: filters.everything(),
   )
