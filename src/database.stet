@@ -205,5 +205,79 @@ pub Migrations is db.Schema {
     ),
     // This is null in a report that was saved before it, too. `runs.runs_of` works that one's out.
     db.step("add_run_headroom", "alter table run add column headroom_ns bigint"),
+    // The next three steps hold each vector to its line's bound, in place of the run's.
+    db.step(
+      "check_verdict_by_headroom",
+      """
+        alter table run drop constraint verdict_fits_totals, add constraint verdict_fits_totals check (
+          case when verdict is null
+            then num_nonnulls(notification_count, late_count, lost_count, worst_wait_ns, headroom_ns) = 0
+            else num_nulls(notification_count, late_count, lost_count) = 0
+              and verdict = case when lost_count > 0 then 'lost'
+                when late_count > 0 then 'late' else 'pass' end
+              and (late_count > 0) = (coalesce(headroom_ns, latency_bound_ns - worst_wait_ns, 0) < 0)
+              and (notification_count > 0) = (worst_wait_ns is not null)
+          end) not valid
+        """,
+    ),
+    db.step(
+      "validate_verdict_by_headroom",
+      "alter table run validate constraint verdict_fits_totals",
+    ),
+    // It groups where it might join, since Postgres has no statistics on a new report's rows.
+    db.step(
+      "check_report_by_vector",
+      """
+        create or replace function check_report() returns trigger language plpgsql
+        set enable_seqscan = off as $$
+        begin
+          if (
+            select coalesce(sum(late_count), 0) = new.late_count
+              and coalesce(sum(lost_count), 0) = new.lost_count
+              and max(worst_wait_ns) is not distinct from new.worst_wait_ns
+              and min(coalesce(latency_bound_ns, new.latency_bound_ns) - worst_wait_ns)
+                is not distinct from coalesce(new.headroom_ns, new.latency_bound_ns - new.worst_wait_ns)
+              and coalesce(sum(posting_count - lost_count), 0) >= new.notification_count
+              and coalesce(sum(posting_count), 0) = (
+                select posting_count from trace where owner_id = new.owner_id and id = new.trace_id)
+            from run_vector where owner_id = new.owner_id and run_id = new.id
+          ) is not true then
+            raise check_violation using constraint = 'totals_fit_vectors';
+          end if;
+
+          if exists (
+            select from (
+              select vector, late_count as late, lost_count as lost
+              from run_vector where owner_id = new.owner_id and run_id = new.id
+              union all
+              select vector, -(problem = 'late')::int, -(problem = 'lost')::int
+              from flagged_posting where owner_id = new.owner_id and run_id = new.id
+            ) as counted
+            group by vector having sum(late) <> 0 or sum(lost) <> 0
+          ) then
+            raise check_violation using constraint = 'vectors_fit_flagged';
+          end if;
+
+          -- A vector's flagged waits are all over its bound, and include its worst if that is.
+          if exists (
+            select from (
+              select vector, coalesce(latency_bound_ns, new.latency_bound_ns) as bound,
+                worst_wait_ns as worst, null as wait, false as is_mislabeled
+              from run_vector where owner_id = new.owner_id and run_id = new.id
+              union all
+              select vector, null, null, wait_ns,
+                problem <> case when wait_ns is null then 'lost' else 'late' end
+              from flagged_posting where owner_id = new.owner_id and run_id = new.id
+            ) as judged
+            group by vector having bool_or(is_mislabeled) or min(wait) <= max(bound)
+              or max(wait) is distinct from max(worst) filter (where worst > bound)
+          ) then
+            raise check_violation using constraint = 'flagged_are_late_or_lost';
+          end if;
+
+          return null;
+        end $$
+        """,
+    ),
   ]
 }

@@ -595,7 +595,11 @@ type Totals {}
 
 // Saves the sample's report by hand for a new run, with these totals, after a statement that may
 // spoil its details. Returns the database's refusal.
-fn refusal_of(totals: sql.Fragment<Totals>, spoil: sql.Statement? = none) -> Text {
+fn refusal_of(
+  totals: sql.Fragment<Totals>,
+  spoil: sql.Statement? = none,
+  headroom_ns: Int? = none,
+) -> Text {
   with db.Pool = db.new_pool(), db.Db = test_db.of_scene() {
     db.transaction(tx => {
       tx.execute("""
@@ -607,7 +611,8 @@ fn refusal_of(totals: sql.Fragment<Totals>, spoil: sql.Statement? = none) -> Tex
       if spoil is some(statement) { tx.execute(statement) }
       tx.execute("""
         update run
-        set (verdict, notification_count, late_count, lost_count, worst_wait_ns) = ({totals})
+        set (verdict, notification_count, late_count, lost_count, worst_wait_ns) = ({totals}),
+          headroom_ns = {headroom_ns}
         where id = 99
         """)
     }) catch e {
@@ -646,6 +651,31 @@ test "the database refuses a report that disagrees with itself" {
     expect refusal_of(right, "update flagged_posting set wait_ns = 50 where name = 'tail'")
       .contains("flagged_are_late_or_lost")
     expect refusal_of(right) == "accepted"
+  })
+}
+
+test "the database holds the headroom and each flagged posting to their own lines' bounds" {
+  with_server(() => {
+    ann = sign_up("ann")
+    _ = finished(ann, start_sample(ann).int_at("items.0.id"))
+
+    right: sql.Fragment<Totals> = "'lost', 2, 1, 1, 90"
+    expect refusal_of(right, headroom_ns: 0).contains("verdict_fits_totals")
+    expect refusal_of(right, headroom_ns: -79).contains("totals_fit_vectors")
+
+    // Vector 33's worst wait of 10 is now over its bound, but nothing of it is flagged.
+    expect refusal_of(right, "update run_vector set latency_bound_ns = 9 where vector = 33", -80)
+      .contains("flagged_are_late_or_lost")
+
+    // Vector 32's worst wait of 90 is flagged, but is now within its bound.
+    swapped: sql.Statement = """
+      update run_vector set latency_bound_ns = case vector when 32 then 90 else 9 end
+      """
+    expect refusal_of(right, swapped, -1).contains("flagged_are_late_or_lost")
+
+    looser: sql.Statement = "update run_vector set latency_bound_ns = 89 where vector = 32"
+    expect refusal_of(right, looser, -80).contains("totals_fit_vectors")
+    expect refusal_of(right, looser, -1) == "accepted"
   })
 }
 
