@@ -279,5 +279,9 @@ pub Migrations is db.Schema {
         end $$
         """,
     ),
+    db.step(
+      "add_run_vector_bounds",
+      "alter table run add column vector_bounds text not null default '[]'",
+    ),
   ]
 }

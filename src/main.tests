@@ -11,6 +11,7 @@ import server/scenarios {
 }
 import server/test_db
 import server/two_worlds
+import ./bounds { Bounds }
 import ./recording { Name, Posting, Recording, Time, Vector }
 import ./replay { Policy, Span, Suppressed }
 import ./report { Report, report }
@@ -422,6 +423,71 @@ test "a storm waits out a suppression, or else depends on a later posting" {
   })
 }
 
+test "each vector is held to its own bound, and the headroom finds the run that broke one" {
+  with_server(() => {
+    ann = sign_up("ann")
+    mixed = upload_timed(ann, [
+      ("tx-1", 34, 0),
+      ("rx-1", 33, 30_000),
+      ("tx-2", 34, 50_000),
+      ("tx-3", 34, 60_000),
+    ])
+
+    policy = `{"name":"split","window_ns":100000,"vectors":[{"vector":33,"window_ns":10000}]}`
+    split = ann.post("/policies", policy)
+    expect split.int_at("max_pending") == 0 and split.int_at("vectors.0.max_pending") == 0
+
+    looser = `[{"vector":34,"latency_bound_ns":120000}]`
+    passed = start_runs(ann, [mixed], [split.int_at("id")], 10_000, looser).int_at("items.0.id")
+    tighter = `[{"vector":33,"latency_bound_ns":9999},{"vector":7,"latency_bound_ns":0}]`
+    late = start_runs(ann, [mixed], [split.int_at("id")], 95_000, tighter).int_at("items.0.id")
+
+    expect flagged_in(ann, finished(ann, passed)) == ""
+    expect settings_in(ann, passed) == "33 10000 0 10000 10000, 34 100000 0 120000 100000"
+    expect flagged_in(ann, finished(ann, late)) == `"rx-1" 10000, "tx-2" 100000`
+    expect settings_in(ann, late) == "33 10000 0 9999 10000, 34 100000 0 95000 100000"
+
+    fields = [
+      "verdict", "window_ns", "latency_bound_ns", "notification_count", "worst_wait_ns",
+      "headroom_ns",
+    ]
+    expect all_items(ann, "/runs", fields, "sort=headroom_ns")
+      == [`"late" 100000 95000 2 100000 -5000`, `"pass" 100000 10000 2 100000 0`]
+    expect all_items(ann, "/runs", ["id"], "filter=headroom_ns%3C0") == ["{late}"]
+  })
+}
+
+test "no run starts if a vector's bound is bad or repeated" {
+  with_server(() => {
+    ann = sign_up("ann")
+    (trace_ids, policy_ids) =
+      ([upload(ann, "net").int_at("id")], [add_policy(ann, "p").int_at("id")])
+    bound = `,"latency_bound_ns":86400000000000`
+    for listed in [
+      "null",
+      `[{"vector":33}]`,
+      `[{"latency_bound_ns":1}]`,
+      `[{"vector":65536,"latency_bound_ns":1}]`,
+      `[{"vector":33,"latency_bound_ns":-1}]`,
+      `[{"vector":33,"latency_bound_ns":86400000000001}]`,
+      `[{"vector":33,"latency_bound_ns":1,"window_ns":1}]`,
+      "{entries(257, bound)}",
+    ] {
+      expect start_runs(ann, trace_ids, policy_ids, 10, listed).status() == 400
+    }
+
+    twice = `[{"vector":33,"latency_bound_ns":1},{"vector":33,"latency_bound_ns":1}]`
+    expect_refusal(start_runs(ann, trace_ids, policy_ids, 10, twice), ["vector_bounds", "33"])
+    expect test_db.rows("select id::text from run union select key from st_call").is_empty()
+
+    none_listed = start_runs(ann, trace_ids, policy_ids, 10, "[]").int_at("items.0.id")
+    all_listed =
+      start_runs(ann, trace_ids, policy_ids, 10, entries(256, bound)).int_at("items.0.id")
+    expect finished(ann, none_listed).text_at("verdict") == "late"
+    expect finished(ann, all_listed).text_at("verdict") == "pass"
+  })
+}
+
 // README.md's example as it was saved before vectors could be tuned, with a run that's still queued
 // and one of an empty trace.
 const rows_before_tuning: Sql = """
@@ -544,7 +610,7 @@ fn expect_proved_reports(uploads: [List<Posting>], compared: [Policy], bound_ns:
         item = "items.{row * compared.size + column}"
         expect started.int_at("{item}.trace_id") == trace_ids[row]
         expect started.int_at("{item}.policy_id") == policy_ids[column]
-        proved = report(Recording(postings), policy, bound_ns)
+        proved = report(Recording(postings), policy, Bounds(bound_ns))
         expect_proved_report(ann, started.int_at("{item}.id"), proved)
       }
     }
@@ -1317,7 +1383,8 @@ fn set_up_engineer(name: Str) -> Customer {
     trace_id = upload(engineer, name, postings).int_at("id")
     policy_id =
       add_policy(engineer, "{name} {number}", window_ns: 71_234_567_890_123 + own).int_at("id")
-    run_id = start_runs(engineer, [trace_id], [policy_id], 0).int_at("items.0.id")
+    listed = entries(2, `,"latency_bound_ns":1`)
+    run_id = start_runs(engineer, [trace_id], [policy_id], 0, listed).int_at("items.0.id")
     _ = finished(engineer, run_id)
     lists.append(["/runs/{run_id}/vectors", "/runs/{run_id}/flagged"])
   }

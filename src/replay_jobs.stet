@@ -7,8 +7,9 @@ import server/db { Tx }
 import server/jobs
 import server/jobs_sql
 import ./access
+import ./bounds { Bounds }
 import ./recording { Recording }
-import ./replay { Policy, Span }
+import ./replay { Policy }
 import ./report { Report, report }
 import ./run_details
 
@@ -41,25 +42,25 @@ pub fn run() {
   Replays {}.run(:exact, replay_run, save, options)
 }
 
-data Inputs is Row { recording: json.AsText<Recording>, policy: Policy, latency_bound_ns: Span }
+data Inputs is Row { recording: json.AsText<Recording>, policy: Policy, bounds: Bounds }
 
 // Returns none if the run has been deleted.
 fn replay_run(owner: Owner, job: jobs.Job<Replay>) -> Report? {
   claim if succeeds {
     any db.one<Inputs>(_) returned found {
-      result == found.map(one => report(one.recording.value, one.policy, one.latency_bound_ns))
+      result == found.map(one => report(one.recording.value, one.policy, one.bounds))
     }
   }
 
   inputs = try db.one<Inputs>("""
     select trace.recording, policy.window_ns, policy.suppress_ns, policy.while_suppressed,
-      policy.max_pending, policy.vectors, run.latency_bound_ns
+      policy.max_pending, policy.vectors, run.latency_bound_ns, run.vector_bounds
     from {access.runs(owner)},
       lateral (select * from {access.traces(owner)} where id = run.trace_id limit 1) as trace,
       lateral (select * from {access.policies(owner)} where id = run.policy_id limit 1) as policy
     where run.id = {job.value.run_id}
     """)
-  report(inputs.recording.value, inputs.policy, inputs.latency_bound_ns)
+  report(inputs.recording.value, inputs.policy, inputs.bounds)
 }
 
 fn save(owner: Owner, edit tx: Tx, replay: Replay, answer: Report?) {

@@ -1,6 +1,7 @@
-// Judges a replay against a latency bound.
+// Judges a replay against its latency bounds.
 import json { Json }
 import sql { Row }
+import ./bounds { Bounds }
 import ./recording { Posting, Recording, Vector }
 import ./replay { PendingLimit, Policy, Replay, Span, Tuning, replay }
 
@@ -40,7 +41,7 @@ pub data Report {
   flagged: List<Flagged>,
 }
 
-pub fn report(recorded: Recording, policy: Policy, bound_ns: Span) -> Report {
+pub fn report(recorded: Recording, policy: Policy, bounds: Bounds) -> Report {
   spec all = recorded.postings
   spec replayed = replay(recorded, policy)
 
@@ -48,10 +49,10 @@ pub fn report(recorded: Recording, policy: Policy, bound_ns: Span) -> Report {
   claim never panics
   claim terminates
 
-  // Every posting that waited longer than the bound is flagged, with its name and its wait.
+  // Every posting that waited longer than its vector's bound is flagged, with its name and wait.
   claim every sent in replayed.notifications {
     every index in sent.first..sent.end {
-      if sent.at_ns - all[index].at_ns > bound_ns {
+      if sent.at_ns - all[index].at_ns > bounds.on(all[index].vector) {
         any one in result.flagged {
           one.position == index
             and one.posting == all[index]
@@ -73,7 +74,7 @@ pub fn report(recorded: Recording, policy: Policy, bound_ns: Span) -> Report {
   // Nothing else is flagged.
   claim every one in result.flagged {
     one.position < all.size and one.posting == all[one.position] and match one.wait_ns {
-      some(wait) => wait > bound_ns and any sent in replayed.notifications {
+      some(wait) => wait > bounds.on(one.posting.vector) and any sent in replayed.notifications {
         sent.carries(one.position) and wait == sent.at_ns - one.posting.at_ns
       }
       none => every sent in replayed.notifications { not sent.carries(one.position) }
@@ -103,13 +104,16 @@ pub fn report(recorded: Recording, policy: Policy, bound_ns: Span) -> Report {
   // No posting had less of its bound left than the run's headroom, and one had just that much.
   claim every sent in replayed.notifications {
     every index in sent.first..sent.end {
-      result.headroom_ns is some(least) and least <= bound_ns - (sent.at_ns - all[index].at_ns)
+      result.headroom_ns is some(least)
+        and least <= bounds.on(all[index].vector) - (sent.at_ns - all[index].at_ns)
     }
   }
 
   claim if result.headroom_ns is some(least) {
     any sent in replayed.notifications {
-      any index in sent.first..sent.end { least == bound_ns - (sent.at_ns - all[index].at_ns) }
+      any index in sent.first..sent.end {
+        least == bounds.on(all[index].vector) - (sent.at_ns - all[index].at_ns)
+      }
     }
   }
 
@@ -117,9 +121,16 @@ pub fn report(recorded: Recording, policy: Policy, bound_ns: Span) -> Report {
   claim is_least_headroom(result.headroom_ns, result.vectors)
   claim ((result.headroom_ns else 0) < 0) == (result.late_count > 0)
 
-  // A run never passes while a posting is undelivered, or waits longer than the bound.
-  claim (result.verdict is :pass)
-    == (result.lost_count == 0 and (result.worst_wait_ns else 0) <= bound_ns)
+  // With one bound for all vectors, it's what the worst wait leaves of that.
+  claim if bounds.vector_bounds.value.is_empty() {
+    match result.worst_wait_ns {
+      some(worst) => result.headroom_ns == bounds.latency_bound_ns - worst
+      none => result.headroom_ns is none
+    }
+  }
+
+  // A run never passes while a posting is undelivered, or waits longer than its bound.
+  claim (result.verdict is :pass) == (result.lost_count == 0 and (result.headroom_ns else 0) >= 0)
   claim result.lost_count == all.size - replayed.lost_from
 
   // No posting waited longer than its vector's worst wait, and one of them waited just that long.
@@ -166,7 +177,7 @@ pub fn report(recorded: Recording, policy: Policy, bound_ns: Span) -> Report {
   }
 
   // Each line shows the settings and the bound that applied to its vector.
-  claim every line in result.vectors { line.shows(policy, bound_ns) }
+  claim every line in result.vectors { line.shows(policy, bounds) }
 
   // The lines add up to the run's totals.
   claim result.vectors.sum(line => line.posting_count) == all.size
@@ -184,10 +195,10 @@ pub fn report(recorded: Recording, policy: Policy, bound_ns: Span) -> Report {
   prove every index, wait in waits { (wait is none) == (index >= outcome.lost_from) }
   prove waits[..outcome.lost_from].count(wait => wait is none) == 0
   prove waits[outcome.lost_from..].count(wait => wait is none) == all.size - outcome.lost_from
-  flagged = flag(recorded.postings, waits, bound_ns)
+  flagged = flag(recorded.postings, waits, bounds)
   lost_count = flagged.count(one => one.wait_ns is none)
   late_count = flagged.size - lost_count
-  vectors = by_vector(recorded.postings, waits, policy, bound_ns)
+  vectors = by_vector(recorded.postings, waits, policy, bounds)
   Report {
     verdict: if lost_count > 0 { :lost } else if late_count > 0 { :late } else { :pass },
     notification_count: outcome.notifications.size,
@@ -204,9 +215,11 @@ pub spec fn VectorReport.covers(self, wait_ns: Int) -> Bool {
   @worst_wait_ns is some(worst) and wait_ns <= worst
 }
 
-pub spec fn VectorReport.shows(self, policy: Policy, bound_ns: Span) -> Bool {
+pub spec fn VectorReport.shows(self, policy: Policy, bounds: Bounds) -> Bool {
   own = policy.tuning_of(@vector)
-  @window_ns == own.window_ns and @max_pending == own.max_pending and @latency_bound_ns == bound_ns
+  @window_ns == own.window_ns
+    and @max_pending == own.max_pending
+    and @latency_bound_ns == bounds.on(@vector)
 }
 
 pub spec fn is_least_headroom(headroom_ns: Int?, lines: [VectorReport]) -> Bool {
@@ -235,14 +248,14 @@ spec fn late_before(
   end: Int,
   postings: [Posting],
   waits: [Int?],
-  bound_ns: Int,
+  bounds: Bounds,
   vector: Vector,
 ) -> Int {
   range_list(0, end).count(index => {
     postings.get(index) is some(posting)
       and posting.vector == vector
       and waits.get(index) is some(some(wait))
-      and wait > bound_ns
+      and wait > bounds.on(vector)
   })
 }
 
@@ -251,6 +264,15 @@ spec fn lost_before(end: Int, postings: [Posting], waits: [Int?], vector: Vector
     postings.get(index) is some(posting)
       and posting.vector == vector
       and waits.get(index) is some(none)
+  })
+}
+
+// Counts the late postings of all vectors among the first `end`.
+spec fn all_late_before(end: Int, postings: [Posting], waits: [Int?], bounds: Bounds) -> Int {
+  range_list(0, end).count(index => {
+    postings.get(index) is some(posting)
+      and waits.get(index) is some(some(wait))
+      and wait > bounds.on(posting.vector)
   })
 }
 
@@ -279,16 +301,17 @@ fn waits_in(postings: [Posting], outcome: Replay) -> List<Int?> {
   waits
 }
 
-fn flag(postings: [Posting], waits: [Int?], bound_ns: Span) -> List<Flagged> {
+fn flag(postings: [Posting], waits: [Int?], bounds: Bounds) -> List<Flagged> {
   claim every one in result {
     one.position < waits.size
       and one.posting == postings[one.position]
       and one.wait_ns == waits[one.position]
-      and not is_on_time(one.wait_ns, bound_ns)
+      and not is_on_time(one.wait_ns, bounds.on(one.posting.vector))
   }
 
   claim every position, wait_ns in waits {
-    is_on_time(wait_ns, bound_ns) or any one in result { one.position == position }
+    is_on_time(wait_ns, bounds.on(postings[position].vector))
+      or any one in result { one.position == position }
   }
 
   claim every later in 0..result.size {
@@ -297,20 +320,20 @@ fn flag(postings: [Posting], waits: [Int?], bound_ns: Span) -> List<Flagged> {
 
   claim result.count(one => one.wait_ns is none) == waits.count(wait => wait is none)
   claim result.size
-    == waits.count(wait => wait is none) + waits.count(wait => wait is some(ns) and ns > bound_ns)
+    == waits.count(wait => wait is none) + all_late_before(waits.size, postings, waits, bounds)
   claim every vector: Vector {
-    late_among(result, vector) == late_before(waits.size, postings, waits, bound_ns, vector)
+    late_among(result, vector) == late_before(waits.size, postings, waits, bounds, vector)
       and lost_among(result, vector) == lost_before(waits.size, postings, waits, vector)
   }
 
   var flagged = List<Flagged>()
   for position, wait_ns in waits {
     invariant every vector: Vector {
-      late_among(flagged, vector) == late_before(position, postings, waits, bound_ns, vector)
+      late_among(flagged, vector) == late_before(position, postings, waits, bounds, vector)
         and lost_among(flagged, vector) == lost_before(position, postings, waits, vector)
     }
 
-    if is_on_time(wait_ns, bound_ns) { continue }
+    if is_on_time(wait_ns, bounds.on(postings[position].vector)) { continue }
     flagged.push(Flagged { position, posting: postings[position], wait_ns })
   }
 
@@ -322,7 +345,7 @@ fn by_vector(
   postings: [Posting],
   waits: [Int?],
   policy: Policy,
-  bound_ns: Span,
+  bounds: Bounds,
 ) -> List<VectorReport> {
   require waits.size == postings.size
   claim every index, wait_ns in waits {
@@ -353,14 +376,13 @@ fn by_vector(
 
   claim every line in result {
     line.posting_count == postings.count(posting => posting.vector == line.vector) > 0
-      and line.late_count == late_before(waits.size, postings, waits, bound_ns, line.vector)
+      and line.late_count == late_before(waits.size, postings, waits, bounds, line.vector)
       and line.lost_count == lost_before(waits.size, postings, waits, line.vector)
   }
 
-  claim every line in result { line.shows(policy, bound_ns) }
+  claim every line in result { line.shows(policy, bounds) }
   claim result.sum(line => line.posting_count) == postings.size
-  claim result.sum(line => line.late_count)
-    == waits.count(wait => wait is some(ns) and ns > bound_ns)
+  claim result.sum(line => line.late_count) == all_late_before(waits.size, postings, waits, bounds)
   claim result.sum(line => line.lost_count) == waits.count(wait => wait is none)
 
   var lines = Map<Vector, VectorReport>()
@@ -368,18 +390,18 @@ fn by_vector(
     invariant every done in 0..index { lines.has(postings[done].vector) }
     invariant every _, line in lines { line.posting_count > 0 }
     invariant every vector: Vector {
-      line = lines.get(vector) else empty_line(vector, policy, bound_ns)
+      line = lines.get(vector) else empty_line(vector, policy, bounds)
       line.posting_count == postings[..index].count(posting => posting.vector == vector)
-        and line.late_count == late_before(index, postings, waits, bound_ns, vector)
+        and line.late_count == late_before(index, postings, waits, bounds, vector)
         and line.lost_count == lost_before(index, postings, waits, vector)
     }
 
     invariant lines.values().sum(line => line.posting_count) == index
     invariant lines.values().sum(line => line.late_count)
-      == waits[..index].count(wait => wait is some(ns) and ns > bound_ns)
+      == all_late_before(index, postings, waits, bounds)
     invariant lines.values().sum(line => line.lost_count)
       == waits[..index].count(wait => wait is none)
-    invariant every vector, line in lines { line.vector == vector and line.shows(policy, bound_ns) }
+    invariant every vector, line in lines { line.vector == vector and line.shows(policy, bounds) }
     invariant every _, line in lines {
       max(line.posting_count, max(line.late_count, line.lost_count)) <= index
     }
@@ -397,15 +419,15 @@ fn by_vector(
     }
 
     vector = postings[index].vector
-    lines.get_or_insert_by(vector, () => empty_line(vector, policy, bound_ns)).add(wait_ns)
+    lines.get_or_insert_by(vector, () => empty_line(vector, policy, bounds)).add(wait_ns)
   }
 
   lines.values().sorted_by(line => line.vector)
 }
 
-fn empty_line(vector: Vector, policy: Policy, bound_ns: Span) -> VectorReport {
+fn empty_line(vector: Vector, policy: Policy, bounds: Bounds) -> VectorReport {
   Tuning { window_ns, max_pending, .. } = policy.tuning_of(vector)
-  VectorReport { vector, window_ns, max_pending, latency_bound_ns: bound_ns }
+  VectorReport { vector, window_ns, max_pending, latency_bound_ns: bounds.on(vector) }
 }
 
 fn VectorReport.add(edit self, wait_ns: Int?) {

@@ -1,4 +1,4 @@
-// The routes for runs. A run is one trace, replayed under one policy and held to one bound.
+// The routes for runs. A run is one trace, replayed under one policy and held to its bounds.
 import error
 import json { Json }
 import sql { Row }
@@ -8,10 +8,12 @@ import server/http { Accepted, SignedIn }
 import server/row_ids { Id }
 import server/verbs { Verbs }
 import ./access { Policies, Runs, Traces, Writer }
+import ./bounds { VectorBound }
 import ./quotas
 import ./replay { PendingLimit, Span, Suppressed }
 import ./replay_jobs
 import ./report { Verdict }
+import ./vector_lists
 
 pub fn add_routes(edit router: http.Router<Text>) {
   router.change("POST /runs", start)
@@ -23,7 +25,8 @@ pub type Status = queued | done
 pub Status is Json
 pub Status is Row
 
-// The fields from `verdict` on are null while it's queued.
+// The fields from `verdict` on are null while it's queued. Its settings and its bound are the
+// general ones, and each vector's line has its own.
 pub data Run {
   id: Id<Runs>,
   created_at: Moment,
@@ -72,8 +75,15 @@ pub fn runs_of(owner: Owner) -> sql.Rows<Run> {
 
 type TraceIds = List<Id<Traces>> where 1 <= it.size <= 50
 type PolicyIds = List<Id<Policies>> where 1 <= it.size <= 20
+type VectorBounds = List<VectorBound> where it.size <= vector_lists.max_entries
 
-data Comparison is Json { trace_ids: TraceIds, policy_ids: PolicyIds, latency_bound_ns: Span }
+data Comparison is Json {
+  trace_ids: TraceIds,
+  policy_ids: PolicyIds,
+  latency_bound_ns: Span,
+  vector_bounds: VectorBounds = [],
+}
+
 data Started is Json { items: List<Run> }
 
 // Queues a run of each trace under each policy. An id that's listed twice counts once.
@@ -95,10 +105,12 @@ fn start(writer: Writer, edit tx: Tx, wanted: Comparison) -> Accepted<Started> {
     }
   }
 
+  vector_lists.refuse_repeats("vector_bounds", wanted.vector_bounds.map(entry => entry.vector))
   owner = writer.owner
+  vector_bounds = json.AsText<List<VectorBound>>(wanted.vector_bounds)
   ids = tx.execute_all<Int>("""
-    insert into {access.writable_runs(owner)} (trace_id, policy_id, latency_bound_ns)
-    select trace.id, policy.id, {wanted.latency_bound_ns}
+    insert into {access.writable_runs(owner)} (trace_id, policy_id, latency_bound_ns, vector_bounds)
+    select trace.id, policy.id, {wanted.latency_bound_ns}, {vector_bounds}
     from {access.traces(owner)} cross join {access.policies(owner)}
     where trace.id = any({wanted.trace_ids}) and policy.id = any({wanted.policy_ids})
     order by trace.id, policy.id

@@ -58,9 +58,21 @@ pub fn add_policy(
   client.post("/policies", times.put("while_suppressed", while_suppressed).finish())
 }
 
-pub fn start_runs(client: TestClient, trace_ids: [Int], policy_ids: [Int], bound_ns: Int) -> Reply {
+// `vector_bounds` is JSON.
+pub fn start_runs(
+  client: TestClient,
+  trace_ids: [Int],
+  policy_ids: [Int],
+  bound_ns: Int,
+  vector_bounds: Str? = none,
+) -> Reply {
   ids = json.object().put("trace_ids", trace_ids).put("policy_ids", policy_ids)
-  client.post("/runs", ids.put("latency_bound_ns", bound_ns).finish())
+  var body = ids.put("latency_bound_ns", bound_ns)
+  if vector_bounds is some(listed) {
+    body = body.put("vector_bounds", json.try_decode<json.RawJson>(listed) else panic("it's JSON"))
+  }
+
+  client.post("/runs", body.finish())
 }
 
 // Waits for a run to be replayed.
