@@ -283,5 +283,16 @@ pub Migrations is db.Schema {
       "add_run_vector_bounds",
       "alter table run add column vector_bounds text not null default '[]'",
     ),
+    // An older copy that's still serving may take a job, and would replay it with no vector tuned.
+    // It saves no headroom, so its report is refused, and the job is left for a newer copy.
+    db_rules.on_update(
+      "tuning_was_replayed",
+      "run",
+      """
+        new.headroom_ns is not null or new.worst_wait_ns is null or new.vector_bounds = '[]' and (
+          select max_pending = 0 and vectors = '[]' from policy
+          where policy.owner_id = new.owner_id and policy.id = new.policy_id)
+        """,
+    ),
   ]
 }

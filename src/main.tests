@@ -669,8 +669,8 @@ fn refusal_of(
   with db.Pool = db.new_pool(), db.Db = test_db.of_scene() {
     db.transaction(tx => {
       tx.execute("""
-        insert into run (id, owner_id, trace_id, policy_id, latency_bound_ns)
-        select 99, owner_id, trace_id, policy_id, latency_bound_ns from run
+        insert into run (id, owner_id, trace_id, policy_id, latency_bound_ns, vector_bounds)
+        select 99, owner_id, trace_id, policy_id, latency_bound_ns, vector_bounds from run
         """)
       tx.execute("update run_vector set run_id = 99")
       tx.execute("update flagged_posting set run_id = 99")
@@ -742,6 +742,27 @@ test "the database holds the headroom and each flagged posting to their own line
     looser: sql.Statement = "update run_vector set latency_bound_ns = 89 where vector = 32"
     expect refusal_of(right, looser, -80).contains("totals_fit_vectors")
     expect refusal_of(right, looser, -1) == "accepted"
+  })
+}
+
+test "the database refuses an older build's report of a run that tunes any vector" {
+  // None of these changes the sample's report.
+  (tuning, bounded) = each(
+    (`"max_pending":9`, "[]"),
+    (`"vectors":[{"vector":7}]`, "[]"),
+    (`"vectors":[]`, `[{"vector":7,"latency_bound_ns":0}]`),
+  )
+
+  with_server(() => {
+    ann = sign_up("ann")
+    ignoring = `"name":"p","window_ns":10,"suppress_ns":50,"while_suppressed":"ignore"`
+    policy_id = ann.post("/policies", "\{{ignoring},{tuning}}").int_at("id")
+    started = start_runs(ann, [upload(ann, "net").int_at("id")], [policy_id], 10, bounded)
+    _ = finished(ann, started.int_at("items.0.id"))
+
+    right: sql.Fragment<Totals> = "'lost', 2, 1, 1, 90"
+    expect refusal_of(right).contains("tuning_was_replayed")
+    expect refusal_of(right, headroom_ns: -80) == "accepted"
   })
 }
 
