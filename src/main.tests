@@ -11,9 +11,9 @@ import server/scenarios {
 }
 import server/test_db
 import server/two_worlds
-import ./bounds { Bounds }
+import ./bounds { Bounds, VectorBound }
 import ./recording { Name, Posting, Recording, Time, Vector }
-import ./replay { Policy, Span, Suppressed }
+import ./replay { Policy, Suppressed, Tuning }
 import ./report { Report, report }
 import ./scenes {
   add_key, finished, start_runs, add_policy, script_with, change_password, credentials, log_in,
@@ -595,22 +595,30 @@ fn expect_proved_report(client: TestClient, id: Int, proved: Report) {
 }
 
 // Replays each trace under each policy, in one comparison.
-fn expect_proved_reports(uploads: [List<Posting>], compared: [Policy], bound_ns: Span) {
+fn expect_proved_reports(uploads: [List<Posting>], compared: [Policy], bounds: Bounds) {
   with_server(() => {
     ann = sign_up("ann")
     trace_ids = uploads.map(postings => upload(ann, "net", postings).int_at("id"))
     policy_ids = List.filled_by(compared.size, index => {
-      Policy { window_ns, suppress_ns, while_suppressed, .. } = compared[index]
-      add_policy(ann, "policy {index}", while_suppressed, window_ns, suppress_ns).int_at("id")
+      policy = compared[index]
+      body = json.object()
+        .put("name", "policy {index}")
+        .put("window_ns", policy.window_ns)
+        .put("suppress_ns", policy.suppress_ns)
+        .put("while_suppressed", policy.while_suppressed)
+        .put("max_pending", policy.max_pending)
+        .put("vectors", policy.vectors.value)
+      ann.post("/policies", body.finish()).int_at("id")
     })
 
-    started = start_runs(ann, trace_ids, policy_ids, bound_ns)
+    listed = json.encode(bounds.vector_bounds.value)
+    started = start_runs(ann, trace_ids, policy_ids, bounds.latency_bound_ns, listed)
     for row, postings in uploads {
       for column, policy in compared {
         item = "items.{row * compared.size + column}"
         expect started.int_at("{item}.trace_id") == trace_ids[row]
         expect started.int_at("{item}.policy_id") == policy_ids[column]
-        proved = report(Recording(postings), policy, Bounds(bound_ns))
+        proved = report(Recording(postings), policy, bounds)
         expect_proved_report(ann, started.int_at("{item}.id"), proved)
       }
     }
@@ -636,7 +644,31 @@ test "the report that an engineer reads is the proved one" (
   set_time_limit(2m)
   compared =
     Suppressed.all.map(while_suppressed => Policy { window_ns, suppress_ns, while_suppressed })
-  expect_proved_reports([named(first), named(second)], compared, bound_ns)
+  expect_proved_reports([named(first), named(second)], compared, Bounds(bound_ns))
+}
+
+type Few = Int where 0 <= it <= 3
+
+test "so is the report of a run that tunes and bounds each vector" (
+  burst: Burst,
+  general: (Short, Few),
+  tuned: Map<FewVectors, (Short, Few)>,
+  suppress_ns: Short,
+  bound_ns: Short,
+  bounded: Map<FewVectors, Short>,
+) {
+  set_time_limit(2m)
+  vectors = tuned.map((vector, own) => Tuning { vector, window_ns: own.0, max_pending: own.1 })
+  compared = Suppressed.all.map(while_suppressed => Policy {
+    window_ns: general.0,
+    suppress_ns,
+    while_suppressed,
+    max_pending: general.1,
+    vectors: json.AsText(vectors),
+  })
+
+  listed = bounded.map((vector, latency_bound_ns) => VectorBound { vector, latency_bound_ns })
+  expect_proved_reports([named(burst)], compared, Bounds(bound_ns, listed))
 }
 
 test "odd names and the largest numbers come through a report unchanged" {
@@ -654,7 +686,7 @@ test "odd names and the largest numbers come through a report unchanged" {
     Policy { window_ns: day, suppress_ns: day, while_suppressed }
   })
 
-  expect_proved_reports([postings], compared, each(0, day))
+  expect_proved_reports([postings], compared, Bounds(each(0, day)))
 }
 
 type Totals {}

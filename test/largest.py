@@ -10,6 +10,7 @@ import urllib.request
 
 MAX_POSTINGS = 200_000
 ORIGIN_NS = 1_800_000_000_000_000_000
+DAY_NS = 86_400_000_000_000
 PASSWORD = "a password for this test"
 
 
@@ -52,15 +53,27 @@ def is_up():
         return False
 
 
-def compare(token, trace_ids, policy_ids, bound_ns):
-    body = {"trace_ids": trace_ids, "policy_ids": policy_ids, "latency_bound_ns": bound_ns}
+def compare(token, trace_ids, policy_ids, bound_ns, **more):
+    body = {"trace_ids": trace_ids, "policy_ids": policy_ids, "latency_bound_ns": bound_ns, **more}
     started = call("POST", "/runs", token, body, 202)["items"]
     wait_until(lambda: not call("GET", "/runs?filter=status='queued'", token)["items"], 240)
     return started
 
 
-def add_policy(token, name, window_ns):
-    return call("POST", "/policies", token, {"name": name, "window_ns": window_ns}, 201)["id"]
+def add_policy(token, name, window_ns, **more):
+    body = {"name": name, "window_ns": window_ns, **more}
+    return call("POST", "/policies", token, body, 201)["id"]
+
+
+# Returns the finished run and its vectors' lines.
+def replay(token, trace_id, policy_id, bound_ns, **more):
+    began = time.monotonic()
+    [run] = compare(token, [trace_id], [policy_id], bound_ns, **more)
+    seconds = time.monotonic() - began
+    print(f"  {run['policy']}: {seconds:.1f} s")
+    assert seconds < 30, seconds
+    path = f"/runs/{run['id']}"
+    return call("GET", path, token), all_items(f"{path}/vectors", token)
 
 
 def largest_trace(token):
@@ -90,6 +103,36 @@ def largest_trace(token):
     call("DELETE", f"/traces/{trace_id}", token, status=204)
 
 
+def largest_tuned_trace(token):
+    postings = [{"name": f"{n}", "vector": n % 65_536, "at_ns": n} for n in range(MAX_POSTINGS)]
+    upload = {"name": "wide", "device": "net", "postings": postings}
+    trace_id = call("POST", "/traces", token, upload, 201)["id"]
+
+    run, lines = replay(token, trace_id, add_policy(token, "pairs", 10**6, max_pending=2), 10**6)
+    assert (run["verdict"], run["notification_count"], run["headroom_ns"]) == ("pass", 4, 0), run
+    sent = [65_536, 131_073, 196_610, 1_196_611]
+    waits = [next(at for at in sent if at >= n) - n for n in range(MAX_POSTINGS)]
+    worst = [max(waits[vector::65_536]) for vector in range(65_536)]
+    assert [line["worst_wait_ns"] for line in lines] == worst
+
+    # The longest lists, of vectors that few postings have. The rest ask at once.
+    listed = range(65_535, 0, -256)
+    entries = [{"vector": vector, "window_ns": 5, "max_pending": 0} for vector in listed]
+    bounds = [{"vector": vector, "latency_bound_ns": 0} for vector in listed]
+    policy_id = add_policy(token, "at once", 10**6, max_pending=1, vectors=entries)
+    run, lines = replay(token, trace_id, policy_id, 7, vector_bounds=bounds)
+
+    # A listed vector's posting goes with the next one, which comes 1 later.
+    late = sum(posting["vector"] in listed for posting in postings)
+    assert (run["notification_count"], run["late_count"]) == (MAX_POSTINGS - late, late), run
+    assert (run["verdict"], run["worst_wait_ns"], run["headroom_ns"]) == ("late", 1, -1), run
+    fields = ["window_ns", "max_pending", "latency_bound_ns", "worst_wait_ns"]
+    assert [[line[field] for field in fields] for line in lines] == [
+        [5, 0, 0, 1] if vector in listed else [10**6, 1, 7, 0] for vector in range(65_536)
+    ]
+    call("DELETE", f"/traces/{trace_id}", token, status=204)
+
+
 def largest_comparison(token):
     upload = {"name": "one", "device": "block", "postings": [{"name": "a", "vector": 1, "at_ns": 0}]}
     trace_ids = [call("POST", "/traces", token, upload, 201)["id"] for _ in range(50)]
@@ -101,12 +144,27 @@ def largest_comparison(token):
     assert all(run["verdict"] == ("late" if run["window_ns"] > 9 else "pass") for run in runs)
 
 
+def largest_tuned_comparison(token):
+    upload = {"name": "one", "device": "gpu", "postings": [{"name": "a", "vector": 65_535, "at_ns": 0}]}
+    trace_ids = [call("POST", "/traces", token, upload, 201)["id"] for _ in range(50)]
+    listed = range(65_536 - 256, 65_536)
+    entries = [{"vector": vector, "window_ns": DAY_NS, "max_pending": 200_000} for vector in listed]
+    policy_ids = [add_policy(token, f"tuned {n}", 0, vectors=entries) for n in range(100)]
+    page = call("GET", "/policies", token)["items"]
+    assert [policy["vectors"] for policy in page] == [entries] * 100
+
+    bounds = [{"vector": vector, "latency_bound_ns": DAY_NS - 1} for vector in listed]
+    assert len(compare(token, trace_ids, policy_ids[:20], 0, vector_bounds=bounds)) == 1_000
+    runs = [run for run in all_items("/runs", token) if run["device"] == "gpu"]
+    assert [(run["verdict"], run["headroom_ns"]) for run in runs] == [("late", -1)] * 1_000
+
+
 with open("server.log", "w") as log:
     server = subprocess.Popen([os.environ["PROGRAM"]], stderr=log)
 try:
     wait_until(is_up, 60)
     session = call("POST", "/signup", body={"name": "ann", "password": PASSWORD})["token"]
-    for scene in [largest_trace, largest_comparison]:
+    for scene in [largest_trace, largest_tuned_trace, largest_comparison, largest_tuned_comparison]:
         began = time.monotonic()
         scene(session)
         print(f"{scene.__name__}: {time.monotonic() - began:.1f} s")

@@ -129,6 +129,7 @@ def overruns(name, is_in_statistics):
 
     few, own = 200, 10 * OWN_TRACES * 10
     searches = ["", "device=net", "policy=0", "verdict=late", "sort=-worst_wait_ns", "sort=trace"]
+    searches += ["filter=max_pending%3D3", "sort=headroom_ns"]
     works = [
         ("upload", own, lambda n: upload(token, 1)),
         ("add a policy", own, lambda n: add_policy(token, f"new {n}")),
