@@ -115,6 +115,14 @@ pub spec fn Notification.is_sent_after_one_window(
   }
 }
 
+pub spec fn Notification.waits_for_window_or_limit(self, all: [Posting], policy: Policy) -> Bool {
+  @end <= all.size and any index in @first..@end {
+    own = policy.tuning_of(all[index].vector)
+    all[index].at_ns + own.window_ns <= @at_ns
+      or 0 < own.max_pending <= all[@first..@end].count(one => one.vector == all[index].vector)
+  }
+}
+
 pub fn replay(recorded: Recording, policy: Policy) -> Replay {
   spec all = recorded.postings
 
@@ -171,13 +179,7 @@ pub fn replay(recorded: Recording, policy: Policy) -> Replay {
 
   // No policy looks better than it is: a notification holds some posting for its whole window,
   // unless it carries as many of a vector as that's limited to. A plain one holds its oldest.
-  claim every sent in result.notifications {
-    any index in sent.first..sent.end {
-      own = policy.tuning_of(all[index].vector)
-      all[index].at_ns + own.window_ns <= sent.at_ns
-        or 0 < own.max_pending <= all[sent.first..sent.end].count(one => one.vector == own.vector)
-    }
-  }
+  claim every sent in result.notifications { sent.waits_for_window_or_limit(all, policy) }
 
   claim if policy.is_plain() {
     every sent in result.notifications { all[sent.first].at_ns + policy.window_ns <= sent.at_ns }
@@ -217,7 +219,7 @@ pub fn replay(recorded: Recording, policy: Policy) -> Replay {
       sent.is_sent_when_due(all, policy, suppression_end(notifications, number, policy))
     }
 
-    sent = next_notification(postings, first, policy, suppressed_until) else break
+    sent = next_notification(recorded, first, policy, suppressed_until) else break
     notifications.push(sent)
     first = sent.end
     suppressed_until = sent.at_ns + policy.suppress_ns
@@ -229,24 +231,70 @@ pub fn replay(recorded: Recording, policy: Policy) -> Replay {
 // Takes in the postings from `first` on, until the next one comes after the notification is due.
 // Returns none if none of them asks for one.
 fn next_notification(
-  postings: [Posting],
+  recorded: Recording,
   first: Size,
   policy: Policy,
   suppressed_until: Int,
 ) -> Notification? {
+  spec all = recorded.postings
+  proved require first < all.size
+  proved require suppressed_until <= all[first].at_ns + policy.suppress_ns
+
+  claim if result is none {
+    every index in first..all.size { is_ignored(all[index], policy, suppressed_until) }
+  }
+
+  claim if result is some(sent) {
+    sent.first == first < sent.end <= all.size
+      and suppressed_until <= sent.at_ns
+      and sent.is_sent_when_due(all, policy, suppressed_until)
+      and sent.waits_for_window_or_limit(all, policy)
+      and every index in first..sent.end { all[index].at_ns <= sent.at_ns }
+      and every index in sent.end..all.size { sent.at_ns < all[index].at_ns }
+  }
+
+  postings = recorded.postings
   var pending = Map<Vector, Int>(), due_ns: Int? = none, end = first
   while end < postings.size {
+    invariant first <= end <= all.size
+    invariant every vector: Vector {
+      (pending.get(vector) else 0) == all[first..end].count(other => other.vector == vector)
+    }
+
+    invariant every index in first..end {
+      is_ignored(all[index], policy, suppressed_until)
+        or due_ns is some(due)
+          and due <= max(asked_time(all, first, index, policy), suppressed_until)
+    }
+
+    invariant if due_ns is some(due) {
+      any asker in first..end {
+        not is_ignored(all[asker], policy, suppressed_until)
+          and due == max(asked_time(all, first, asker, policy), suppressed_until)
+      }
+    }
+
+    invariant if due_ns is some(due) { first < end and all[end - 1].at_ns <= due }
+
     posting = postings[end]
     if due_ns is some(due) and posting.at_ns > due { break }
 
     pending.increment(posting.vector)
     if policy.lets_ask(posting, suppressed_until) {
       delay_ns = policy.tuning_of(posting.vector).delay(pending[posting.vector])
+      prove posting.at_ns + delay_ns == asked_time(all, first, end, policy)
       wanted_ns = max(posting.at_ns + delay_ns, suppressed_until)
       due_ns = min(due_ns else wanted_ns, wanted_ns)
     }
 
     end += 1
+  }
+
+  prove every index in first..end {
+    vector = all[index].vector
+    all[first..index + 1].count(one => one.vector == vector)
+        + all[index + 1..end].count(one => one.vector == vector)
+      == all[first..end].count(one => one.vector == vector)
   }
 
   Notification { at_ns: try due_ns, first, end }

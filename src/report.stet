@@ -179,6 +179,9 @@ pub fn report(recorded: Recording, policy: Policy, bounds: Bounds) -> Report {
   // Each line shows the settings and the bound that applied to its vector.
   claim every line in result.vectors { line.shows(policy, bounds) }
 
+  // A line counts late postings just if its worst wait is over its bound.
+  claim every line in result.vectors { line.is_late_by_its_worst() }
+
   // The lines add up to the run's totals.
   claim result.vectors.sum(line => line.posting_count) == all.size
   claim result.vectors.sum(line => line.late_count) == result.late_count
@@ -199,6 +202,8 @@ pub fn report(recorded: Recording, policy: Policy, bounds: Bounds) -> Report {
   lost_count = flagged.count(one => one.wait_ns is none)
   late_count = flagged.size - lost_count
   vectors = by_vector(recorded.postings, waits, policy, bounds)
+  prove vectors.sum(line => line.late_count) == late_count
+  prove (late_count > 0) == vectors.any(line => line.late_count > 0)
   Report {
     verdict: if lost_count > 0 { :lost } else if late_count > 0 { :late } else { :pass },
     notification_count: outcome.notifications.size,
@@ -220,6 +225,10 @@ pub spec fn VectorReport.shows(self, policy: Policy, bounds: Bounds) -> Bool {
   @window_ns == own.window_ns
     and @max_pending == own.max_pending
     and @latency_bound_ns == bounds.on(@vector)
+}
+
+pub spec fn VectorReport.is_late_by_its_worst(self) -> Bool {
+  @late_count >= 0 and (@late_count > 0) == ((@worst_wait_ns else 0) > @latency_bound_ns)
 }
 
 pub spec fn is_least_headroom(headroom_ns: Int?, lines: [VectorReport]) -> Bool {
@@ -381,6 +390,7 @@ fn by_vector(
   }
 
   claim every line in result { line.shows(policy, bounds) }
+  claim every line in result { line.is_late_by_its_worst() }
   claim result.sum(line => line.posting_count) == postings.size
   claim result.sum(line => line.late_count) == all_late_before(waits.size, postings, waits, bounds)
   claim result.sum(line => line.lost_count) == waits.count(wait => wait is none)
@@ -389,6 +399,7 @@ fn by_vector(
   for index, wait_ns in waits {
     invariant every done in 0..index { lines.has(postings[done].vector) }
     invariant every _, line in lines { line.posting_count > 0 }
+    invariant every _, line in lines { line.is_late_by_its_worst() }
     invariant every vector: Vector {
       line = lines.get(vector) else empty_line(vector, policy, bounds)
       line.posting_count == postings[..index].count(posting => posting.vector == vector)
@@ -442,6 +453,7 @@ fn VectorReport.add(edit self, wait_ns: Int?) {
 }
 
 fn least_headroom(lines: [VectorReport]) -> Int? {
+  proved require every line in lines { (line.worst_wait_ns else 0) >= 0 }
   claim is_least_headroom(result, lines)
 
   lines.filter_map(line => line.latency_bound_ns - (try line.worst_wait_ns)).min()
