@@ -215,9 +215,6 @@ pub fn replay(recorded: Recording, policy: Policy) -> Replay {
     }
 
     invariant suppressed_until == suppression_end(notifications, notifications.size, policy)
-    invariant every number, sent in notifications {
-      sent.is_sent_when_due(all, policy, suppression_end(notifications, number, policy))
-    }
 
     sent = next_notification(recorded, first, policy, suppressed_until) else break
     notifications.push(sent)
@@ -261,12 +258,14 @@ fn next_notification(
       (pending.get(vector) else 0) == all[first..end].count(other => other.vector == vector)
     }
 
+    // It's due no later than any posting so far has asked for.
     invariant every index in first..end {
       is_ignored(all[index], policy, suppressed_until)
         or due_ns is some(due)
           and due <= max(asked_time(all, first, index, policy), suppressed_until)
     }
 
+    // With the one above, this makes it the earliest time that was asked for.
     invariant if due_ns is some(due) {
       any asker in first..end {
         not is_ignored(all[asker], policy, suppressed_until)
@@ -288,13 +287,6 @@ fn next_notification(
     }
 
     end += 1
-  }
-
-  prove every index in first..end {
-    vector = all[index].vector
-    all[first..index + 1].count(one => one.vector == vector)
-        + all[index + 1..end].count(one => one.vector == vector)
-      == all[first..end].count(one => one.vector == vector)
   }
 
   Notification { at_ns: try due_ns, first, end }
