@@ -41,5 +41,5 @@ None.
 - A trace has at most 200,000 postings, in a body of at most 40 MiB. One request compares at most 50 traces under 20 policies.
 - An engineer may keep 10,000 traces with 20 million postings in all, 1,000 policies, and 100,000 runs whose traces add up to 50 million postings. Past that, an addition gets 409.
 - A run that's deleted while it's queued keeps its place until its turn comes. `POST /runs` gets 429 if it would leave an engineer with over 200,000 places.
-- Sign-up is open to anyone who can reach the service. Each limit above is for one account, and requests aren't rationed any further. The reply to a request with an `Idempotency-Key` is kept for a day outside the quotas, which is 375 KB for a comparison of 1,000 runs.
+- Sign-up is open to anyone who can reach the service. Each limit above is for one account, and requests aren't rationed any further. The reply to a request with an `Idempotency-Key` is kept for a day outside the quotas, which is about 400 KB for a comparison of 1,000 runs. A repeat gets that reply as it was, so one from before an upgrade lacks any new fields.
 - Nothing but the service writes to its database, so it doesn't watch for changes by hand, such as a flagged posting that's deleted.

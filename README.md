@@ -8,7 +8,7 @@ It needs Postgres 14 or later.
     stet build
     kit/bin/with-database tmp/main    # serves http://127.0.0.1:8080, on a development database
 
-In production, build it with `stet release`, and set `DATABASE_URL`, `HOST`, `PORT` and `HOSTS` (the names that it answers to). It creates its own tables, and several copies can share one database. Nothing else may write to it.
+In production, build it with `stet release`, and set `DATABASE_URL`, `HOST`, `PORT` and `HOSTS` (the names that it answers to). It creates its own tables, and several copies can share one database. Nothing else may write to it. While a copy from before vectors could be tuned is still running, a run that tunes one may stay queued, so stop those copies when you upgrade.
 
 **Keep it on a network that only trusted engineers can reach.** Anyone who can reach it may sign up, and each limit is for one account. So a stranger with several accounts could fill the disk, or take every connection to the database.
 
@@ -32,14 +32,43 @@ In production, build it with `stet release`, and set `DATABASE_URL`, `HOST`, `PO
 ## How a trace is replayed
 Times are whole nanoseconds. All vectors share one notification, which carries every posting that's pending when it's sent.
 
-- A posting raises a notification, unless one is raised already. It's sent `window_ns` later.
-- Each notification suppresses others for `suppress_ns` (0 by default). `while_suppressed` says what a posting does in that time:
-  - `defer` (the default): it still raises a notification, which is sent once both its window and the suppression are over.
-  - `ignore`: it raises none, and stays pending until a later posting does. If none does, it's **lost**.
-- A posting is **late** if it waits longer than the run's `latency_bound_ns`.
+- A posting asks for a notification at the end of its vector's `window_ns`. But if its vector now has `max_pending` or more postings pending, itself included, it asks for one at once. A `max_pending` of 0 (the default) is no limit. Each vector is counted separately, and a notification empties every count.
+- The notification is sent at the earliest time that a pending posting asked for, or when the suppression ends if that's later. So a later posting can bring it forward, but never put it back. Postings at that very instant go with it, so it may carry more than `max_pending`.
+- Each notification suppresses others for `suppress_ns` (0 by default), on all vectors. `while_suppressed` says what a posting does in that time:
+  - `defer` (the default): it still asks for a notification.
+  - `ignore`: it asks for nothing, but counts as pending until a later posting asks. If none does, it's **lost**.
+- A posting is **late** if it waits longer than its vector's `latency_bound_ns`.
+- A run's `headroom_ns` is the least, over its delivered postings, of the posting's bound minus its wait. It's negative if one was late, and null while the run is queued or if nothing was delivered.
 - A run's verdict is `lost` if any posting was lost, else `late` if any was late, else `pass`.
 
 **A trace that was cut off mid-burst can show a loss that a longer one wouldn't.** The later posting that would have raised a notification is missing from it. So before you trust a loss, check that the trace ran on until the device was quiet.
+
+## Tuning each vector
+A policy's `vectors` gives some vectors their own `window_ns` and `max_pending`. What an entry leaves out, and any vector that isn't listed, takes the policy's own value. A policy is shown with its entries lowest vector first, and both settings filled in.
+
+When you start runs, `vector_bounds` gives some vectors their own `latency_bound_ns` in all of those runs. It may be tighter or looser than the general one, which the other vectors have.
+
+Here, going on from the example above, receive (33) is urgent, and transmit (34) can wait:
+
+    api /traces --json '{"name": "mixed", "device": "virtio-net", "postings": [
+      {"name": "tx-1", "vector": 34, "at_ns": 0},
+      {"name": "rx-1", "vector": 33, "at_ns": 30000},
+      {"name": "tx-2", "vector": 34, "at_ns": 50000},
+      {"name": "tx-3", "vector": 34, "at_ns": 60000}]}'
+    api /policies --json '{"name": "split", "window_ns": 100000, "vectors": [{"vector": 33, "window_ns": 10000}]}'
+    api /policies --json '{"name": "pairs", "window_ns": 10000, "vectors": [{"vector": 34, "window_ns": 100000, "max_pending": 2}]}'
+    api /runs --json '{"trace_ids": [2], "policy_ids": [3, 4], "latency_bound_ns": 10000,
+      "vector_bounds": [{"vector": 34, "latency_bound_ns": 120000}]}'
+    sleep 1
+    api /runs/3/vectors             # the worst waits are 10000 and 100000, within bounds of 10000 and 120000
+    api /runs/4/vectors             # they're 10000 and 40000
+    api '/runs?sort=headroom_ns'    # both passed with a headroom of 0, since rx-1 waited its whole bound
+
+Under both policies, `rx-1` brings the first notification forward to 40,000, and `tx-1` goes with it. `split` sends the second at 150,000, when `tx-2`'s window ends. `pairs` sends it at 60,000, when `tx-3` makes two pending.
+
+Each vector's line shows the `window_ns`, `max_pending` and `latency_bound_ns` that applied to it. A run's own fields of those names are the general values. A listed vector that a trace doesn't have changes nothing, and gets no line.
+
+`max_pending` is 0 to 200,000, and each list has 0 to 256 entries, in any order. Anything else gets 400, and nothing is saved or queued. So does a vector that's listed twice, with the code `repeated_vector` and an error that gives the vector.
 
 ## Routes
 Bodies are JSON. Send a session's `token`, or a script's `key`, as a bearer token.
@@ -51,12 +80,12 @@ Bodies are JSON. Send a session's `token`, or a script's `key`, as a bearer toke
 | `POST /logout` | Ends the session |
 | `POST /keys` | `label`, `password`. Replies, once, with a `key` that can only `POST /traces` |
 | `POST /traces` | `name`, `device`, and `postings`, each with a unique `name`, a `vector` and `at_ns` |
-| `POST /policies` | `name`, `window_ns`, and optionally `suppress_ns` and `while_suppressed` |
-| `POST /runs` | `trace_ids`, `policy_ids`, `latency_bound_ns`. Queues a run for each pair |
-| `GET /runs/:id` | Its `status` (`queued` or `done`), verdict and totals |
-| `GET /runs/:id/vectors` | Each vector's worst wait and counts |
+| `POST /policies` | `name`, `window_ns`, and optionally `suppress_ns`, `while_suppressed`, `max_pending` and `vectors` |
+| `POST /runs` | `trace_ids`, `policy_ids`, `latency_bound_ns`, and optionally `vector_bounds`. Queues a run for each pair |
+| `GET /runs/:id` | Its `status` (`queued` or `done`), verdict, totals and headroom |
+| `GET /runs/:id/vectors` | Each vector's worst wait and counts, and the settings and bound that applied to it |
 | `GET /runs/:id/flagged` | Each late or lost posting, by name |
-| `GET /runs` | Searches by `device`, `policy` and `verdict`, or by any of a run's fields, as in `filter=verdict != "pass" and worst_wait_ns > 5000` (URL-encoded) and `sort=-worst_wait_ns` |
+| `GET /runs` | Searches by `device`, `policy` and `verdict`, or by any of a run's fields, as in `filter=verdict != "pass" and worst_wait_ns > 5000` (URL-encoded) and `sort=-worst_wait_ns`. Those include `max_pending` and `headroom_ns` |
 | `GET /traces`, `/policies`, `/keys` | Lists them |
 | `GET /traces/:id`, `/policies/:id` | Shows one |
 | `DELETE /traces/:id`, `/policies/:id`, `/runs/:id`, `/keys/:id` | Deletes one |
@@ -69,17 +98,19 @@ A query parameter that its route doesn't take gets 400 with the code `unknown_na
 Three fields of a run have fixed words: `verdict` (`pass`, `late`, `lost`), `status` (`queued`, `done`) and `while_suppressed` (`defer`, `ignore`). A filter that compares one with any other text, by `=`, `!=` or `in`, gets 400 with the code `unknown_word`. Case counts. The error names the field, the first wrong word and the allowed words.
 
 ## What's proved, and what's tested
-**Proved** of the replay and its report, for every trace, policy and bound:
+**Proved** of the replay and its report, for every trace, policy and set of bounds:
 - Putting a trace's postings in order of time drops and repeats none, and ties keep their order. The search for a repeated name finds the first, if there is one.
 - Every posting is delivered in exactly one notification, or else it's reported as lost, and never both.
 - No notification carries a posting before it was posted, or is sent while the one before suppresses it.
-- Each notification is sent at just the time that "How a trace is replayed" gives, and carries all that's pending. So it's never sent before its oldest posting has waited a whole window, and a posting that comes while nothing is suppressed is delivered within one.
+- Each notification is sent at just the time that "How a trace is replayed" gives, and carries all that's pending. So it's never sent before one of its postings has waited its vector's whole window, unless a vector has reached its `max_pending`. A posting that comes while nothing is suppressed is delivered within its vector's window.
+- With no `max_pending` and no entries, that time is the end of the window of the first posting that isn't ignored, or of the suppression if that's later.
 - A posting is only lost under `ignore`, and only if it came in the suppression after the last notification.
 - There are never more notifications than postings.
-- Every posting that waits longer than the bound is flagged with its name and its wait, and only late or lost postings are flagged. Each is flagged and counted once, in order. A run passes exactly when nothing is flagged.
+- Every posting that waits longer than its own vector's bound is flagged with its name and its wait, and only late or lost postings are flagged. Each is flagged and counted once, in order. A run passes exactly when nothing is flagged.
 - A run's worst wait is the longest that one of its delivered postings waited, and so is a vector's.
-- Each vector that was posted has one line, which counts its postings, and those that were late and lost. The lines add up to the run's totals.
-- A `defer` policy loses nothing, and no posting waits longer than the larger of its window and its suppression.
+- A run's headroom is the least that a delivered posting had left of its bound, and also the least that a line's worst wait leaves of that line's bound. It's negative just if a posting was late.
+- Each vector that was posted has one line, which counts its postings, and those that were late and lost, and shows the settings and the bound that applied. The lines add up to the run's totals.
+- A `defer` policy loses nothing, and no posting waits longer than the larger of its own vector's window and the suppression, whatever the other vectors' settings are.
 - Working out a report always ends, and can't crash short of running out of memory.
 
 **Proved** of the calls that the server makes. These proofs can't see what a SQL statement does, and they trust the job library:
@@ -90,11 +121,14 @@ Three fields of a run have fixed words: `verdict` (`pass`, `late`, `lost`), `sta
 - A route is run only after the request has passed the check for unknown query parameters, and a search only after its filter has passed the check for wrong words. What those checks refuse is only tested.
 
 **Checked by the database** as each report is saved, and not proved:
-- Its verdict follows from its totals, which agree with its vectors' lines. Those add up to the trace's number of postings, and their late and lost counts agree with the flagged postings, each of which is lost or waited longer than the bound.
+- Its verdict follows from its totals, and they and its headroom agree with its vectors' lines. Those add up to the trace's number of postings, and their late and lost counts agree with the flagged postings, each of which is lost or waited longer than the bound on its vector's line.
+- A report with no headroom, as an older build would save, is refused if the run has postings and uses `max_pending`, `vectors` or `vector_bounds`.
 - A run's verdict and totals are saved only once. Its vectors and flagged postings aren't checked again after that.
 
 **Only tested:**
-- That the report which the routes show is the proved one, field for field. They're compared on small generated traces, odd names and the largest times, and the largest trace goes through the built server.
+- That the report which the routes show is the proved one, field for field. They're compared on small generated traces, tunings and bounds, odd names and the largest times, and the largest trace goes through the built server.
+- That a policy's entries are filled in and sorted, and that a bad list or a repeated vector is refused.
+- That policies and runs from before vectors could be tuned show the new fields, and that those which were queued get their reports.
 - That an accepted run is reported once and whole, through simulated crashes, lost replies and days of refused saves, and when one of two real servers is killed.
 - That engineers are kept apart on every route, and that what one is sent doesn't depend on another's traces, policies or reports. Ids are the exception (see NOTES.md).
 - That others are still served while one engineer's requests are held up, and that an engineer's work reads few rows, in a database that another has filled.
