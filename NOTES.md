@@ -1,13 +1,13 @@
 # Notes
 
 ## Open questions about the spec
-None.
+- **Should a watchdog's idle ticks be allowed to outnumber the postings?** An idle tick is one that finds nothing pending. The ticket has every tick send a notification, but SPEC.md says that notifications never exceed postings (rule 4). Two postings a second apart, with a `watchdog_ns` of 1,000, would send a million. So a run sends every tick unless that would break rule 4, and then none of its idle ticks sends anything. Such a run understates what the watchdog costs, and a shorter watchdog can show fewer notifications than a longer one. You could exempt idle ticks from rule 4, count them in a field of their own, or have them never send.
 
 ## Rules that must always hold
 1. Every posted interrupt is delivered in exactly one notification, or it's reported as lost.
 2. No notification carries a vector before that vector was posted.
 3. A posting is flagged as late, by name, exactly when it waited longer than its own vector's bound, and a run with a late or lost posting never passes.
-4. The number of notifications never exceeds the number of postings.
+4. The number of notifications never exceeds the number of postings, even with a watchdog.
 5. A run that was accepted gets its report, once and whole, even if the server crashes. Its verdict, totals and headroom agree with its vectors' lines and flagged postings.
 6. Nobody sees or changes another engineer's traces, policies, runs or keys, and a build script's key can only upload.
 7. One engineer's requests can't take all of the connections to the database, and no statement goes through the others' rows in place of an index.
@@ -15,17 +15,20 @@ None.
 9. A request with a query parameter that its route doesn't take is refused, and changes nothing. The health check is the one exception.
 10. A refusal tells nobody whether another engineer's trace, policy, run or key exists.
 11. Under `defer`, no posting waits longer than the larger of its own vector's window and the suppression, whatever the other vectors' settings are.
-12. Policies and runs that use no `max_pending`, `vectors` or `vector_bounds` get the answers that they got before those existed, plus the new fields.
+12. Policies and runs that use no `max_pending`, `vectors`, `vector_bounds` or `watchdog_ns` get the answers that they got before those existed, plus the new fields.
+13. With a watchdog, no posting is lost, and none waits longer than `watchdog_ns`.
+14. Policies without a watchdog get the answers that they got before it existed, plus the new field.
 
 ## Other rules
 - Suppression is the policy's alone. A trace doesn't record the guest's own masking.
-- A posting is lost only by a missed wake-up under `ignore`, and the end of the trace decides it, even if the trace was cut off.
+- A posting is lost only by a missed wake-up under `ignore` with no watchdog, and the end of the trace decides it, even if the trace was cut off.
 - The latency bounds are given when runs are started, and aren't part of a policy, so the policies in a comparison are held to the same bounds. A run doesn't show its `vector_bounds`, but each vector's line shows its own.
 - A posting at the very instant of a notification goes with it. One at the instant that a suppression ends isn't suppressed.
 - Postings may be uploaded in any order, and are replayed by time, with ties in the order given. A flagged posting's `position` counts from 0 in that replayed order.
 - Two postings of one vector stay two postings, each with its own wait, even if one notification carries both.
 - A lost posting has no wait, so it isn't counted as late, in a worst wait or in the headroom. A worst wait is null if nothing was delivered.
-- A window that's still open at the end of a trace runs out and sends its notification.
+- A window that's still open at the end of a trace runs out and sends its notification, unless a tick comes first.
+- An idle tick that isn't sent starts no suppression, and doesn't move the later ticks. An empty trace has no ticks.
 - An empty trace is accepted, and passes.
 - Traces and policies can't be edited. An engineer's policies have different names, but their traces needn't.
 - Deleting a trace deletes its runs. Deleting a policy gets 409 while a run uses it.
@@ -36,7 +39,7 @@ None.
 - Another engineer's trace, policy or run gets 404. A key gets 401 on any signed-in route but the upload.
 - An unknown query parameter is refused after the path, the method and the token have been checked, and before the id or the body is looked at. So a missing run with one gets 400, and so does `POST /login`, even with a wrong password, which isn't tried. If there are several, the error names the first.
 - Each copy of the server serves an engineer two reads, two changes and two calls on their keys or session at a time, and the rest wait. One that waits too long isn't done: an upload gets 429 or 503 after 2 minutes, and the others get 503 after 30 s.
-- A name is 1 to 100 bytes, with no NUL. A vector is 0 to 65,535, `at_ns` is 0 to 4 × 10^18, and a window, a suppression or a bound is at most a day.
+- A name is 1 to 100 bytes, with no NUL. A vector is 0 to 65,535, `at_ns` is 0 to 4 × 10^18, and a window, a suppression, a watchdog or a bound is at most a day.
 - `max_pending` is 0 to 200,000. `vectors` and `vector_bounds` each have at most 256 entries. A list or a setting may be left out, but a null gets 400. If several vectors are listed twice, the error names the lowest.
 - A trace has at most 200,000 postings, in a body of at most 40 MiB. One request compares at most 50 traces under 20 policies.
 - An engineer may keep 10,000 traces with 20 million postings in all, 1,000 policies, and 100,000 runs whose traces add up to 50 million postings. Past that, an addition gets 409.
