@@ -294,5 +294,9 @@ pub Migrations is db.Schema {
           where policy.owner_id = new.owner_id and policy.id = new.policy_id)
         """,
     ),
+    db.step(
+      "add_policy_watchdog",
+      "alter table policy add column watchdog_ns bigint not null default 0",
+    ),
   ]
 }

@@ -1,7 +1,7 @@
 // Replays a recording under a policy, to find which notifications would have been sent.
 import json { Json }
 import sql { Row }
-import ./recording { Posting, Recording, Vector }
+import ./recording { Posting, Recording, Time, Vector }
 
 // A length of time in nanoseconds, up to a day.
 pub type Span = Int where 0 <= it <= 86_400_000_000_000
@@ -22,13 +22,15 @@ pub data Tuning { vector: Vector, window_ns: Span, max_pending: PendingLimit }
 pub Tuning is Json { is_saved = true }
 
 // `window_ns` and `max_pending` are for each vector that isn't in `vectors`. Every notification
-// suppresses others for the next `suppress_ns`.
+// suppresses others for the next `suppress_ns`, but not the watchdog, which ticks every
+// `watchdog_ns` from the earliest posting. 0 is no watchdog.
 pub data Policy {
   window_ns: Span,
   suppress_ns: Span,
   while_suppressed: Suppressed,
   max_pending: PendingLimit = 0,
   vectors: json.AsText<List<Tuning>> = json.AsText(List<Tuning>()),
+  watchdog_ns: Span = 0,
 }
 
 pub Policy is Row
@@ -45,8 +47,18 @@ pub fn Policy.tuning_of(self, vector: Vector) -> Tuning {
     else Tuning { vector, window_ns: @window_ns, max_pending: @max_pending }
 }
 
-// Whether it has just one window, for all vectors, and no limit.
-pub spec fn Policy.is_plain(self) -> Bool { @max_pending == 0 and @vectors.value.is_empty() }
+// Whether it has just one window, for all vectors, and no limit or watchdog.
+pub spec fn Policy.is_plain(self) -> Bool {
+  @max_pending == 0 and @vectors.value.is_empty() and @watchdog_ns == 0
+}
+
+// Whether the watchdog ticks at that time, if it's still running.
+pub spec fn is_tick(at_ns: Int, all: [Posting], policy: Policy) -> Bool {
+  policy.watchdog_ns > 0
+    and all.size > 0
+    and at_ns > all[0].at_ns
+    and (at_ns - all[0].at_ns) % policy.watchdog_ns == 0
+}
 
 // It carries the recording's `postings[first..end]`.
 pub data Notification { at_ns: Int, first: Size, end: Size }
@@ -82,7 +94,7 @@ pub spec fn asked_time(all: [Posting], first: Int, index: Int, policy: Policy) -
 }
 
 // It was sent at the earliest time that one of its postings asked for, or when the suppression
-// ended if that's later.
+// ended if that's later. Only a tick sends it sooner.
 pub spec fn Notification.is_sent_when_due(
   self,
   all: [Posting],
@@ -90,10 +102,10 @@ pub spec fn Notification.is_sent_when_due(
   until_ns: Int,
 ) -> Bool {
   @end <= all.size
-    and any asker in @first..@end {
+    and (is_tick(@at_ns, all, policy) or any asker in @first..@end {
       not is_ignored(all[asker], policy, until_ns)
         and @at_ns == max(asked_time(all, @first, asker, policy), until_ns)
-    }
+    })
     and every index in @first..@end {
       is_ignored(all[index], policy, until_ns)
         or @at_ns <= max(asked_time(all, @first, index, policy), until_ns)
@@ -148,9 +160,16 @@ pub fn replay(recorded: Recording, policy: Policy) -> Replay {
     }
   }
 
-  // No notification is sent while the one before it suppresses them.
+  // No notification but a tick's is sent while the one before it suppresses them.
   claim every later in 1..result.notifications.size {
-    result.notifications[later - 1].at_ns + policy.suppress_ns <= result.notifications[later].at_ns
+    at_ns = result.notifications[later].at_ns
+    result.notifications[later - 1].at_ns + policy.suppress_ns <= at_ns
+      or is_tick(at_ns, all, policy)
+  }
+
+  // No two are sent at one instant.
+  claim every later in 1..result.notifications.size {
+    result.notifications[later - 1].at_ns < result.notifications[later].at_ns
   }
 
   // Each notification is sent just when it's due, and leaves nothing that's pending behind.
@@ -160,6 +179,18 @@ pub fn replay(recorded: Recording, policy: Policy) -> Replay {
 
   claim every sent in result.notifications {
     every index in sent.end..all.size { sent.at_ns < all[index].at_ns }
+  }
+
+  // No posting stays pending through a tick.
+  claim every sent in result.notifications {
+    every at_ns in all[sent.first].at_ns..sent.at_ns { not is_tick(at_ns, all, policy) }
+  }
+
+  // With a watchdog, no posting is lost, and none waits longer than its period.
+  claim if policy.watchdog_ns > 0 {
+    result.lost_from == all.size and every sent in result.notifications {
+      every index in sent.first..sent.end { sent.at_ns - all[index].at_ns <= policy.watchdog_ns }
+    }
   }
 
   // A plain policy's are sent when they were before vectors could be tuned.
@@ -178,8 +209,11 @@ pub fn replay(recorded: Recording, policy: Policy) -> Replay {
   }
 
   // No policy looks better than it is: a notification holds some posting for its whole window,
-  // unless it carries as many of a vector as that's limited to. A plain one holds its oldest.
-  claim every sent in result.notifications { sent.waits_for_window_or_limit(all, policy) }
+  // unless it's a tick's, or carries as many of a vector as that's limited to. A plain one holds
+  // its oldest.
+  claim every sent in result.notifications {
+    is_tick(sent.at_ns, all, policy) or sent.waits_for_window_or_limit(all, policy)
+  }
 
   claim if policy.is_plain() {
     every sent in result.notifications { all[sent.first].at_ns + policy.window_ns <= sent.at_ns }
@@ -216,7 +250,8 @@ pub fn replay(recorded: Recording, policy: Policy) -> Replay {
 
     invariant suppressed_until == suppression_end(notifications, notifications.size, policy)
 
-    sent = next_notification(recorded, first, policy, suppressed_until) else break
+    tick_ns = policy.next_tick(postings[0].at_ns, postings[first].at_ns)
+    sent = next_notification(recorded, first, policy, suppressed_until, tick_ns) else break
     notifications.push(sent)
     first = sent.end
     suppressed_until = sent.at_ns + policy.suppress_ns
@@ -225,33 +260,42 @@ pub fn replay(recorded: Recording, policy: Policy) -> Replay {
   Replay { notifications, lost_from: first }
 }
 
+// Returns the first tick at or after `from_ns`, of a watchdog that started at `start_ns`.
+fn Policy.next_tick(self, start_ns: Time, from_ns: Time) -> Int? {
+  if @watchdog_ns == 0 { return none }
+  start_ns + max(from_ns - start_ns, 1).round_up(@watchdog_ns)
+}
+
 // Takes in the postings from `first` on, until the next one comes after the notification is due.
-// Returns none if none of them asks for one.
+// That's at `tick_ns` at the latest. Returns none if there's no tick, and none of them asks.
 fn next_notification(
   recorded: Recording,
   first: Size,
   policy: Policy,
   suppressed_until: Int,
+  tick_ns: Int?,
 ) -> Notification? {
   spec all = recorded.postings
   proved require first < all.size
   proved require suppressed_until <= all[first].at_ns + policy.suppress_ns
 
   claim if result is none {
-    every index in first..all.size { is_ignored(all[index], policy, suppressed_until) }
+    tick_ns is none
+      and every index in first..all.size { is_ignored(all[index], policy, suppressed_until) }
   }
 
   claim if result is some(sent) {
     sent.first == first < sent.end <= all.size
-      and suppressed_until <= sent.at_ns
+      and sent.at_ns <= (tick_ns else sent.at_ns)
+      and (sent.at_ns == tick_ns or suppressed_until <= sent.at_ns)
       and sent.is_sent_when_due(all, policy, suppressed_until)
-      and sent.waits_for_window_or_limit(all, policy)
+      and (sent.at_ns == tick_ns or sent.waits_for_window_or_limit(all, policy))
       and every index in first..sent.end { all[index].at_ns <= sent.at_ns }
       and every index in sent.end..all.size { sent.at_ns < all[index].at_ns }
   }
 
   postings = recorded.postings
-  var pending = Map<Vector, Int>(), due_ns: Int? = none, end = first
+  var pending = Map<Vector, Int>(), due_ns = tick_ns, end = first
   while end < postings.size {
     invariant first <= end <= all.size
     invariant every vector: Vector {
@@ -265,15 +309,15 @@ fn next_notification(
           and due <= max(asked_time(all, first, index, policy), suppressed_until)
     }
 
-    // With the one above, this makes it the earliest time that was asked for.
-    invariant if due_ns is some(due) {
+    // With the one above, this makes it the tick or the earliest time that was asked for.
+    invariant if due_ns is some(due) and due != tick_ns {
       any asker in first..end {
         not is_ignored(all[asker], policy, suppressed_until)
           and due == max(asked_time(all, first, asker, policy), suppressed_until)
       }
     }
 
-    invariant if due_ns is some(due) { first < end and all[end - 1].at_ns <= due }
+    invariant if due_ns is some(due) and first < end { all[end - 1].at_ns <= due }
 
     posting = postings[end]
     if due_ns is some(due) and posting.at_ns > due { break }

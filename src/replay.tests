@@ -23,6 +23,8 @@ fn Policy.tuned(
   Policy { ..self, max_pending, vectors: json.AsText(vectors) }
 }
 
+fn Policy.watched(self, watchdog_ns: Span) -> Policy { Policy { ..self, watchdog_ns } }
+
 // Returns each notification's time, and how many postings it carries.
 fn sent_for(recorded: Recording, policy: Policy) -> List<(Int, Int)> {
   replay(recorded, policy).notifications.map(one => (one.at_ns, one.end - one.first))
@@ -93,15 +95,47 @@ test "a limit waits for a suppression, and an ignored posting counts toward its 
   expect replay(posted_on(storm), ignoring).lost_from == 2
 }
 
+test "a tick delivers what was ignored, takes in its own instant, and starts a suppression" {
+  (boot, masked) = (posted_at([0, 20_000, 100_000, 120_000]), policy_of(10_000, 50_000, :ignore))
+  expect sent_for(boot, masked.watched(60_000)) == [(10_000, 1), (60_000, 1), (120_000, 2)]
+
+  // The last is both a tick and the end of a window.
+  expect sent_for(boot, masked.watched(65_000)) == [(10_000, 1), (65_000, 1), (130_000, 2)]
+}
+
+test "ticks count from the earliest posting, and are sent during a suppression" {
+  policy = policy_of(10_000, 50_000, each(Suppressed.all)).watched(30_000)
+  expect sent([55_000, 1_000, 15_000], policy) == [(11_000, 1), (31_000, 1), (61_000, 1)]
+}
+
+test "a tick empties the count, and takes the place of what its postings asked for" {
+  policy = policy_of(100_000, 0, :defer).tuned(3).watched(10_000)
+  expect sent([0, 8_000, 12_000, 19_000], policy) == [(10_000, 2), (20_000, 2)]
+}
+
+test "a watchdog doesn't tick as it starts, or on an empty recording" {
+  expect sent([7, 7], policy_of(50, 0, :defer).watched(1)) == [(8, 2)]
+  expect sent([], policy_of(50, 0, :defer).watched(1)).is_empty()
+}
+
+test "the shortest and the longest watchdog span the whole range of times" {
+  (last, day) = (4_000_000_000_000_000_000, 86_400_000_000_000)
+  policy = policy_of(day, day, each(Suppressed.all))
+  expect sent([0, last], policy.watched(1)) == [(1, 1), (last, 1)]
+  expect sent([0, last], policy.watched(day)) == [(day, 1), (46_297 * day, 1)]
+  expect sent([last], policy.watched(day)) == [(last + day, 1)]
+}
+
 // A device and a guest, stepped one nanosecond at a time, as README.md describes them. Each posting
-// that asks for a notification has a timer of its own.
+// that asks for a notification has a timer of its own, and so has the watchdog.
 fn model(recorded: Recording, policy: Policy) -> (List<(Int, Int)>, Int) {
   var notifications = List<(Int, Int)>(), pending = List<Vector>(), timers = List<Int>()
-  var masked_for = 0
+  var masked_for = 0, tick_in: Int? = none
   for now in 0..100 {
     for posting in recorded.postings {
       if posting.at_ns != now { continue }
       pending.push(posting.vector)
+      if tick_in is none and policy.watchdog_ns != 0 { tick_in = policy.watchdog_ns }
       if masked_for > 0 and policy.while_suppressed is :ignore { continue }
 
       var window: Int = policy.window_ns, limit: Int = policy.max_pending
@@ -113,7 +147,10 @@ fn model(recorded: Recording, policy: Policy) -> (List<(Int, Int)>, Int) {
       timers.push(if is_full { 0 } else { window })
     }
 
-    if timers.has(0) and masked_for == 0 {
+    is_ticking = tick_in == 0
+    if is_ticking { tick_in = policy.watchdog_ns }
+
+    if (timers.has(0) and masked_for == 0) or (is_ticking and not pending.is_empty()) {
       notifications.push((now, pending.size))
       pending.clear()
       timers.clear()
@@ -125,6 +162,7 @@ fn model(recorded: Recording, policy: Policy) -> (List<(Int, Int)>, Int) {
     }
 
     if masked_for > 0 { masked_for -= 1 }
+    tick_in = tick_in.map(left => left - 1)
   }
 
   (notifications, pending.size)
@@ -192,6 +230,40 @@ test "every small replay of two vectors agrees with the model" {
           for mode in Suppressed.all {
             policy = policy_of(2, suppress, mode).tuned(2, [(1, window, limit)])
             expect_same_as_model(posted_on(posted), policy)
+          }
+        }
+      }
+    }
+  }
+}
+
+type Period = Int where 1 <= it <= 30
+
+test "a replay with a watchdog agrees with the model" (
+  posted: List<(FewVectors, Early)>,
+  window: Short,
+  suppress: Short,
+  limit: Few,
+  entries: List<(FewVectors, Short, Few)>,
+  watchdog: Period,
+) {
+  recorded = posted_on(posted.map(one => (one.0, one.1)))
+  for mode in Suppressed.all {
+    policy =
+      policy_of(window, suppress, mode).tuned(limit, entries.map(one => (one.0, one.1, one.2)))
+    expect_same_as_model(recorded, policy.watched(watchdog))
+  }
+}
+
+test "every small replay with a watchdog agrees with the model" {
+  for instants in 0..256 {
+    times = List.filled_by(8, time => Time(time)).filter(time => ((instants >> time) & 1) == 1)
+    for watchdog in 1..5 {
+      for window in 0..4 {
+        for suppress in 0..5 {
+          for mode in Suppressed.all {
+            policy = policy_of(window, suppress, mode).watched(watchdog)
+            expect_same_as_model(posted_at(times), policy)
           }
         }
       }

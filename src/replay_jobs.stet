@@ -54,7 +54,8 @@ fn replay_run(owner: Owner, job: jobs.Job<Replay>) -> Report? {
 
   inputs = try db.one<Inputs>("""
     select trace.recording, policy.window_ns, policy.suppress_ns, policy.while_suppressed,
-      policy.max_pending, policy.vectors, run.latency_bound_ns, run.vector_bounds
+      policy.max_pending, policy.vectors, policy.watchdog_ns,
+      run.latency_bound_ns, run.vector_bounds
     from {access.runs(owner)},
       lateral (select * from {access.traces(owner)} where id = run.trace_id limit 1) as trace,
       lateral (select * from {access.policies(owner)} where id = run.policy_id limit 1) as policy
