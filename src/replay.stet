@@ -60,8 +60,11 @@ pub spec fn is_tick(at_ns: Int, all: [Posting], policy: Policy) -> Bool {
     and (at_ns - all[0].at_ns) % policy.watchdog_ns == 0
 }
 
-// It carries the recording's `postings[first..end]`.
+// It carries the recording's `postings[first..end]`. That's none of them if it's from an idle tick,
+// which is one that found nothing pending.
 pub data Notification { at_ns: Int, first: Size, end: Size }
+
+pub spec fn Notification.is_idle(self) -> Bool { @first == @end }
 
 pub spec fn Notification.carries(self, index: Int) -> Bool { @first <= index < @end }
 
@@ -135,6 +138,14 @@ pub spec fn Notification.waits_for_window_or_limit(self, all: [Posting], policy:
   }
 }
 
+// Whether no tick comes before the first notification, or between two of them.
+pub spec fn skips_no_tick(sent: [Notification], all: [Posting], policy: Policy) -> Bool {
+  every number in 0..sent.size {
+    from_ns = if number == 0 { 0 } else { sent[number - 1].at_ns + 1 }
+    every at_ns in from_ns..sent[number].at_ns { not is_tick(at_ns, all, policy) }
+  }
+}
+
 pub fn replay(recorded: Recording, policy: Policy) -> Replay {
   spec all = recorded.postings
 
@@ -145,10 +156,15 @@ pub fn replay(recorded: Recording, policy: Policy) -> Replay {
       == if index < result.lost_from { 1 } else { 0 }
   }
 
-  // No notification is empty, or carries a posting before it was posted.
+  // No notification carries a posting before it was posted.
   claim every sent in result.notifications {
-    sent.first < sent.end <= result.lost_from
+    sent.first <= sent.end <= result.lost_from
       and every index in sent.first..sent.end { all[index].at_ns <= sent.at_ns }
+  }
+
+  // Only a tick's is empty, and the watchdog stops once the whole recording is delivered.
+  claim every sent in result.notifications {
+    sent.first < all.size and if sent.is_idle() { is_tick(sent.at_ns, all, policy) }
   }
 
   claim result.notifications.size <= all.size
@@ -184,6 +200,11 @@ pub fn replay(recorded: Recording, policy: Policy) -> Replay {
   // No posting stays pending through a tick.
   claim every sent in result.notifications {
     every at_ns in all[sent.first].at_ns..sent.at_ns { not is_tick(at_ns, all, policy) }
+  }
+
+  // If any idle tick sends a notification, every tick does.
+  claim if result.notifications.any(sent => sent.is_idle()) {
+    skips_no_tick(result.notifications, all, policy)
   }
 
   // With a watchdog, no posting is lost, and none waits longer than its period.
@@ -240,6 +261,17 @@ pub fn replay(recorded: Recording, policy: Policy) -> Replay {
     }
   }
 
+  // Notifications must never outnumber postings, which outranks sending one at every tick.
+  replay_with(recorded, policy, :send)
+    else replay_with(recorded, policy, :skip)
+    else panic("each notification carries a posting if idle ticks are skipped")
+}
+
+type IdleTicks = send | skip
+
+// Returns none as soon as the notifications would outnumber the postings, so the work never grows
+// with the number of ticks.
+fn replay_with(recorded: Recording, policy: Policy, idle_ticks: IdleTicks) -> Replay? {
   postings = recorded.postings
   var notifications = List<Notification>(), first = 0, suppressed_until = 0
   while first < postings.size {
@@ -250,8 +282,14 @@ pub fn replay(recorded: Recording, policy: Policy) -> Replay {
 
     invariant suppressed_until == suppression_end(notifications, notifications.size, policy)
 
-    tick_ns = policy.next_tick(postings[0].at_ns, postings[first].at_ns)
+    from_ns = match idle_ticks {
+      :send => if notifications.last() is some(last) { last.at_ns + 1 } else { postings[0].at_ns }
+      :skip => postings[first].at_ns
+    }
+
+    tick_ns = policy.next_tick(postings[0].at_ns, from_ns)
     sent = next_notification(recorded, first, policy, suppressed_until, tick_ns) else break
+    if notifications.size == postings.size { return none }
     notifications.push(sent)
     first = sent.end
     suppressed_until = sent.at_ns + policy.suppress_ns
@@ -285,7 +323,8 @@ fn next_notification(
   }
 
   claim if result is some(sent) {
-    sent.first == first < sent.end <= all.size
+    sent.first == first <= sent.end <= all.size
+      and (sent.at_ns == tick_ns or first < sent.end)
       and sent.at_ns <= (tick_ns else sent.at_ns)
       and (sent.at_ns == tick_ns or suppressed_until <= sent.at_ns)
       and sent.is_sent_when_due(all, policy, suppressed_until)

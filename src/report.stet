@@ -288,7 +288,7 @@ spec fn all_late_before(end: Int, postings: [Posting], waits: [Int?], bounds: Bo
 // Returns how long each posting waited, or none for one that no notification carried.
 fn waits_in(postings: [Posting], outcome: Replay) -> List<Int?> {
   spec all_sent = outcome.notifications
-  proved require every sent in all_sent { sent.first < sent.end <= postings.size }
+  proved require every sent in all_sent { sent.first <= sent.end <= postings.size }
   proved require every a in 0..all_sent.size {
     every b in 0..a { all_sent[b].end <= all_sent[a].first }
   }
