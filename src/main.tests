@@ -521,15 +521,17 @@ fn settings_in(client: TestClient, run_id: Int) -> Text {
   all_items(client, "/runs/{run_id}/vectors", fields).join(", ")
 }
 
+// Signs in the Ann of those rows, who borrows the hash of Bo's password.
+fn saved_ann() -> TestClient {
+  _ = sign_up("bo")
+  execute("update st_member set stamp = (select stamp from st_member where name = 'bo')")
+  as_user("ann").with_login(anonymous().post("/login", credentials("ann", password_of("bo"))))
+}
+
 test "policies and runs from before vectors could be tuned show the new fields" {
   steps = database.Migrations.steps[..migrations_before_tuning]
   test_db.run(main, steps, inserts: [rows_before_tuning], () => {
-    // Ann borrows the hash of Bo's password.
-    _ = sign_up("bo")
-    execute("update st_member set stamp = (select stamp from st_member where name = 'bo')")
-    ann = as_user("ann")
-      .with_login(anonymous().post("/login", credentials("ann", password_of("bo"))))
-
+    ann = saved_ann()
     expect all_items(ann, "/policies", ["name", "max_pending", "vectors"])
       == [`"masked" 0 []`, `"short" 0 []`]
 
@@ -544,6 +546,109 @@ test "policies and runs from before vectors could be tuned show the new fields" 
     for part in ["vectors", "flagged"] {
       expect ann.get("/runs/3/{part}").body == ann.get("/runs/2/{part}").body
     }
+  })
+}
+
+// ## The watchdog
+
+// Returns README.md's policy `masked`, with a watchdog.
+fn masked_with(watchdog_ns: Int, mode: Suppressed = :ignore) -> Text {
+  json.object()
+    .put("name", "{mode.name} {watchdog_ns}")
+    .put("window_ns", 10_000)
+    .put("suppress_ns", 50_000)
+    .put("while_suppressed", mode)
+    .put("watchdog_ns", watchdog_ns)
+    .finish()
+}
+
+fn outcome_of(run: Reply) -> Text {
+  fields = ["verdict", "notification_count", "lost_count", "worst_wait_ns", "headroom_ns"]
+  fields.map(field => run.json_at(field)).join(" ")
+}
+
+test "a policy's watchdog is from 0 to a day, and a vector can't have its own" {
+  with_server(() => {
+    ann = sign_up("ann")
+    for fields in [
+      `"watchdog_ns":-1`,
+      `"watchdog_ns":86400000000001`,
+      `"watchdog_ns":null`,
+      `"watchdog_ns":1.5`,
+      `"watchdog_ns":"1"`,
+      `"vectors":[{"vector":33,"watchdog_ns":0}]`,
+    ] {
+      expect ann.post("/policies", policy_with(fields)).status() == 400
+    }
+
+    expect test_db.rows("select id from policy").is_empty()
+
+    longest = ann.post("/policies", policy_with(`"watchdog_ns":86400000000000`))
+    expect longest.status() == 201 and longest.int_at("watchdog_ns") == 86_400_000_000_000
+    expect ann.get("/policies/{longest.int_at("id")}").body == longest.body
+    expect add_policy(ann, "plain").int_at("watchdog_ns") == 0
+  })
+}
+
+test "runs from before the watchdog show none, and one delivers what their policy lost" {
+  steps = database.Migrations.steps[..migrations_before_tuning]
+  test_db.run(main, steps, inserts: [rows_before_tuning], () => {
+    ann = saved_ann()
+    expect all_items(ann, "/policies", ["watchdog_ns"]) == ["0", "0"]
+    expect all_items(ann, "/runs", ["watchdog_ns"]) == ["0", "0", "0", "0"]
+    for id in [2, 3] {
+      expect outcome_of(finished(ann, id)) == `"lost" 2 1 90000 -65000`
+    }
+
+    sooner = run_under(ann, 1, masked_with(60_000), 25_000)
+    expect outcome_of(sooner) == `"late" 3 0 40000 -15000`
+    expect flagged_in(ann, sooner) == `"rx-2" 40000`
+    expect ann.get("/runs/{sooner.int_at("id")}/vectors").json_at("items.1")
+      == `{"vector":34,"posting_count":2,"late_count":0,"lost_count":0,"worst_wait_ns":20000,"window_ns":10000,"max_pending":0,"latency_bound_ns":25000}`
+
+    later = run_under(ann, 1, masked_with(65_000), 25_000)
+    expect outcome_of(later) == `"late" 3 0 45000 -20000`
+    expect flagged_in(ann, later) == `"rx-2" 45000, "tx-1" 30000`
+
+    expect policies_in(filtered(ann, "watchdog_ns > 0")) == ["ignore 65000", "ignore 60000"]
+    expect all_items(ann, "/runs", ["watchdog_ns"], "sort=-watchdog_ns")
+      == ["65000", "60000", "0", "0", "0", "0"]
+  })
+}
+
+test "the watchdog starts at the earliest posting, and ticks through any suppression" {
+  with_server(() => {
+    ann = sign_up("ann")
+    trace_id = upload_timed(ann, [("c", 33, 55_000), ("a", 33, 1_000), ("b", 33, 15_000)])
+    for mode in Suppressed.all {
+      run = run_under(ann, trace_id, masked_with(30_000, mode), 25_000)
+      expect outcome_of(run) == `"pass" 3 0 16000 9000`
+    }
+
+    unwatched = run_under(ann, trace_id, masked_with(0), 25_000)
+    expect outcome_of(unwatched) == `"lost" 1 2 10000 15000`
+    expect flagged_in(ann, unwatched) == `"b" null, "c" null`
+  })
+}
+
+test "a tick empties the count that a limit goes by" {
+  with_server(() => {
+    ann = sign_up("ann")
+    trace_id =
+      upload_timed(ann, [("a", 33, 0), ("b", 33, 8_000), ("c", 33, 12_000), ("d", 33, 19_000)])
+    policy = `{"name":"p","window_ns":100000,"max_pending":3,"watchdog_ns":10000}`
+    expect outcome_of(run_under(ann, trace_id, policy, 10_000)) == `"pass" 2 0 10000 0`
+  })
+}
+
+test "idle ticks are counted, unless the notifications would outnumber the postings" {
+  with_server(() => {
+    ann = sign_up("ann")
+    trace_id = upload_timed(ann, [("a", 33, 0), ("b", 33, 0), ("c", 33, 110_000)])
+    expect outcome_of(run_under(ann, trace_id, masked_with(100_000), 25_000))
+      == `"late" 3 0 90000 -65000`
+    expect outcome_of(run_under(ann, trace_id, masked_with(50_000), 25_000))
+      == `"pass" 2 0 10000 15000`
   })
 }
 
@@ -1443,7 +1548,7 @@ fn set_up_engineer(name: Str) -> Customer {
   }
 
   tuned = policy_with(
-    "\"max_pending\":3,\"vectors\":{entries(2, `,"window_ns":1,"max_pending":2`)}",
+    "\"watchdog_ns\":9,\"max_pending\":3,\"vectors\":{entries(2, `,"window_ns":1,"max_pending":2`)}",
     "{name} unused",
   )
   _ = engineer.post("/policies", tuned)

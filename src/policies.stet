@@ -34,6 +34,7 @@ data NewPolicy is Json {
   while_suppressed: Suppressed = :defer,
   max_pending: PendingLimit = 0,
   vectors: NewEntries = [],
+  watchdog_ns: Span = 0,
 }
 
 // Returns its entries, lowest vector first, with both settings filled in.
@@ -53,15 +54,16 @@ data SavedPolicy is Json, Row {
   while_suppressed: Suppressed,
   max_pending: PendingLimit,
   vectors: json.AsText<List<Tuning>>,
+  watchdog_ns: Span,
 }
 
 fn add(writer: Writer, edit tx: Tx, new: NewPolicy) -> Created<SavedPolicy> {
   vector_lists.refuse_repeats("vectors", new.vectors.map(entry => entry.vector))
   added = tx.execute_one<SavedPolicy>("""
     insert into {access.policies(writer.owner)}
-      (name, window_ns, suppress_ns, while_suppressed, max_pending, vectors)
+      (name, window_ns, suppress_ns, while_suppressed, max_pending, vectors, watchdog_ns)
     values ({new.name}, {new.window_ns}, {new.suppress_ns}, {new.while_suppressed},
-      {new.max_pending}, {json.AsText(new.tunings())})
+      {new.max_pending}, {json.AsText(new.tunings())}, {new.watchdog_ns})
     on conflict (owner_id, name) do nothing returning *
     """)
   quotas.check(edit tx, writer, :policies)

@@ -40,6 +40,7 @@ pub data Run {
   suppress_ns: Span,
   while_suppressed: Suppressed,
   max_pending: PendingLimit,
+  watchdog_ns: Span,
   latency_bound_ns: Span,
   status: Status,
   verdict: Verdict?,
@@ -63,7 +64,7 @@ pub fn runs_of(owner: Owner) -> sql.Rows<Run> {
       run.trace_id, trace.name as trace, trace.device, trace.posting_count,
       run.policy_id, policy.name as policy,
       policy.window_ns, policy.suppress_ns, policy.while_suppressed, policy.max_pending,
-      run.latency_bound_ns,
+      policy.watchdog_ns, run.latency_bound_ns,
       case when run.verdict is null then 'queued' else 'done' end as status,
       run.verdict, run.notification_count, run.late_count, run.lost_count, run.worst_wait_ns,
       coalesce(run.headroom_ns, run.latency_bound_ns - run.worst_wait_ns) as headroom_ns

@@ -67,6 +67,7 @@ fn searchable_runs(owner: Owner) -> db_query.Table {
       column("suppress_ns", :int),
       column("while_suppressed", :text),
       column("max_pending", :int),
+      column("watchdog_ns", :int),
       column("latency_bound_ns", :int),
       column("status", :text),
       column("verdict", :text),
