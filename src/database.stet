@@ -298,5 +298,20 @@ pub Migrations is db.Schema {
       "add_policy_watchdog",
       "alter table policy add column watchdog_ns bigint not null default 0",
     ),
+    // An older copy would replay a job with no watchdog, too. It doesn't set this column, so its
+    // report is refused if the policy has one.
+    db.step(
+      "add_run_knows_watchdog",
+      "alter table run add column knows_watchdog boolean not null default false",
+    ),
+    db_rules.on_update(
+      "watchdog_was_replayed",
+      "run",
+      """
+        new.knows_watchdog or (
+          select watchdog_ns = 0 from policy
+          where policy.owner_id = new.owner_id and policy.id = new.policy_id)
+        """,
+    ),
   ]
 }

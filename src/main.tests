@@ -802,6 +802,7 @@ fn refusal_of(
   totals: sql.Fragment<Totals>,
   spoil: sql.Statement? = none,
   headroom_ns: Int? = none,
+  knows_watchdog: Bool = false,
 ) -> Text {
   with db.Pool = db.new_pool(), db.Db = test_db.of_scene() {
     db.transaction(tx => {
@@ -815,7 +816,7 @@ fn refusal_of(
       tx.execute("""
         update run
         set (verdict, notification_count, late_count, lost_count, worst_wait_ns) = ({totals}),
-          headroom_ns = {headroom_ns}
+          headroom_ns = {headroom_ns}, knows_watchdog = {knows_watchdog}
         where id = 99
         """)
     }) catch e {
@@ -900,6 +901,19 @@ test "the database refuses an older build's report of a run that tunes any vecto
     right: sql.Fragment<Totals> = "'lost', 2, 1, 1, 90"
     expect refusal_of(right).contains("tuning_was_replayed")
     expect refusal_of(right, headroom_ns: -80) == "accepted"
+  })
+}
+
+test "the database refuses an older build's report of a run with a watchdog" {
+  with_server(() => {
+    ann = sign_up("ann")
+    policy =
+      `{"name":"p","window_ns":10,"suppress_ns":50,"while_suppressed":"ignore","watchdog_ns":200}`
+    _ = run_under(ann, upload(ann, "net").int_at("id"), policy, 10)
+
+    right: sql.Fragment<Totals> = "'late', 3, 2, 0, 90"
+    expect refusal_of(right, headroom_ns: -80).contains("watchdog_was_replayed")
+    expect refusal_of(right, headroom_ns: -80, knows_watchdog: true) == "accepted"
   })
 }
 

@@ -77,7 +77,8 @@ fn save(owner: Owner, edit tx: Tx, replay: Replay, answer: Report?) {
     update {access.writable_runs(owner)}
     set verdict = {found.verdict}, notification_count = {found.notification_count},
       late_count = {found.late_count}, lost_count = {found.lost_count},
-      worst_wait_ns = {found.worst_wait_ns}, headroom_ns = {found.headroom_ns}
+      worst_wait_ns = {found.worst_wait_ns}, headroom_ns = {found.headroom_ns},
+      knows_watchdog = true
     where id = {replay.run_id}
     returning id
     """)
