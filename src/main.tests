@@ -713,6 +713,7 @@ fn expect_proved_reports(uploads: [List<Posting>], compared: [Policy], bounds: B
         .put("while_suppressed", policy.while_suppressed)
         .put("max_pending", policy.max_pending)
         .put("vectors", policy.vectors.value)
+        .put("watchdog_ns", policy.watchdog_ns)
       ann.post("/policies", body.finish()).int_at("id")
     })
 
@@ -774,6 +775,24 @@ test "so is the report of a run that tunes and bounds each vector" (
 
   listed = bounded.map((vector, latency_bound_ns) => VectorBound { vector, latency_bound_ns })
   expect_proved_reports([named(burst)], compared, Bounds(bound_ns, listed))
+}
+
+type Period = Int where 1 <= it <= 30
+
+test "so is the report of a run with a watchdog" (
+  burst: Burst,
+  window_ns: Short,
+  suppress_ns: Short,
+  max_pending: Few,
+  watchdog_ns: Period,
+  bound_ns: Short,
+) {
+  set_time_limit(2m)
+  compared = Suppressed.all.map(while_suppressed => {
+    Policy { window_ns, suppress_ns, while_suppressed, max_pending, watchdog_ns }
+  })
+
+  expect_proved_reports([named(burst)], compared, Bounds(bound_ns))
 }
 
 test "odd names and the largest numbers come through a report unchanged" {

@@ -133,6 +133,36 @@ def largest_tuned_trace(token):
     call("DELETE", f"/traces/{trace_id}", token, status=204)
 
 
+def largest_watched_trace(token):
+    def outcome(trace_id, name, watchdog_ns, bound_ns):
+        policy_id = add_policy(token, name, 10**6, watchdog_ns=watchdog_ns)
+        run, _ = replay(token, trace_id, policy_id, bound_ns)
+        return run["verdict"], run["notification_count"], run["headroom_ns"]
+
+    postings = [
+        {"name": f"{n}", "vector": 33, "at_ns": ORIGIN_NS + 7 + 10 * n} for n in range(MAX_POSTINGS)
+    ]
+    upload = {"name": "steady", "device": "net", "postings": postings}
+    steady = call("POST", "/traces", token, upload, 201)["id"]
+    assert outcome(steady, "hundreds", 1_000, 1_000) == ("pass", 2_000, 0)
+
+    # The first tick carries two postings, and each of the others carries one.
+    assert outcome(steady, "ones", 10, 10) == ("pass", MAX_POSTINGS - 1, 0)
+
+    # All but the last posting come at once, and their window ends before the first tick. The idle
+    # ticks are sent if that makes 200,000 notifications, but not if it makes 200,001.
+    span_ns = 10**13 * MAX_POSTINGS
+    for posting in postings:
+        posting["at_ns"] = ORIGIN_NS
+    postings[-1]["at_ns"] += span_ns
+    quiet = call("POST", "/traces", token, {**upload, "name": "quiet"}, 201)["id"]
+    assert outcome(quiet, "just enough", 10**13 + 6 * 10**7, 10**6) == ("pass", MAX_POSTINGS, 0)
+    assert outcome(quiet, "one too many", 10**13, 10**6) == ("pass", 2, 0)
+    assert outcome(quiet, "shortest", 1, 1) == ("pass", 2, 0)
+    for trace_id in [steady, quiet]:
+        call("DELETE", f"/traces/{trace_id}", token, status=204)
+
+
 def largest_comparison(token):
     upload = {"name": "one", "device": "block", "postings": [{"name": "a", "vector": 1, "at_ns": 0}]}
     trace_ids = [call("POST", "/traces", token, upload, 201)["id"] for _ in range(50)]
@@ -164,7 +194,8 @@ with open("server.log", "w") as log:
 try:
     wait_until(is_up, 60)
     session = call("POST", "/signup", body={"name": "ann", "password": PASSWORD})["token"]
-    for scene in [largest_trace, largest_tuned_trace, largest_comparison, largest_tuned_comparison]:
+    traces = [largest_trace, largest_tuned_trace, largest_watched_trace]
+    for scene in traces + [largest_comparison, largest_tuned_comparison]:
         began = time.monotonic()
         scene(session)
         print(f"{scene.__name__}: {time.monotonic() - began:.1f} s")
