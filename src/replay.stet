@@ -60,6 +60,10 @@ pub spec fn is_tick(at_ns: Int, all: [Posting], policy: Policy) -> Bool {
     and (at_ns - all[0].at_ns) % policy.watchdog_ns == 0
 }
 
+pub spec fn has_no_tick(from_ns: Int, before_ns: Int, all: [Posting], policy: Policy) -> Bool {
+  every at_ns in from_ns..before_ns { not is_tick(at_ns, all, policy) }
+}
+
 // It carries the recording's `postings[first..end]`. That's none of them if it's from an idle tick,
 // which is one that found nothing pending.
 pub data Notification { at_ns: Int, first: Size, end: Size }
@@ -79,6 +83,11 @@ pub data Replay { notifications: List<Notification>, lost_from: Size }
 // When the suppression ends that follows the first `count` notifications.
 pub spec fn suppression_end(sent: [Notification], count: Int, policy: Policy) -> Int {
   if 0 < count <= sent.size { sent[count - 1].at_ns + policy.suppress_ns } else { 0 }
+}
+
+// The earliest time that's after the first `count` notifications.
+pub spec fn instant_after(sent: [Notification], count: Int) -> Int {
+  if 0 < count <= sent.size { sent[count - 1].at_ns + 1 } else { 0 }
 }
 
 // Whether the policy lets a posting ask for no notification, given when the suppression ends.
@@ -140,9 +149,8 @@ pub spec fn Notification.waits_for_window_or_limit(self, all: [Posting], policy:
 
 // Whether no tick comes before the first notification, or between two of them.
 pub spec fn skips_no_tick(sent: [Notification], all: [Posting], policy: Policy) -> Bool {
-  every number in 0..sent.size {
-    from_ns = if number == 0 { 0 } else { sent[number - 1].at_ns + 1 }
-    every at_ns in from_ns..sent[number].at_ns { not is_tick(at_ns, all, policy) }
+  every number, one in sent {
+    has_no_tick(instant_after(sent, number), one.at_ns, all, policy)
   }
 }
 
@@ -199,7 +207,7 @@ pub fn replay(recorded: Recording, policy: Policy) -> Replay {
 
   // No posting stays pending through a tick.
   claim every sent in result.notifications {
-    every at_ns in all[sent.first].at_ns..sent.at_ns { not is_tick(at_ns, all, policy) }
+    has_no_tick(all[sent.first].at_ns, sent.at_ns, all, policy)
   }
 
   // If any idle tick sends a notification, every tick does.
@@ -262,16 +270,114 @@ pub fn replay(recorded: Recording, policy: Policy) -> Replay {
   }
 
   // Notifications must never outnumber postings, which outranks sending one at every tick.
-  replay_with(recorded, policy, :send)
+  done = replay_with(recorded, policy, :send)
     else replay_with(recorded, policy, :skip)
     else panic("each notification carries a posting if idle ticks are skipped")
+  spec all_sent = done.notifications
+  prove every number, sent in all_sent {
+    every index in sent.first..sent.end {
+      until_ns = suppression_end(all_sent, number, policy)
+      instant_after(all_sent, number) <= all[index].at_ns
+        and (is_ignored(all[index], policy, until_ns)
+          or sent.at_ns
+            <= max(all[index].at_ns + policy.tuning_of(all[index].vector).window_ns, until_ns))
+    }
+  }
+
+  prove every number, sent in all_sent {
+    every index in sent.first..sent.end {
+      (number > 0 and all_sent[number - 1].suppresses(all[index], policy))
+        or sent.at_ns <= all[index].at_ns + policy.tuning_of(all[index].vector).window_ns
+    }
+  }
+
+  prove every index in 0..done.lost_from {
+    any sent in all_sent { sent.carries(index) }
+  }
+
+  prove every index in done.lost_from..all.size {
+    all_sent.size > 0 and all_sent[all_sent.size - 1].suppresses(all[index], policy)
+  }
+
+  done
 }
 
 type IdleTicks = send | skip
 
+// Whether they carry each of the first `end` postings once, each taking all that's pending.
+spec fn carry_in_order(sent: [Notification], end: Int, all: [Posting]) -> Bool {
+  0 <= end <= all.size
+    and every index in 0..all.size {
+      sent.count(one => one.carries(index)) == if index < end { 1 } else { 0 }
+    }
+    and every later in 0..sent.size {
+      every earlier in 0..later { sent[earlier].end <= sent[later].first }
+    }
+    and every one in sent {
+      one.first < all.size
+        and one.first <= one.end <= end
+        and every index in one.first..one.end { all[index].at_ns <= one.at_ns }
+        and every index in one.end..all.size { one.at_ns < all[index].at_ns }
+    }
+}
+
+// Whether it's the one that comes next, when the one before was sent just before `from_ns`, and
+// suppresses others before `until_ns`.
+spec fn Notification.is_next(
+  self,
+  from_ns: Int,
+  until_ns: Int,
+  all: [Posting],
+  policy: Policy,
+  idle_ticks: IdleTicks,
+) -> Bool {
+  @first < all.size
+    and from_ns <= @at_ns
+    and @is_sent_when_due(all, policy, until_ns)
+    and (not policy.is_plain() or @is_sent_after_one_window(all, policy, until_ns))
+    and (is_tick(@at_ns, all, policy) or @waits_for_window_or_limit(all, policy))
+    and has_no_tick(all[@first].at_ns, @at_ns, all, policy)
+    and if idle_ticks is :send { has_no_tick(from_ns, @at_ns, all, policy) } else { @first < @end }
+    and every index in @first..@end {
+      posting = all[index]
+      from_ns <= posting.at_ns
+        and (policy.watchdog_ns == 0 or @at_ns <= posting.at_ns + policy.watchdog_ns)
+        and (is_ignored(posting, policy, until_ns)
+          or @at_ns <= max(posting.at_ns + policy.tuning_of(posting.vector).window_ns, until_ns))
+    }
+}
+
+spec fn are_timed_right(
+  sent: [Notification],
+  all: [Posting],
+  policy: Policy,
+  idle_ticks: IdleTicks,
+) -> Bool {
+  every number, one in sent {
+    until_ns = suppression_end(sent, number, policy)
+    one.is_next(instant_after(sent, number), until_ns, all, policy, idle_ticks)
+  }
+}
+
 // Returns none as soon as the notifications would outnumber the postings, so the work never grows
 // with the number of ticks.
 fn replay_with(recorded: Recording, policy: Policy, idle_ticks: IdleTicks) -> Replay? {
+  spec all = recorded.postings
+
+  claim if result is none { idle_ticks is :send }
+  claim if result is some(done) {
+    done.notifications.size <= all.size
+      and carry_in_order(done.notifications, done.lost_from, all)
+      and are_timed_right(done.notifications, all, policy, idle_ticks)
+  }
+
+  claim if result is some(done) {
+    until_ns = suppression_end(done.notifications, done.notifications.size, policy)
+    every index in done.lost_from..all.size {
+      policy.watchdog_ns == 0 and is_ignored(all[index], policy, until_ns)
+    }
+  }
+
   postings = recorded.postings
   var notifications = List<Notification>(), first = 0, suppressed_until = 0
   while first < postings.size {
@@ -281,15 +387,24 @@ fn replay_with(recorded: Recording, policy: Policy, idle_ticks: IdleTicks) -> Re
     }
 
     invariant suppressed_until == suppression_end(notifications, notifications.size, policy)
+    invariant notifications.size <= if idle_ticks is :skip { first } else { all.size }
+    invariant carry_in_order(notifications, first, all)
+    invariant are_timed_right(notifications, all, policy, idle_ticks)
+    decreases all.size - notifications.size
 
     from_ns = match idle_ticks {
-      :send => if notifications.last() is some(last) { last.at_ns + 1 } else { postings[0].at_ns }
+      :send => if notifications.last() is some(last) { last.at_ns + 1 } else { 0 }
       :skip => postings[first].at_ns
     }
 
-    tick_ns = policy.next_tick(postings[0].at_ns, from_ns)
+    tick_ns = policy.next_tick(postings, from_ns)
     sent = next_notification(recorded, first, policy, suppressed_until, tick_ns) else break
     if notifications.size == postings.size { return none }
+    spec after_ns = instant_after(notifications, notifications.size)
+    prove every index in first..all.size { after_ns <= all[index].at_ns }
+    prove every index in first..all.size { all[first].at_ns <= all[index].at_ns }
+    prove all[0].at_ns <= all[first].at_ns
+    prove sent.is_next(after_ns, suppressed_until, all, policy, idle_ticks)
     notifications.push(sent)
     first = sent.end
     suppressed_until = sent.at_ns + policy.suppress_ns
@@ -298,9 +413,18 @@ fn replay_with(recorded: Recording, policy: Policy, idle_ticks: IdleTicks) -> Re
   Replay { notifications, lost_from: first }
 }
 
-// Returns the first tick at or after `from_ns`, of a watchdog that started at `start_ns`.
-fn Policy.next_tick(self, start_ns: Time, from_ns: Time) -> Int? {
+// Returns the first tick at or after `from_ns`, or none if there's no watchdog.
+fn Policy.next_tick(self, postings: [Posting], from_ns: Time) -> Int? {
+  proved require postings.size > 0
+  claim (result is none) == (@watchdog_ns == 0)
+  claim if result is some(tick_ns) {
+    is_tick(tick_ns, postings, self)
+      and from_ns <= tick_ns <= max(from_ns, postings[0].at_ns) + @watchdog_ns
+      and has_no_tick(from_ns, tick_ns, postings, self)
+  }
+
   if @watchdog_ns == 0 { return none }
+  start_ns = postings[0].at_ns
   start_ns + max(from_ns - start_ns, 1).round_up(@watchdog_ns)
 }
 
@@ -316,6 +440,7 @@ fn next_notification(
   spec all = recorded.postings
   proved require first < all.size
   proved require suppressed_until <= all[first].at_ns + policy.suppress_ns
+  proved require if tick_ns is some(tick) { is_tick(tick, all, policy) }
 
   claim if result is none {
     tick_ns is none
@@ -331,6 +456,10 @@ fn next_notification(
       and (sent.at_ns == tick_ns or sent.waits_for_window_or_limit(all, policy))
       and every index in first..sent.end { all[index].at_ns <= sent.at_ns }
       and every index in sent.end..all.size { sent.at_ns < all[index].at_ns }
+  }
+
+  claim if result is some(sent) and policy.is_plain() {
+    sent.is_sent_after_one_window(all, policy, suppressed_until)
   }
 
   postings = recorded.postings
@@ -357,6 +486,15 @@ fn next_notification(
     }
 
     invariant if due_ns is some(due) and first < end { all[end - 1].at_ns <= due }
+
+    // Under a plain policy, the first posting that asks decides it.
+    invariant if policy.is_plain() and due_ns is some(due) {
+      any raiser in first..end {
+        not is_ignored(all[raiser], policy, suppressed_until)
+          and due == max(all[raiser].at_ns + policy.window_ns, suppressed_until)
+          and every earlier in first..raiser { is_ignored(all[earlier], policy, suppressed_until) }
+      }
+    }
 
     posting = postings[end]
     if due_ns is some(due) and posting.at_ns > due { break }

@@ -133,6 +133,11 @@ pub fn report(recorded: Recording, policy: Policy, bounds: Bounds) -> Report {
   claim (result.verdict is :pass) == (result.lost_count == 0 and (result.headroom_ns else 0) >= 0)
   claim result.lost_count == all.size - replayed.lost_from
 
+  // A run with a watchdog never shows a loss, or a wait of more than its period.
+  claim if policy.watchdog_ns > 0 {
+    result.lost_count == 0 and (result.worst_wait_ns else 0) <= policy.watchdog_ns
+  }
+
   // No posting waited longer than its vector's worst wait, and one of them waited just that long.
   claim every sent in replayed.notifications {
     every index in sent.first..sent.end {
