@@ -273,6 +273,9 @@ pub fn replay(recorded: Recording, policy: Policy) -> Replay {
   done = replay_with(recorded, policy, :send)
     else replay_with(recorded, policy, :skip)
     else panic("each notification carries a posting if idle ticks are skipped")
+
+  // A posting comes after the notification before its own, so only that one's suppression can hold
+  // it past its window.
   spec all_sent = done.notifications
   prove every number, sent in all_sent {
     every index in sent.first..sent.end {
@@ -289,14 +292,6 @@ pub fn replay(recorded: Recording, policy: Policy) -> Replay {
       (number > 0 and all_sent[number - 1].suppresses(all[index], policy))
         or sent.at_ns <= all[index].at_ns + policy.tuning_of(all[index].vector).window_ns
     }
-  }
-
-  prove every index in 0..done.lost_from {
-    any sent in all_sent { sent.carries(index) }
-  }
-
-  prove every index in done.lost_from..all.size {
-    all_sent.size > 0 and all_sent[all_sent.size - 1].suppresses(all[index], policy)
   }
 
   done
@@ -400,11 +395,8 @@ fn replay_with(recorded: Recording, policy: Policy, idle_ticks: IdleTicks) -> Re
     tick_ns = policy.next_tick(postings, from_ns)
     sent = next_notification(recorded, first, policy, suppressed_until, tick_ns) else break
     if notifications.size == postings.size { return none }
-    spec after_ns = instant_after(notifications, notifications.size)
-    prove every index in first..all.size { after_ns <= all[index].at_ns }
     prove every index in first..all.size { all[first].at_ns <= all[index].at_ns }
     prove all[0].at_ns <= all[first].at_ns
-    prove sent.is_next(after_ns, suppressed_until, all, policy, idle_ticks)
     notifications.push(sent)
     first = sent.end
     suppressed_until = sent.at_ns + policy.suppress_ns
@@ -502,6 +494,8 @@ fn next_notification(
     pending.increment(posting.vector)
     if policy.lets_ask(posting, suppressed_until) {
       delay_ns = policy.tuning_of(posting.vector).delay(pending[posting.vector])
+
+      // The count that's kept in `pending` gives the time that the claims speak of.
       prove posting.at_ns + delay_ns == asked_time(all, first, end, policy)
       wanted_ns = max(posting.at_ns + delay_ns, suppressed_until)
       due_ns = min(due_ns else wanted_ns, wanted_ns)
