@@ -8,7 +8,7 @@ It needs Postgres 14 or later.
     stet build
     kit/bin/with-database tmp/main    # serves http://127.0.0.1:8080, on a development database
 
-In production, build it with `stet release`, and set `DATABASE_URL`, `HOST`, `PORT` and `HOSTS` (the names that it answers to). It creates its own tables, and several copies can share one database. Nothing else may write to it. While a copy from before vectors could be tuned is still running, a run that tunes one may stay queued, so stop those copies when you upgrade.
+In production, build it with `stet release`, and set `DATABASE_URL`, `HOST`, `PORT` and `HOSTS` (the names that it answers to). It creates its own tables, and several copies can share one database. Nothing else may write to it. While an older copy is still running, a run that has a watchdog or tunes a vector may stay queued, so stop those copies when you upgrade.
 
 **Keep it on a network that only trusted engineers can reach.** Anyone who can reach it may sign up, and each limit is for one account. So a stranger with several accounts could fill the disk, or take every connection to the database.
 
@@ -30,7 +30,7 @@ In production, build it with `stet release`, and set `DATABASE_URL`, `HOST`, `PO
     api /runs/2/flagged                           # rx-2 was late, and tx-2 was lost
 
 ## How a trace is replayed
-Times are whole nanoseconds. All vectors share one notification, which carries every posting that's pending when it's sent.
+Times are whole nanoseconds. All vectors share one notification, which carries every posting that's pending when it's sent. A watchdog, below, can send one sooner than these rules do.
 
 - A posting asks for a notification at the end of its vector's `window_ns`. But if its vector now has `max_pending` or more postings pending, itself included, it asks for one at once. A `max_pending` of 0 (the default) is no limit. Each vector is counted separately, and a notification empties every count.
 - The notification is sent at the earliest time that a pending posting asked for, or when the suppression ends if that's later. So a later posting can bring it forward, but never put it back. Postings at that very instant go with it, so it may carry more than `max_pending`.
@@ -70,6 +70,27 @@ Each vector's line shows the `window_ns`, `max_pending` and `latency_bound_ns` t
 
 `max_pending` is 0 to 200,000, and each list has 0 to 256 entries, in any order. Anything else gets 400, and nothing is saved or queued. So does a vector that's listed twice, with the code `repeated_vector` and an error that gives the vector.
 
+## The watchdog
+A driver that can miss a wake-up runs a timer as a safety net. A policy's `watchdog_ns` is its period, from 0 (the default, for no watchdog) to a day. It's for the whole policy, so an entry in `vectors` can't have it. With a watchdog, no posting is lost, and none waits longer than `watchdog_ns`.
+
+- The timer starts at the trace's earliest posting. It first ticks `watchdog_ns` later, and again every `watchdog_ns`, until the whole trace has been delivered. Other notifications don't reset it.
+- A tick sends a notification, even during a suppression, under both `defer` and `ignore`. If another is due at that very instant, just one is sent.
+- That's a notification like any other. It carries all that's pending, including postings at that instant, and takes the place of what they had asked for. It empties every count, starts a new suppression, and is counted in `notification_count`.
+- An **idle** tick, which finds nothing pending, sends one too. But a run never has more notifications than postings. If sending every tick would give it more, none of its idle ticks sends a notification or starts a suppression.
+
+**On a trace with long quiet spells, a short watchdog can look cheaper than it is,** and even cheaper than a longer one, since its idle ticks are left out. A real timer would tick about (the trace's length ÷ `watchdog_ns`) times, so compare that with `notification_count`.
+
+Here, going on from the examples above, `masked` gets a watchdog, and `boot` loses nothing:
+
+    api /policies --json '{"name": "watched", "window_ns": 10000, "suppress_ns": 50000, "while_suppressed": "ignore",
+      "watchdog_ns": 60000}'
+    api /runs --json '{"trace_ids": [1], "policy_ids": [5], "latency_bound_ns": 25000}'
+    sleep 1
+    api '/runs?filter=watchdog_ns%3E0'    # it's late, with 3 notifications where "masked" sent 2
+    api /runs/5/flagged                   # just rx-2, which waited 40000
+
+The notifications are at 10,000, 60,000 and 120,000. The first tick delivers `rx-2`, which had been ignored. `tx-1` is ignored in the suppression that this tick starts, and goes with the second, as does `tx-2`, which comes at that very instant.
+
 ## Routes
 Bodies are JSON. Send a session's `token`, or a script's `key`, as a bearer token.
 
@@ -80,12 +101,12 @@ Bodies are JSON. Send a session's `token`, or a script's `key`, as a bearer toke
 | `POST /logout` | Ends the session |
 | `POST /keys` | `label`, `password`. Replies, once, with a `key` that can only `POST /traces` |
 | `POST /traces` | `name`, `device`, and `postings`, each with a unique `name`, a `vector` and `at_ns` |
-| `POST /policies` | `name`, `window_ns`, and optionally `suppress_ns`, `while_suppressed`, `max_pending` and `vectors` |
+| `POST /policies` | `name`, `window_ns`, and optionally `suppress_ns`, `while_suppressed`, `max_pending`, `vectors` and `watchdog_ns` |
 | `POST /runs` | `trace_ids`, `policy_ids`, `latency_bound_ns`, and optionally `vector_bounds`. Queues a run for each pair |
 | `GET /runs/:id` | Its `status` (`queued` or `done`), verdict, totals and headroom |
 | `GET /runs/:id/vectors` | Each vector's worst wait and counts, and the settings and bound that applied to it |
 | `GET /runs/:id/flagged` | Each late or lost posting, by name |
-| `GET /runs` | Searches by `device`, `policy` and `verdict`, or by any of a run's fields, as in `filter=verdict != "pass" and worst_wait_ns > 5000` (URL-encoded) and `sort=-worst_wait_ns`. Those include `max_pending` and `headroom_ns` |
+| `GET /runs` | Searches by `device`, `policy` and `verdict`, or by any of a run's fields, as in `filter=verdict != "pass" and worst_wait_ns > 5000` (URL-encoded) and `sort=-worst_wait_ns`. Those include `max_pending`, `watchdog_ns` and `headroom_ns` |
 | `GET /traces`, `/policies`, `/keys` | Lists them |
 | `GET /traces/:id`, `/policies/:id` | Shows one |
 | `DELETE /traces/:id`, `/policies/:id`, `/runs/:id`, `/keys/:id` | Deletes one |
@@ -101,11 +122,12 @@ Three fields of a run have fixed words: `verdict` (`pass`, `late`, `lost`), `sta
 **Proved** of the replay and its report, for every trace, policy and set of bounds:
 - Putting a trace's postings in order of time drops and repeats none, and ties keep their order. The search for a repeated name finds the first, if there is one.
 - Every posting is delivered in exactly one notification, or else it's reported as lost, and never both.
-- No notification carries a posting before it was posted, or is sent while the one before suppresses it.
-- Each notification is sent at just the time that "How a trace is replayed" gives, and carries all that's pending. So it's never sent before one of its postings has waited its vector's whole window, unless a vector has reached its `max_pending`. A posting that comes while nothing is suppressed is delivered within its vector's window.
-- With no `max_pending` and no entries, that time is the end of the window of the first posting that isn't ignored, or of the suppression if that's later.
+- No notification carries a posting before it was posted, and no two are sent at one instant. Only a tick's is empty, or is sent while the one before suppresses it.
+- Each notification is sent at just the time that "How a trace is replayed" gives, or sooner at a tick, and carries all that's pending. So it's never sent before one of its postings has waited its vector's whole window, unless the watchdog ticks or a vector has reached its `max_pending`. A posting that comes while nothing is suppressed is delivered within its vector's window.
+- With no `max_pending`, entries or watchdog, that time is the end of the window of the first posting that isn't ignored, or of the suppression if that's later.
 - A posting is only lost under `ignore`, and only if it came in the suppression after the last notification.
-- There are never more notifications than postings.
+- With a watchdog, no posting is lost, stays pending through a tick, or waits longer than `watchdog_ns`. Nothing is sent once the whole trace has been delivered.
+- There are never more notifications than postings. A run sends either all of its idle ticks or none. Which of those it does is only tested.
 - Every posting that waits longer than its own vector's bound is flagged with its name and its wait, and only late or lost postings are flagged. Each is flagged and counted once, in order. A run passes exactly when nothing is flagged.
 - A run's worst wait is the longest that one of its delivered postings waited, and so is a vector's.
 - A run's headroom is the least that a delivered posting had left of its bound, and also the least that a line's worst wait leaves of that line's bound. It's negative just if a posting was late.
@@ -123,12 +145,14 @@ Three fields of a run have fixed words: `verdict` (`pass`, `late`, `lost`), `sta
 **Checked by the database** as each report is saved, and not proved:
 - Its verdict follows from its totals, and they and its headroom agree with its vectors' lines. Those add up to the trace's number of postings, and their late and lost counts agree with the flagged postings, each of which is lost or waited longer than the bound on its vector's line.
 - A report with no headroom, as an older build would save, is refused if the run has postings and uses `max_pending`, `vectors` or `vector_bounds`.
+- A report from a build that has no watchdog is refused if the run's policy has one.
 - A run's verdict and totals are saved only once. Its vectors and flagged postings aren't checked again after that.
 
 **Only tested:**
-- That the report which the routes show is the proved one, field for field. They're compared on small generated traces, tunings and bounds, odd names and the largest times, and the largest trace goes through the built server.
-- That a policy's entries are filled in and sorted, and that a bad list or a repeated vector is refused.
-- That policies and runs from before vectors could be tuned show the new fields, and that those which were queued get their reports.
+- That the report which the routes show is the proved one, field for field. They're compared on small generated traces, tunings, watchdogs and bounds, odd names and the largest times, and the largest trace goes through the built server.
+- That a run sends its idle ticks unless its notifications would then outnumber its postings. That's compared with a model that steps through each nanosecond, and tried at 200,000.
+- That a policy's entries are filled in and sorted, and that a bad list, a bad `watchdog_ns` or a repeated vector is refused.
+- That policies and runs from before vectors could be tuned or there was a watchdog show the new fields, and that those which were queued get their reports.
 - That an accepted run is reported once and whole, through simulated crashes, lost replies and days of refused saves, and when one of two real servers is killed.
 - That engineers are kept apart on every route, and that what one is sent doesn't depend on another's traces, policies or reports. Ids are the exception (see NOTES.md).
 - That others are still served while one engineer's requests are held up, and that an engineer's work reads few rows, in a database that another has filled.
