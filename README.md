@@ -80,6 +80,8 @@ A driver that can miss a wake-up runs a timer as a safety net. A policy's `watch
 
 **On a trace with long quiet spells, a short watchdog can look cheaper than it is,** and even cheaper than a longer one, since its idle ticks are left out. A real timer would tick about (the trace's length ÷ `watchdog_ns`) times, so compare that with `notification_count`.
 
+**Such a run can also pass where a real timer would make a posting late,** since the ticks that are left out start no suppression. Under `watched`, below, postings at 0 and 70,000 pass a bound of 25,000. Had the idle tick at 60,000 been sent, the second would have waited 50,000. No field shows that ticks were left out.
+
 Here, going on from the examples above, `masked` gets a watchdog, and `boot` loses nothing:
 
     api /policies --json '{"name": "watched", "window_ns": 10000, "suppress_ns": 50000, "while_suppressed": "ignore",
@@ -119,28 +121,37 @@ A query parameter that its route doesn't take gets 400 with the code `unknown_na
 Three fields of a run have fixed words: `verdict` (`pass`, `late`, `lost`), `status` (`queued`, `done`) and `while_suppressed` (`defer`, `ignore`). A filter that compares one with any other text, by `=`, `!=` or `in`, gets 400 with the code `unknown_word`. Case counts. The error names the field, the first wrong word and the allowed words.
 
 ## What's proved, and what's tested
-**Proved** of the replay and its report, for every trace, policy and set of bounds:
-- Putting a trace's postings in order of time drops and repeats none, and ties keep their order. The search for a repeated name finds the first, if there is one.
+**Proved** of the replay, for every trace and policy:
+- Sorting a trace by time drops and repeats no posting, and ties keep their order. If two postings share a name, the check for that finds the first repeat.
 - Every posting is delivered in exactly one notification, or else it's reported as lost, and never both.
-- No notification carries a posting before it was posted, and no two are sent at one instant. Only a tick's is empty, or is sent while the one before suppresses it.
-- Each notification is sent at just the time that "How a trace is replayed" gives, or sooner at a tick, and carries all that's pending. So it's never sent before one of its postings has waited its vector's whole window, unless the watchdog ticks or a vector has reached its `max_pending`. A posting that comes while nothing is suppressed is delivered within its vector's window.
-- With no `max_pending`, entries or watchdog, that time is the end of the window of the first posting that isn't ignored, or of the suppression if that's later.
-- A posting is only lost under `ignore`, and only if it came in the suppression after the last notification.
-- With a watchdog, no posting is lost, stays pending through a tick, or waits longer than `watchdog_ns`. Nothing is sent once the whole trace has been delivered.
-- There are never more notifications than postings. A run sends either all of its idle ticks or none. Which of those it does is only tested.
-- Every posting that waits longer than its own vector's bound is flagged with its name and its wait, and only late or lost postings are flagged. Each is flagged and counted once, in order. A run passes exactly when nothing is flagged.
-- A run's worst wait is the longest that one of its delivered postings waited, and so is a vector's.
-- A run's headroom is the least that a delivered posting had left of its bound, and also the least that a line's worst wait leaves of that line's bound. It's negative just if a posting was late.
-- Each vector that was posted has one line, which counts its postings, and those that were late and lost, and shows the settings and the bound that applied. The lines add up to the run's totals.
-- A `defer` policy loses nothing, and no posting waits longer than the larger of its own vector's window and the suppression, whatever the other vectors' settings are.
+- No posting is delivered before it was posted.
+- There are never more notifications than postings, and no two are sent at one instant.
+- Each notification carries all that's pending. It's sent at just the time that "How a trace is replayed" gives, or sooner at a watchdog's tick.
+- Only a tick sends a notification that's empty, or sends one during a suppression.
+- A notification isn't sent until one of its postings has waited its whole window, unless the watchdog ticks or a vector reaches its `max_pending`.
+- With no `max_pending`, `vectors` or watchdog, it's sent when the window ends for the first posting that isn't ignored, or when the suppression ends if that's later.
+- A posting that comes while nothing is suppressed is delivered within its vector's window.
+- Under `defer`, nothing is lost, and no posting waits longer than the larger of its vector's window and the suppression.
+- Under `ignore`, a posting is lost only if it came in the suppression after the last notification.
+- With a watchdog, no posting is lost, stays pending through a tick, or waits longer than `watchdog_ns`. The ticks stop once the whole trace has been delivered.
+- A run sends either all of its idle ticks or none. That it makes the right choice is only tested.
+
+**Proved** of that replay's report, for every set of bounds:
+- Each late or lost posting is flagged by name, once and in order, and no other is. A late one shows its wait.
+- A run passes exactly when nothing is flagged, and its verdict is `lost` exactly when a posting was lost.
+- The worst wait of a run, or of a vector, is the longest that one of its delivered postings waited.
+- A run's headroom is the least that a delivered posting had left of its bound. It's negative exactly when a posting was late.
+- Each vector that was posted has one line, with the right counts, and the settings and bound that applied to it. The lines add up to the run's totals.
 - Working out a report always ends, and can't crash short of running out of memory.
 
-**Proved** of the calls that the server makes. These proofs can't see what a SQL statement does, and they trust the job library:
-- Starting runs adds a job for each id that its insert returns, in the same transaction. That the job holds that id is only tested.
-- No other code adds jobs, and starting runs fails if it would leave an engineer with over 200,000. The counting is only tested.
-- A job works out the report above from the row that it read, and goes on to save it unless that read or its update found no run.
-- No other code writes runs, their vectors or their flagged postings, except by deleting a run or its trace.
-- A route is run only after the request has passed the check for unknown query parameters, and a search only after its filter has passed the check for wrong words. What those checks refuse is only tested.
+A report is proved true of its replay. If that left out idle ticks, a pass doesn't prove that a timer which sends at every tick would pass (see "The watchdog").
+
+**Proved** of the server's steps. These proofs can't see what a SQL statement does, and they trust the library that runs background jobs:
+- Each new run is saved together with a background job. That the job names the right run is only tested.
+- Nothing else adds jobs, and new runs are refused if an engineer would have over 200,000 jobs. Counting the jobs is only tested.
+- A job works out the report above from the trace, policy and bounds that it read. It then goes on to save it, unless the database says that the run has gone.
+- Nothing else writes a run or its report, except by deleting the run or its trace.
+- Each route but the health check runs only after the check for unknown query parameters, and a search only after the check for wrong words. What those checks refuse is only tested.
 
 **Checked by the database** as each report is saved, and not proved:
 - Its verdict follows from its totals, and they and its headroom agree with its vectors' lines. Those add up to the trace's number of postings, and their late and lost counts agree with the flagged postings, each of which is lost or waited longer than the bound on its vector's line.
