@@ -1,5 +1,28 @@
 # Reviews
 
+## 2027-01-07, of f50a064
+**No bug found.** This review looked where the one below didn't. That one's five gaps are still open, and here are three more.
+
+### For the owner to decide
+1. **A key that's uploading can't be revoked while its engineer's large trace is being deleted.** NOTES.md allows a 503 for a request that waits too long, but a leaked key is likely to be in use just when it has to be revoked.
+   - Input: delete a trace of 200,000 postings that has 250 runs, with every posting late. That took 82 s. Meanwhile, send one upload with a key, and then `DELETE /keys/:id` for that key, from another session.
+   - The revocation got 503 after 30 s, with "it can't be done now". The key stayed active, and its upload was saved once the delete had ended.
+   - Changing the password is no way around it. With a smaller delete held up by a lock in the database, `POST /password` waited behind it too.
+2. **Small runs wait behind other engineers' large ones, again for each run.** Three engineers each queued 6 runs of 200,000 late postings. A fourth's one run of two postings then took 7 s, and their next 20 took 25 s, by when nearly all of the large ones were done. With no large runs queued, 6,000 such runs took under a minute. No run was lost, and no rule promises more.
+3. **Sessions end in ways that README.md and NOTES.md don't give.** An engineer's 21st session ends the one that was used least recently. So a script that logs in for each upload, in place of using a key, signs its engineer out. By the library's defaults, a session also ends after 12 idle hours or 30 days, which I didn't wait for.
+
+### What was tried
+All of it went through the built server, on Postgres.
+- **Search against a model:** 2,000 generated filters, each with a sort by one to five fields and read page by page, found the right runs in the right order. They had nulls under `not`, one field against another, decimals, huge numbers, times with an offset, and `like`, `contains` and `starts_with` on names with `%`, `_`, quotes, backslashes and accents. A search's cursor was refused on other routes, and under a sort by another field.
+- **Search at the quota:** on 100,000 runs, filters of 400 terms and a sort by every field took at most 0.5 s a page. Paging through them all, while they were being replayed, gave each once.
+- **The quota of postings, filled for real:** 250 runs of 200,000 late postings on 65,536 vectors were all reported, in 25 minutes, and a 251st got 409. Another engineer was served at once while that trace was deleted.
+- **Uploads:** 30 of the largest at once on one key were each saved once, and held up nobody else. Indented, escaped and chunked bodies were saved, up to the 40 MiB limit. Bodies that were cut off, compressed, doubled or deeply nested were refused, as was one whose key was revoked midway.
+- **Repeats:** one `Idempotency-Key` from a session, two keys and a stranger, on another route, after a refusal, and with one digit changed in a large body.
+- **Accounts and paths:** names that differ by case or look like a key's, 60 logins during a slow delete, and escaped, doubled and absolute paths.
+- **Stale statistics:** a large report just after the runs had grown from 80 to 20,000, and deleting thousands of small runs after a few large ones. Neither was slow.
+- **A backup** taken with 6 runs queued, and restored to a new database, gave the same reports as the original.
+- **README.md's three examples,** run as written, gave what their comments say.
+
 ## 2027-01-07, of 456552e
 **No bug found.** One documented gap can turn a late run into a pass, and it's first below.
 
