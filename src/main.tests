@@ -652,6 +652,51 @@ test "idle ticks are counted, unless the notifications would outnumber the posti
   })
 }
 
+// Uploads postings on vector 33, each named for its place in the list.
+fn upload_at(client: TestClient, times: [Time]) -> Int {
+  postings = List.filled_by(times.size, n => Posting { name: "p{n}", vector: 33, at_ns: times[n] })
+  upload(client, "net", postings).int_at("id")
+}
+
+test "an idle tick makes no posting late, however many others the trace has" {
+  with_server(() => {
+    ann = sign_up("ann")
+    policy_id = ann.post("/policies", masked_with(60_000, each(Suppressed.all))).int_at("id")
+    traces: List<(List<Time>, Int)> = [
+      ([0, 1, 2, 3, 61_000], 2),
+      ([0, 1, 2, 3, 61_000, 1_000_000_000], 3),
+      ([0, 70_000], 2),
+      ([0, 0, 70_000], 2),
+    ]
+
+    for (times, notification_count) in traces {
+      id = start_runs(ann, [upload_at(ann, times)], [policy_id], 25_000).int_at("items.0.id")
+      expect outcome_of(finished(ann, id)) == "\"pass\" {notification_count} 0 10000 15000"
+    }
+  })
+}
+
+test "watchdogs whose ticks all find nothing pending cost the same" {
+  with_server(() => {
+    ann = sign_up("ann")
+    bursts = upload_at(ann, List.filled_by(100, n => Time(n / 10 * 1_000_000)))
+    for watchdog_ns in [500_000, 100_000, 50_000] {
+      policy = "\{\"name\":\"{watchdog_ns}\",\"window_ns\":10000,\"watchdog_ns\":{watchdog_ns}}"
+      expect outcome_of(run_under(ann, bursts, policy, 25_000)) == `"pass" 10 0 10000 15000`
+    }
+  })
+}
+
+test "a tick that carries a posting starts a suppression, even after an idle one" {
+  with_server(() => {
+    ann = sign_up("ann")
+    trace_id = upload_at(ann, [0, 1, 2, 3, 115_000, 130_000])
+    run = run_under(ann, trace_id, masked_with(60_000), 25_000)
+    expect outcome_of(run) == `"late" 3 0 50000 -25000`
+    expect flagged_in(ann, run) == `"p5" 50000`
+  })
+}
+
 // ## Saved reports
 
 // Returns each item of a list, as the JSON of the given fields. It asks for small pages.

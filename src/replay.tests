@@ -145,6 +145,21 @@ test "no idle tick sends one if the notifications would then outnumber the posti
   expect sent([0, 160, 160], policy) == [(10, 1), (100, 0), (170, 2)]
 }
 
+test "an idle tick sends nothing, starts no suppression and moves no later tick" {
+  watched = policy_of(10_000, 50_000, each(Suppressed.all)).watched(60_000)
+  expect sent([0, 1, 2, 3, 61_000], watched) == [(10_000, 4), (71_000, 1)]
+  expect sent([0, 1, 2, 3, 61_000, 1_000_000_000], watched)
+    == [(10_000, 4), (71_000, 1), (1_000_010_000, 1)]
+  expect sent([0, 70_000], watched) == [(10_000, 1), (80_000, 1)]
+  expect sent([0, 0, 70_000], watched) == [(10_000, 2), (80_000, 1)]
+
+  last_ns = if watched.while_suppressed is :defer { 170_000 } else { 180_000 }
+  expect sent([0, 1, 2, 3, 115_000, 130_000], watched) == [(10_000, 4), (120_000, 1), (last_ns, 1)]
+
+  // A posting at a tick's very instant is pending.
+  expect sent([0, 120_000], watched) == [(10_000, 1), (120_000, 1)]
+}
+
 // A device and a guest, stepped one nanosecond at a time, as README.md describes them. Each posting
 // that asks for a notification has a timer of its own, and so has the watchdog.
 fn model(recorded: Recording, policy: Policy, sends_idle_ticks: Bool) -> (List<(Int, Int)>, Int) {
