@@ -170,11 +170,8 @@ pub fn replay(recorded: Recording, policy: Policy) -> Replay {
       and every index in sent.first..sent.end { all[index].at_ns <= sent.at_ns }
   }
 
-  // Only a tick's is empty, and the watchdog stops once the whole recording is delivered.
-  claim every sent in result.notifications {
-    sent.first < all.size and if sent.is_idle() { is_tick(sent.at_ns, all, policy) }
-  }
-
+  // No notification is empty, so they never outnumber the postings.
+  claim every sent in result.notifications { sent.first < sent.end }
   claim result.notifications.size <= all.size
 
   // Postings are delivered in the order that they were posted.
@@ -295,6 +292,31 @@ pub fn replay(recorded: Recording, policy: Policy) -> Replay {
   }
 
   done
+}
+
+// Whether the postings from `from` on all come after that time.
+pub spec fn are_after(at_ns: Int, all: [Posting], from: Int) -> Bool {
+  every index in from..all.size { at_ns < all[index].at_ns }
+}
+
+// When a posting is delivered never depends on postings that come after that delivery. Two
+// recordings begin with the same `shared` postings, so until another comes in either, they get the
+// same notifications.
+pub proof fn later_postings_change_nothing(
+  one: Recording,
+  other: Recording,
+  shared: Size,
+  policy: Policy,
+) {
+  require shared <= one.postings.size and shared <= other.postings.size
+  require one.postings[..shared] == other.postings[..shared]
+
+  claim every number, sent in replay(one, policy).notifications {
+    if are_after(sent.at_ns, one.postings, shared)
+        and are_after(sent.at_ns, other.postings, shared) {
+      replay(other, policy).notifications.get(number) == sent
+    }
+  }
 }
 
 type IdleTicks = send | skip

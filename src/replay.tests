@@ -311,3 +311,22 @@ test "every small replay with a watchdog agrees with the model" {
     }
   }
 }
+
+test "no notification is empty, and none depends on a posting that comes after it" (
+  posted: List<(FewVectors, Early)>,
+  window: Short,
+  suppress: Short,
+  limit: Few,
+  watchdog: Short,
+  mode: Suppressed,
+) {
+  policy = policy_of(window, suppress, mode).tuned(limit).watched(watchdog)
+  whole = replay(posted_on(posted.map(one => (one.0, one.1))), policy).notifications
+  expect whole.all(one => one.first < one.end)
+
+  for cut_ns in 0..=60 {
+    so_far = posted_on(posted.filter(one => one.1 <= cut_ns).map(one => (one.0, one.1)))
+    expect replay(so_far, policy).notifications.filter(one => one.at_ns <= cut_ns)
+      == whole.filter(one => one.at_ns <= cut_ns)
+  }
+}
