@@ -1,13 +1,13 @@
 # Notes
 
 ## Open questions about the spec
-- **Should a watchdog's idle ticks be allowed to outnumber the postings?** An idle tick is one that finds nothing pending. The ticket has every tick send a notification, but SPEC.md says that notifications never exceed postings (rule 4). Two postings a second apart, with a `watchdog_ns` of 1,000, would send a million. So a run sends every tick unless that would break rule 4, and then none of its idle ticks sends anything. Such a run understates what the watchdog costs, and a shorter watchdog can show fewer notifications than a longer one. You could exempt idle ticks from rule 4, count them in a field of their own, or have them never send.
+None.
 
 ## Rules that must always hold
 1. Every posted interrupt is delivered in exactly one notification, or it's reported as lost.
 2. No notification carries a vector before that vector was posted.
 3. A posting is flagged as late, by name, exactly when it waited longer than its own vector's bound, and a run with a late or lost posting never passes.
-4. The number of notifications never exceeds the number of postings, even with a watchdog.
+4. No notification is empty, so their number never exceeds the number of postings, even with a watchdog.
 5. A run that was accepted gets its report, once and whole, even if the server crashes. Its verdict, totals and headroom agree with its vectors' lines and flagged postings.
 6. Nobody sees or changes another engineer's traces, policies, runs or keys, and a build script's key can only upload.
 7. One engineer's requests can't take all of the connections to the database, and no statement goes through the others' rows in place of an index.
@@ -18,6 +18,7 @@
 12. Policies and runs that use no `max_pending`, `vectors`, `vector_bounds` or `watchdog_ns` get the answers that they got before those existed, plus the new fields.
 13. With a watchdog, no posting is lost, and none waits longer than `watchdog_ns`.
 14. Policies without a watchdog get the answers that they got before it existed, plus the new field.
+15. When a posting is delivered never depends on postings that come after that delivery.
 
 ## Other rules
 - Suppression is the policy's alone. A trace doesn't record the guest's own masking.
@@ -28,7 +29,6 @@
 - Two postings of one vector stay two postings, each with its own wait, even if one notification carries both.
 - A lost posting has no wait, so it isn't counted as late, in a worst wait or in the headroom. A worst wait is null if nothing was delivered.
 - A window that's still open at the end of a trace runs out and sends its notification, unless a tick comes first.
-- An idle tick that isn't sent starts no suppression, and doesn't move the later ticks. An empty trace has no ticks.
 - An empty trace is accepted, and passes.
 - Traces and policies can't be edited. An engineer's policies have different names, but their traces needn't.
 - Deleting a trace deletes its runs. Deleting a policy gets 409 while a run uses it.

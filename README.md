@@ -74,13 +74,11 @@ Each vector's line shows the `window_ns`, `max_pending` and `latency_bound_ns` t
 A driver that can miss a wake-up runs a timer as a safety net. A policy's `watchdog_ns` is its period, from 0 (the default, for no watchdog) to a day. It's for the whole policy, so an entry in `vectors` can't have it. With a watchdog, no posting is lost, and none waits longer than `watchdog_ns`.
 
 - The timer starts at the trace's earliest posting. It first ticks `watchdog_ns` later, and again every `watchdog_ns`, until the whole trace has been delivered. Other notifications don't reset it.
-- A tick sends a notification, even during a suppression, under both `defer` and `ignore`. If another is due at that very instant, just one is sent.
+- A tick that finds a posting pending sends a notification, even during a suppression, under both `defer` and `ignore`. If another is due at that very instant, just one is sent.
 - That's a notification like any other. It carries all that's pending, including postings at that instant, and takes the place of what they had asked for. It empties every count, starts a new suppression, and is counted in `notification_count`.
-- An **idle** tick, which finds nothing pending, sends one too. But a run never has more notifications than postings. If sending every tick would give it more, none of its idle ticks sends a notification or starts a suppression.
+- An **idle** tick, which finds nothing pending, does nothing, like a driver that polls an empty queue. It sends no notification, starts no suppression and doesn't move the later ticks. A posting at a tick's very instant is pending.
 
-**On a trace with long quiet spells, a short watchdog can look cheaper than it is,** and even cheaper than a longer one, since its idle ticks are left out. A real timer would tick about (the trace's length ÷ `watchdog_ns`) times, so compare that with `notification_count`.
-
-**Such a run can also pass where a real timer would make a posting late,** since the ticks that are left out start no suppression. Under `watched`, below, postings at 0 and 70,000 pass a bound of 25,000. Had the idle tick at 60,000 been sent, the second would have waited 50,000. No field shows that ticks were left out.
+**`notification_count` doesn't count how often the timer woke.** That's about (the trace's length ÷ `watchdog_ns`) times, so a shorter watchdog costs more wake-ups even where it sends no more notifications.
 
 Here, going on from the examples above, `masked` gets a watchdog, and `boot` loses nothing:
 

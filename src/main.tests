@@ -641,17 +641,6 @@ test "a tick empties the count that a limit goes by" {
   })
 }
 
-test "idle ticks are counted, unless the notifications would outnumber the postings" {
-  with_server(() => {
-    ann = sign_up("ann")
-    trace_id = upload_timed(ann, [("a", 33, 0), ("b", 33, 0), ("c", 33, 110_000)])
-    expect outcome_of(run_under(ann, trace_id, masked_with(100_000), 25_000))
-      == `"late" 3 0 90000 -65000`
-    expect outcome_of(run_under(ann, trace_id, masked_with(50_000), 25_000))
-      == `"pass" 2 0 10000 15000`
-  })
-}
-
 // Uploads postings on vector 33, each named for its place in the list.
 fn upload_at(client: TestClient, times: [Time]) -> Int {
   postings = List.filled_by(times.size, n => Posting { name: "p{n}", vector: 33, at_ns: times[n] })
@@ -672,6 +661,17 @@ test "an idle tick makes no posting late, however many others the trace has" {
     for (times, notification_count) in traces {
       id = start_runs(ann, [upload_at(ann, times)], [policy_id], 25_000).int_at("items.0.id")
       expect outcome_of(finished(ann, id)) == "\"pass\" {notification_count} 0 10000 15000"
+    }
+  })
+}
+
+test "a posting that comes just after an idle tick isn't suppressed" {
+  with_server(() => {
+    ann = sign_up("ann")
+    trace_id = upload_at(ann, [0, 0, 110_000])
+    for watchdog_ns in [100_000, 50_000] {
+      expect outcome_of(run_under(ann, trace_id, masked_with(watchdog_ns), 25_000))
+        == `"pass" 2 0 10000 15000`
     }
   })
 }

@@ -64,11 +64,8 @@ pub spec fn has_no_tick(from_ns: Int, before_ns: Int, all: [Posting], policy: Po
   every at_ns in from_ns..before_ns { not is_tick(at_ns, all, policy) }
 }
 
-// It carries the recording's `postings[first..end]`. That's none of them if it's from an idle tick,
-// which is one that found nothing pending.
+// It carries the recording's `postings[first..end]`.
 pub data Notification { at_ns: Int, first: Size, end: Size }
-
-pub spec fn Notification.is_idle(self) -> Bool { @first == @end }
 
 pub spec fn Notification.carries(self, index: Int) -> Bool { @first <= index < @end }
 
@@ -147,13 +144,6 @@ pub spec fn Notification.waits_for_window_or_limit(self, all: [Posting], policy:
   }
 }
 
-// Whether no tick comes before the first notification, or between two of them.
-pub spec fn skips_no_tick(sent: [Notification], all: [Posting], policy: Policy) -> Bool {
-  every number, one in sent {
-    has_no_tick(instant_after(sent, number), one.at_ns, all, policy)
-  }
-}
-
 pub fn replay(recorded: Recording, policy: Policy) -> Replay {
   spec all = recorded.postings
 
@@ -205,11 +195,6 @@ pub fn replay(recorded: Recording, policy: Policy) -> Replay {
   // No posting stays pending through a tick.
   claim every sent in result.notifications {
     has_no_tick(all[sent.first].at_ns, sent.at_ns, all, policy)
-  }
-
-  // If any idle tick sends a notification, every tick does.
-  claim if result.notifications.any(sent => sent.is_idle()) {
-    skips_no_tick(result.notifications, all, policy)
   }
 
   // With a watchdog, no posting is lost, and none waits longer than its period.
@@ -266,10 +251,7 @@ pub fn replay(recorded: Recording, policy: Policy) -> Replay {
     }
   }
 
-  // Notifications must never outnumber postings, which outranks sending one at every tick.
-  done = replay_with(recorded, policy, :send)
-    else replay_with(recorded, policy, :skip)
-    else panic("each notification carries a posting if idle ticks are skipped")
+  done = send_all(recorded, policy)
 
   // A posting comes after the notification before its own, so only that one's suppression can hold
   // it past its window.
@@ -319,8 +301,6 @@ pub proof fn later_postings_change_nothing(
   }
 }
 
-type IdleTicks = send | skip
-
 // Whether they carry each of the first `end` postings once, each taking all that's pending.
 spec fn carry_in_order(sent: [Notification], end: Int, all: [Posting]) -> Bool {
   0 <= end <= all.size
@@ -331,8 +311,7 @@ spec fn carry_in_order(sent: [Notification], end: Int, all: [Posting]) -> Bool {
       every earlier in 0..later { sent[earlier].end <= sent[later].first }
     }
     and every one in sent {
-      one.first < all.size
-        and one.first <= one.end <= end
+      one.first < one.end <= end
         and every index in one.first..one.end { all[index].at_ns <= one.at_ns }
         and every index in one.end..all.size { one.at_ns < all[index].at_ns }
     }
@@ -346,7 +325,6 @@ spec fn Notification.is_next(
   until_ns: Int,
   all: [Posting],
   policy: Policy,
-  idle_ticks: IdleTicks,
 ) -> Bool {
   @first < all.size
     and from_ns <= @at_ns
@@ -354,7 +332,6 @@ spec fn Notification.is_next(
     and (not policy.is_plain() or @is_sent_after_one_window(all, policy, until_ns))
     and (is_tick(@at_ns, all, policy) or @waits_for_window_or_limit(all, policy))
     and has_no_tick(all[@first].at_ns, @at_ns, all, policy)
-    and if idle_ticks is :send { has_no_tick(from_ns, @at_ns, all, policy) } else { @first < @end }
     and every index in @first..@end {
       posting = all[index]
       from_ns <= posting.at_ns
@@ -364,35 +341,22 @@ spec fn Notification.is_next(
     }
 }
 
-spec fn are_timed_right(
-  sent: [Notification],
-  all: [Posting],
-  policy: Policy,
-  idle_ticks: IdleTicks,
-) -> Bool {
+spec fn are_timed_right(sent: [Notification], all: [Posting], policy: Policy) -> Bool {
   every number, one in sent {
     until_ns = suppression_end(sent, number, policy)
-    one.is_next(instant_after(sent, number), until_ns, all, policy, idle_ticks)
+    one.is_next(instant_after(sent, number), until_ns, all, policy)
   }
 }
 
-// Returns none as soon as the notifications would outnumber the postings, so the work never grows
-// with the number of ticks.
-fn replay_with(recorded: Recording, policy: Policy, idle_ticks: IdleTicks) -> Replay? {
+fn send_all(recorded: Recording, policy: Policy) -> Replay {
   spec all = recorded.postings
 
-  claim if result is none { idle_ticks is :send }
-  claim if result is some(done) {
-    done.notifications.size <= all.size
-      and carry_in_order(done.notifications, done.lost_from, all)
-      and are_timed_right(done.notifications, all, policy, idle_ticks)
-  }
-
-  claim if result is some(done) {
-    until_ns = suppression_end(done.notifications, done.notifications.size, policy)
-    every index in done.lost_from..all.size {
-      policy.watchdog_ns == 0 and is_ignored(all[index], policy, until_ns)
-    }
+  claim result.notifications.size <= all.size
+  claim carry_in_order(result.notifications, result.lost_from, all)
+  claim are_timed_right(result.notifications, all, policy)
+  claim every index in result.lost_from..all.size {
+    until_ns = suppression_end(result.notifications, result.notifications.size, policy)
+    policy.watchdog_ns == 0 and is_ignored(all[index], policy, until_ns)
   }
 
   postings = recorded.postings
@@ -404,19 +368,14 @@ fn replay_with(recorded: Recording, policy: Policy, idle_ticks: IdleTicks) -> Re
     }
 
     invariant suppressed_until == suppression_end(notifications, notifications.size, policy)
-    invariant notifications.size <= if idle_ticks is :skip { first } else { all.size }
+    invariant notifications.size <= first
     invariant carry_in_order(notifications, first, all)
-    invariant are_timed_right(notifications, all, policy, idle_ticks)
-    decreases all.size - notifications.size
+    invariant are_timed_right(notifications, all, policy)
+    decreases all.size - first
 
-    from_ns = match idle_ticks {
-      :send => if notifications.last() is some(last) { last.at_ns + 1 } else { 0 }
-      :skip => postings[first].at_ns
-    }
-
-    tick_ns = policy.next_tick(postings, from_ns)
+    // A tick that finds nothing pending does nothing, so only those from the next posting on count.
+    tick_ns = policy.next_tick(postings, postings[first].at_ns)
     sent = next_notification(recorded, first, policy, suppressed_until, tick_ns) else break
-    if notifications.size == postings.size { return none }
     prove every index in first..all.size { all[first].at_ns <= all[index].at_ns }
     prove all[0].at_ns <= all[first].at_ns
     notifications.push(sent)
@@ -454,7 +413,9 @@ fn next_notification(
   spec all = recorded.postings
   proved require first < all.size
   proved require suppressed_until <= all[first].at_ns + policy.suppress_ns
-  proved require if tick_ns is some(tick) { is_tick(tick, all, policy) }
+  proved require if tick_ns is some(tick) {
+    is_tick(tick, all, policy) and all[first].at_ns <= tick
+  }
 
   claim if result is none {
     tick_ns is none
@@ -462,8 +423,7 @@ fn next_notification(
   }
 
   claim if result is some(sent) {
-    sent.first == first <= sent.end <= all.size
-      and (sent.at_ns == tick_ns or first < sent.end)
+    sent.first == first < sent.end <= all.size
       and sent.at_ns <= (tick_ns else sent.at_ns)
       and (sent.at_ns == tick_ns or suppressed_until <= sent.at_ns)
       and sent.is_sent_when_due(all, policy, suppressed_until)

@@ -126,23 +126,14 @@ test "the shortest and the longest watchdog span the whole range of times" {
   expect sent([last], policy.watched(day)) == [(last + day, 1)]
 }
 
-test "an idle tick sends a notification too, which starts a suppression" {
-  times: List<Time> = [0, 0, 0, 205]
-  expect sent(times, policy_of(10, 50, :defer).watched(100))
-    == [(10, 3), (100, 0), (200, 0), (250, 1)]
-  expect sent(times, policy_of(10, 50, :ignore).watched(100))
-    == [(10, 3), (100, 0), (200, 0), (300, 1)]
-}
-
-test "no idle tick sends one if the notifications would then outnumber the postings" {
+test "a quiet spell changes nothing, however many postings come before or after it" {
   policy = policy_of(10, 50, each(Suppressed.all)).watched(100)
   expect sent([0, 0, 205], policy) == [(10, 2), (215, 1)]
+  expect sent([0, 0, 0, 205], policy) == [(10, 3), (215, 1)]
+  expect sent([0, 160, 160], policy) == [(10, 1), (170, 2)]
 
   // The other ticks keep their times.
   expect sent([0, 1_095, 1_120], policy)[..2] == [(10, 1), (1_100, 1)]
-
-  // It's the whole recording's postings that count, and not those so far.
-  expect sent([0, 160, 160], policy) == [(10, 1), (100, 0), (170, 2)]
 }
 
 test "an idle tick sends nothing, starts no suppression and moves no later tick" {
@@ -162,7 +153,7 @@ test "an idle tick sends nothing, starts no suppression and moves no later tick"
 
 // A device and a guest, stepped one nanosecond at a time, as README.md describes them. Each posting
 // that asks for a notification has a timer of its own, and so has the watchdog.
-fn model(recorded: Recording, policy: Policy, sends_idle_ticks: Bool) -> (List<(Int, Int)>, Int) {
+fn model(recorded: Recording, policy: Policy) -> (List<(Int, Int)>, Int) {
   var notifications = List<(Int, Int)>(), pending = List<Vector>(), timers = List<Int>()
   var masked_for = 0, tick_in: Int? = none
   for now in 0..100 {
@@ -184,9 +175,7 @@ fn model(recorded: Recording, policy: Policy, sends_idle_ticks: Bool) -> (List<(
     is_ticking = tick_in == 0
     if is_ticking { tick_in = policy.watchdog_ns }
 
-    has_more = sends_idle_ticks and recorded.postings.any(posting => posting.at_ns > now)
-    if (timers.has(0) and masked_for == 0)
-        or (is_ticking and (has_more or not pending.is_empty())) {
+    if (timers.has(0) and masked_for == 0) or (is_ticking and not pending.is_empty()) {
       notifications.push((now, pending.size))
       pending.clear()
       timers.clear()
@@ -206,12 +195,7 @@ fn model(recorded: Recording, policy: Policy, sends_idle_ticks: Bool) -> (List<(
 
 fn expect_same_as_model(recorded: Recording, policy: Policy) {
   lost = recorded.postings.size - replay(recorded, policy).lost_from
-  var expected = model(recorded, policy, sends_idle_ticks: true)
-  if expected.0.size > recorded.postings.size {
-    expected = model(recorded, policy, sends_idle_ticks: false)
-  }
-
-  expect (sent_for(recorded, policy), lost) == expected
+  expect (sent_for(recorded, policy), lost) == model(recorded, policy)
 }
 
 type Early = Int where 0 <= it <= 60

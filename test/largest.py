@@ -150,14 +150,14 @@ def largest_watched_trace(token):
     assert outcome(steady, "ones", 10, 10) == ("pass", MAX_POSTINGS - 1, 0)
 
     # All but the last posting come at once, and their window ends before the first tick. The idle
-    # ticks are sent if that makes 200,000 notifications, but not if it makes 200,001.
+    # ticks send nothing, whether there are fewer of them than postings, as many, or far more.
     span_ns = 10**13 * MAX_POSTINGS
     for posting in postings:
         posting["at_ns"] = ORIGIN_NS
     postings[-1]["at_ns"] += span_ns
     quiet = call("POST", "/traces", token, {**upload, "name": "quiet"}, 201)["id"]
-    assert outcome(quiet, "just enough", 10**13 + 6 * 10**7, 10**6) == ("pass", MAX_POSTINGS, 0)
-    assert outcome(quiet, "one too many", 10**13, 10**6) == ("pass", 2, 0)
+    assert outcome(quiet, "fewer", 10**13 + 6 * 10**7, 10**6) == ("pass", 2, 0)
+    assert outcome(quiet, "as many", 10**13, 10**6) == ("pass", 2, 0)
     assert outcome(quiet, "shortest", 1, 1) == ("pass", 2, 0)
     for trace_id in [steady, quiet]:
         call("DELETE", f"/traces/{trace_id}", token, status=204)
