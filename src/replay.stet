@@ -299,11 +299,117 @@ pub proof fn later_postings_change_nothing(
       replay(other, policy).notifications.get(number) == sent
     }
   }
+
+  if replay(one, policy) returns ours and replay(other, policy) returns theirs {
+    prove every number, sent in ours.notifications {
+      if are_after(sent.at_ns, one.postings, shared)
+          and are_after(sent.at_ns, other.postings, shared) {
+        theirs.notifications.get(number) == sent
+      }
+    } by {
+      replays_agree(ours, theirs, one, other, shared, policy, number)
+    }
+  }
+}
+
+// If the notifications before it agree, the next starts from the same state in both.
+proof fn replays_agree(
+  ours: Replay,
+  theirs: Replay,
+  one: Recording,
+  other: Recording,
+  shared: Size,
+  policy: Policy,
+  number: Size,
+) {
+  require shared <= one.postings.size and shared <= other.postings.size
+  require one.postings[..shared] == other.postings[..shared]
+  require ours.is_of(one.postings, policy) and theirs.is_of(other.postings, policy)
+  require number < ours.notifications.size
+
+  claim if are_after(ours.notifications[number].at_ns, one.postings, shared)
+      and are_after(ours.notifications[number].at_ns, other.postings, shared) {
+    theirs.notifications.get(number) == ours.notifications[number]
+  }
+
+  decreases number
+
+  sent = ours.notifications[number]
+  if are_after(sent.at_ns, one.postings, shared) and are_after(sent.at_ns, other.postings, shared) {
+    if number > 0 {
+      prove ours.notifications[number - 1].at_ns < sent.at_ns
+      replays_agree(ours, theirs, one, other, shared, policy, number - 1)
+    }
+
+    until_ns = suppression_end(ours.notifications, number, policy)
+    prove until_ns == suppression_end(theirs.notifications, number, policy)
+    prove sent.first == first_after(theirs.notifications, number)
+    prove sent.end <= shared
+    prove every index in 0..shared { one.postings[index] == other.postings[index] }
+    prove sent.is_due_in(one.postings, policy, until_ns)
+    due_in_both(sent, one, other, shared, policy, until_ns)
+    prove number < theirs.notifications.size
+    prove theirs.notifications[number].is_due_in(other.postings, policy, until_ns)
+    only_one_is_due(sent, theirs.notifications[number], other, policy, until_ns)
+  }
+}
+
+// Whether it's sent when it's due, and carries just what's been posted by then.
+spec fn Notification.is_due_in(self, all: [Posting], policy: Policy, until_ns: Int) -> Bool {
+  @first < @end <= all.size
+    and @is_sent_when_due(all, policy, until_ns)
+    and has_no_tick(all[@first].at_ns, @at_ns, all, policy)
+    and are_after(@at_ns, all, @end)
+    and every index in @first..@end { all[index].at_ns <= @at_ns }
+}
+
+proof fn due_in_both(
+  sent: Notification,
+  one: Recording,
+  other: Recording,
+  shared: Size,
+  policy: Policy,
+  until_ns: Int,
+) {
+  require sent.end <= shared <= one.postings.size and shared <= other.postings.size
+  require one.postings[..shared] == other.postings[..shared]
+  require sent.is_due_in(one.postings, policy, until_ns)
+  require are_after(sent.at_ns, other.postings, shared)
+
+  claim sent.is_due_in(other.postings, policy, until_ns)
+
+  prove every index in 0..shared { one.postings[index] == other.postings[index] }
+  prove every index in sent.first..sent.end {
+    one.postings[sent.first..index + 1] == other.postings[sent.first..index + 1]
+  }
+
+  prove every index in sent.first..sent.end {
+    asked_time(one.postings, sent.first, index, policy)
+      == asked_time(other.postings, sent.first, index, policy)
+  }
+}
+
+proof fn only_one_is_due(
+  a: Notification,
+  b: Notification,
+  recorded: Recording,
+  policy: Policy,
+  until_ns: Int,
+) {
+  require a.first == b.first
+  require a.is_due_in(recorded.postings, policy, until_ns)
+  require b.is_due_in(recorded.postings, policy, until_ns)
+
+  claim a == b
+
+  prove a.at_ns == b.at_ns
 }
 
 // Whether they carry each of the first `end` postings once, each taking all that's pending.
 spec fn carry_in_order(sent: [Notification], end: Int, all: [Posting]) -> Bool {
   0 <= end <= all.size
+    and end == first_after(sent, sent.size)
+    and every number, one in sent { one.first == first_after(sent, number) }
     and every index in 0..all.size {
       sent.count(one => one.carries(index)) == if index < end { 1 } else { 0 }
     }
@@ -348,16 +454,25 @@ spec fn are_timed_right(sent: [Notification], all: [Posting], policy: Policy) ->
   }
 }
 
+// The first posting that's pending after the first `count` notifications.
+spec fn first_after(sent: [Notification], count: Int) -> Int {
+  if 0 < count <= sent.size { sent[count - 1].end } else { 0 }
+}
+
+spec fn Replay.is_of(self, all: [Posting], policy: Policy) -> Bool {
+  until_ns = suppression_end(@notifications, @notifications.size, policy)
+  carry_in_order(@notifications, @lost_from, all)
+    and are_timed_right(@notifications, all, policy)
+    and every index in @lost_from..all.size {
+      policy.watchdog_ns == 0 and is_ignored(all[index], policy, until_ns)
+    }
+}
+
 fn send_all(recorded: Recording, policy: Policy) -> Replay {
   spec all = recorded.postings
 
   claim result.notifications.size <= all.size
-  claim carry_in_order(result.notifications, result.lost_from, all)
-  claim are_timed_right(result.notifications, all, policy)
-  claim every index in result.lost_from..all.size {
-    until_ns = suppression_end(result.notifications, result.notifications.size, policy)
-    policy.watchdog_ns == 0 and is_ignored(all[index], policy, until_ns)
-  }
+  claim result.is_of(all, policy)
 
   postings = recorded.postings
   var notifications = List<Notification>(), first = 0, suppressed_until = 0
