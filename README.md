@@ -80,6 +80,8 @@ A driver that can miss a wake-up runs a timer as a safety net. A policy's `watch
 
 **`notification_count` doesn't count how often the timer woke.** That's about (the trace's length ÷ `watchdog_ns`) times, so a shorter watchdog costs more wake-ups even where it sends no more notifications.
 
+**Start a run with a watchdog again if it was reported by a build whose idle ticks sent notifications.** Saved reports stay as they are, so its count, its waits and its verdict may differ from today's. A run that's still queued when you upgrade gets today's answers.
+
 Here, going on from the examples above, `masked` gets a watchdog, and `boot` loses nothing:
 
     api /policies --json '{"name": "watched", "window_ns": 10000, "suppress_ns": 50000, "while_suppressed": "ignore",
@@ -123,16 +125,16 @@ Three fields of a run have fixed words: `verdict` (`pass`, `late`, `lost`), `sta
 - Sorting a trace by time drops and repeats no posting, and ties keep their order. If two postings share a name, the check for that finds the first repeat.
 - Every posting is delivered in exactly one notification, or else it's reported as lost, and never both.
 - No posting is delivered before it was posted.
-- There are never more notifications than postings, and no two are sent at one instant.
+- No notification is empty, there are never more of them than postings, and no two are sent at one instant.
+- When a posting is delivered never depends on postings that come after that delivery.
 - Each notification carries all that's pending. It's sent at just the time that "How a trace is replayed" gives, or sooner at a watchdog's tick.
-- Only a tick sends a notification that's empty, or sends one during a suppression.
+- Only a tick sends a notification during a suppression.
 - A notification isn't sent until one of its postings has waited its whole window, unless the watchdog ticks or a vector reaches its `max_pending`.
 - With no `max_pending`, `vectors` or watchdog, it's sent when the window ends for the first posting that isn't ignored, or when the suppression ends if that's later.
 - A posting that comes while nothing is suppressed is delivered within its vector's window.
 - Under `defer`, nothing is lost, and no posting waits longer than the larger of its vector's window and the suppression.
 - Under `ignore`, a posting is lost only if it came in the suppression after the last notification.
-- With a watchdog, no posting is lost, stays pending through a tick, or waits longer than `watchdog_ns`. The ticks stop once the whole trace has been delivered.
-- A run sends either all of its idle ticks or none. That it makes the right choice is only tested.
+- With a watchdog, no posting is lost, stays pending through a tick, or waits longer than `watchdog_ns`.
 
 **Proved** of that replay's report, for every set of bounds:
 - Each late or lost posting is flagged by name, once and in order, and no other is. A late one shows its wait.
@@ -141,8 +143,6 @@ Three fields of a run have fixed words: `verdict` (`pass`, `late`, `lost`), `sta
 - A run's headroom is the least that a delivered posting had left of its bound. It's negative exactly when a posting was late.
 - Each vector that was posted has one line, with the right counts, and the settings and bound that applied to it. The lines add up to the run's totals.
 - Working out a report always ends, and can't crash short of running out of memory.
-
-A report is proved true of its replay. If that left out idle ticks, a pass doesn't prove that a timer which sends at every tick would pass (see "The watchdog").
 
 **Proved** of the server's steps. These proofs can't see what a SQL statement does, and they trust the library that runs background jobs:
 - Each new run is saved together with a background job. That the job names the right run is only tested.
@@ -154,14 +154,13 @@ A report is proved true of its replay. If that left out idle ticks, a pass doesn
 **Checked by the database** as each report is saved, and not proved:
 - Its verdict follows from its totals, and they and its headroom agree with its vectors' lines. Those add up to the trace's number of postings, and their late and lost counts agree with the flagged postings, each of which is lost or waited longer than the bound on its vector's line.
 - A report with no headroom, as an older build would save, is refused if the run has postings and uses `max_pending`, `vectors` or `vector_bounds`.
-- A report from a build that has no watchdog is refused if the run's policy has one.
+- A report from a build that has no watchdog, or whose idle ticks send notifications, is refused if the run's policy has a watchdog.
 - A run's verdict and totals are saved only once. Its vectors and flagged postings aren't checked again after that.
 
 **Only tested:**
 - That the report which the routes show is the proved one, field for field. They're compared on small generated traces, tunings, watchdogs and bounds, odd names and the largest times, and the largest trace goes through the built server.
-- That a run sends its idle ticks unless its notifications would then outnumber its postings. That's compared with a model that steps through each nanosecond, and tried at 200,000.
 - That a policy's entries are filled in and sorted, and that a bad list, a bad `watchdog_ns` or a repeated vector is refused.
-- That policies and runs from before vectors could be tuned or there was a watchdog show the new fields, and that those which were queued get their reports.
+- That policies and runs from before vectors could be tuned or there was a watchdog show the new fields, that reports which counted idle ticks stay as they are, and that runs which were queued get their reports.
 - That an accepted run is reported once and whole, through simulated crashes, lost replies and days of refused saves, and when one of two real servers is killed.
 - That engineers are kept apart on every route, and that what one is sent doesn't depend on another's traces, policies or reports. Ids are the exception (see NOTES.md).
 - That others are still served while one engineer's requests are held up, and that an engineer's work reads few rows, in a database that another has filled.

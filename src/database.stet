@@ -313,5 +313,19 @@ pub Migrations is db.Schema {
           where policy.owner_id = new.owner_id and policy.id = new.policy_id)
         """,
     ),
+    // The same goes for a copy whose idle ticks send notifications.
+    db.step(
+      "add_run_skips_idle_ticks",
+      "alter table run add column skips_idle_ticks boolean not null default false",
+    ),
+    db_rules.on_update(
+      "idle_ticks_were_skipped",
+      "run",
+      """
+        new.skips_idle_ticks or (
+          select watchdog_ns = 0 from policy
+          where policy.owner_id = new.owner_id and policy.id = new.policy_id)
+        """,
+    ),
   ]
 }

@@ -697,6 +697,39 @@ test "a tick that carries a posting starts a suppression, even after an idle one
   })
 }
 
+// Two runs under README.md's `watched`, as they were saved while idle ticks sent notifications. The
+// second is still queued.
+const rows_with_idle_ticks: Sql = """
+  insert into st_member (id, name, login_name, stamp) values ('m1', 'ann', 'ann', '');
+  insert into trace (owner_id, name, device, posting_count, recording) values
+    ('m1', 'quiet', 'virtio-net', 5, '\{"postings":[
+      \{"name":"a","vector":33,"at_ns":0}, \{"name":"b","vector":33,"at_ns":1},
+      \{"name":"c","vector":33,"at_ns":2}, \{"name":"d","vector":33,"at_ns":3},
+      \{"name":"e","vector":33,"at_ns":61000}]}');
+  insert into policy (owner_id, name, window_ns, suppress_ns, while_suppressed, watchdog_ns)
+    values ('m1', 'watched', 10000, 50000, 'ignore', 60000);
+  with lines as (insert into run_vector values ('m1', 1, 33, 5, 1, 0, 59000, 10000, 0, 25000)),
+  flagged as (insert into flagged_posting values ('m1', 1, 4, 'e', 33, 61000, 'late', 59000))
+  insert into run (owner_id, trace_id, policy_id, latency_bound_ns, verdict,
+    notification_count, late_count, lost_count, worst_wait_ns, headroom_ns, knows_watchdog) values
+    ('m1', 1, 1, 25000, 'late', 3, 1, 0, 59000, -34000, true),
+    ('m1', 1, 1, 25000, null, null, null, null, null, null, false);
+  insert into st_call (queue, key, owner, body, added, next)
+    values ('replays/members', 'queued', 'm1', '\{"run_id":2}', 0, 0)
+  """
+
+const migrations_with_idle_ticks = 32
+
+test "a report that counted idle ticks stays as it is, and a queued run gets the new answer" {
+  steps = database.Migrations.steps[..migrations_with_idle_ticks]
+  test_db.run(main, steps, inserts: [rows_with_idle_ticks], () => {
+    ann = saved_ann()
+    expect outcome_of(finished(ann, 2)) == `"pass" 2 0 10000 15000`
+    expect outcome_of(finished(ann, 1)) == `"late" 3 0 59000 -34000`
+    expect flagged_in(ann, finished(ann, 1)) == `"e" 59000`
+  })
+}
+
 // ## Saved reports
 
 // Returns each item of a list, as the JSON of the given fields. It asks for small pages.
@@ -867,6 +900,7 @@ fn refusal_of(
   spoil: sql.Statement? = none,
   headroom_ns: Int? = none,
   knows_watchdog: Bool = false,
+  skips_idle_ticks: Bool = false,
 ) -> Text {
   with db.Pool = db.new_pool(), db.Db = test_db.of_scene() {
     db.transaction(tx => {
@@ -880,7 +914,8 @@ fn refusal_of(
       tx.execute("""
         update run
         set (verdict, notification_count, late_count, lost_count, worst_wait_ns) = ({totals}),
-          headroom_ns = {headroom_ns}, knows_watchdog = {knows_watchdog}
+          headroom_ns = {headroom_ns}, knows_watchdog = {knows_watchdog},
+          skips_idle_ticks = {skips_idle_ticks}
         where id = 99
         """)
     }) catch e {
@@ -977,7 +1012,10 @@ test "the database refuses an older build's report of a run with a watchdog" {
 
     right: sql.Fragment<Totals> = "'late', 3, 2, 0, 90"
     expect refusal_of(right, headroom_ns: -80).contains("watchdog_was_replayed")
-    expect refusal_of(right, headroom_ns: -80, knows_watchdog: true) == "accepted"
+    expect refusal_of(right, headroom_ns: -80, knows_watchdog: true)
+      .contains("idle_ticks_were_skipped")
+    expect refusal_of(right, headroom_ns: -80, knows_watchdog: true, skips_idle_ticks: true)
+      == "accepted"
   })
 }
 

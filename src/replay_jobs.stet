@@ -78,7 +78,7 @@ fn save(owner: Owner, edit tx: Tx, replay: Replay, answer: Report?) {
     set verdict = {found.verdict}, notification_count = {found.notification_count},
       late_count = {found.late_count}, lost_count = {found.lost_count},
       worst_wait_ns = {found.worst_wait_ns}, headroom_ns = {found.headroom_ns},
-      knows_watchdog = true
+      knows_watchdog = true, skips_idle_ticks = true
     where id = {replay.run_id}
     returning id
     """)
