@@ -152,6 +152,24 @@ def own_reads_and_keys(_):
     assert statuses(uploads) == [201] * CROWD
 
 
+def expect_revoked_soon(token, key):
+    assert send("DELETE", f"/keys/{key['id']}", token, timeout=5)[0] == 204
+
+
+def busy_key(_):
+    gus = sign_up("gus")
+    leaked, kept = add_key(gus), add_key(gus)
+    with slow_delete(gus):
+        uploads = []
+        for name, key in [("leaked", leaked), ("kept", kept)]:
+            uploads.append(threads.submit(send, "POST", "/traces", key["key"], {**TRACE, "name": name}))
+            time.sleep(1)
+        assert not any(upload.done() for upload in uploads)
+        expect_revoked_soon(gus, leaked)
+    assert [upload.result()[0] for upload in uploads] == [401, 201]
+    assert [trace["name"] for trace in call("GET", "/traces", gus)["items"]] == ["kept"]
+
+
 # Scripts on slow links hold up nobody, not even the same engineer's other scripts.
 def slow_senders(_):
     key = add_key(sign_up("flo"))["key"]
@@ -172,6 +190,7 @@ SCENES = [
     every_route_at_once,
     logouts_behind_a_delete,
     own_reads_and_keys,
+    busy_key,
     slow_senders,
 ]
 
