@@ -137,6 +137,27 @@ test "a key is shown once, and ends when it's revoked or the password changes" {
   })
 }
 
+test "once a key's revocation is answered, none of its racing uploads is saved" {
+  set_time_limit(5m)
+  with_server(() => {
+    ann = sign_up("ann")
+    key = add_key(ann, password_of("ann"))
+    (statuses, saved) = simulate(
+      only: [],
+      () => tasks.all(
+        () => tasks.map_index(3, _ => upload(script_with(key), "net").status()),
+        () => {
+          expect ann.delete("/keys/{key.text_at("id")}").status() == 204
+          ann.get("/traces").int_at("items.size")
+        },
+      ),
+    )
+
+    expect ann.get("/traces").int_at("items.size") == saved
+    expect statuses.sorted() == List.filled(saved, 201) + List.filled(3 - saved, 401)
+  })
+}
+
 // ## Policies
 
 test "an engineer saves, lists and deletes policies, each under its own name" {
