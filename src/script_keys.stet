@@ -1,6 +1,8 @@
 // The keys that build scripts upload with. A key acts as the engineer who made it, and only on
 // routes whose options have `sessions_and_keys`.
+import error
 import json { Json }
+import tasks
 import server/account { Password }
 import server/api_keys_sql { Key }
 import server/auth
@@ -42,3 +44,16 @@ fn list(caller: SignedIn<Text>, paging: owned.Wanted<100>) -> Page<Key> {
 fn revoke(caller: SignedIn<Text>, edit tx: Tx, id: Str) {
   api_keys_sql.revoke(edit tx, caller.owner(), id)
 }
+
+// Runs a change again each time that it gives up on a lock, until the request's time is up. A key
+// is checked as each try begins, so one that was revoked meanwhile gets 401.
+pub fn until_unlocked(change: fn() -> Response fails error.Error) -> Response {
+  loop {
+    return change() catch e {
+      if e.code != lock_not_available or tasks.is_canceled() { fail e }
+      continue
+    }
+  }
+}
+
+const lock_not_available = "55P03"

@@ -53,14 +53,14 @@ data Sent { new: Upload }
 
 // This is `router.change`, with a wait between the body and the transaction.
 fn upload_in_turn(call: http.Call<SignedIn<Text>>) -> http.Response {
-  turns.wait_in(:changes, call.by.id, () => {
+  turns.wait_in(:changes, call.by.id, () => script_keys.until_unlocked(() => {
     verbs.change_once<http.Router<Text>, Writer, Sent, Created<Trace>>(
       call,
       repeats.key_sent(call),
       :optional,
       (writer, tx) => upload(writer, edit tx, call.inputs<Sent>().new),
     )
-  })
+  }))
 }
 
 fn upload(writer: Writer, edit tx: Tx, new: Upload) -> Created<Trace> {
@@ -71,6 +71,7 @@ fn upload(writer: Writer, edit tx: Tx, new: Upload) -> Created<Trace> {
     )
   }
 
+  writer.limit_lock_waits(edit tx)  // Claiming an idempotency key resets the limit.
   recorded = json.AsText(Recording(new.postings))
   added = row.required(tx.execute_one<Trace>("""
     insert into {access.traces(writer.owner)} (name, device, posting_count, recording)
