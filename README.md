@@ -120,6 +120,11 @@ A query parameter that its route doesn't take gets 400 with the code `unknown_na
 
 Three fields of a run have fixed words: `verdict` (`pass`, `late`, `lost`), `status` (`queued`, `done`) and `while_suppressed` (`defer`, `ignore`). A filter that compares one with any other text, by `=`, `!=` or `in`, gets 400 with the code `unknown_word`. Case counts. The error names the field, the first wrong word and the allowed words.
 
+## Sessions and keys
+**To stop a leaked key, revoke it** with `DELETE /keys/:id`. That gets 204 within 5 s, whatever else you or that key are waiting for, such as the delete of a large trace. From then on nothing more is saved with the key, and an upload of its that was still waiting gets 401. Your other keys' uploads go on.
+
+Changing your password ends your keys too, but it may wait for your own changes to end, and so may logging out. Behind a long delete, either can get 503 and leave everything as it was.
+
 ## What's proved, and what's tested
 **Proved** of the replay, for every trace and policy:
 - Sorting a trace by time drops and repeats no posting, and ties keep their order. If two postings share a name, the check for that finds the first repeat.
@@ -164,6 +169,7 @@ Three fields of a run have fixed words: `verdict` (`pass`, `late`, `lost`), `sta
 - That an accepted run is reported once and whole, through simulated crashes, lost replies and days of refused saves, and when one of two real servers is killed.
 - That engineers are kept apart on every route, and that what one is sent doesn't depend on another's traces, policies or reports. Ids are the exception (see NOTES.md).
 - That others are still served while one engineer's requests are held up, and that an engineer's work reads few rows, in a database that another has filled.
+- That a key is revoked within 5 s behind each kind of its engineer's requests, on two real servers, and that none of its uploads is saved after that.
 - That each route but the health check refuses a query parameter that it doesn't read, changes nothing then, and still gives 401 to a caller who may not use it.
 - That a filter with a wrong word is refused, and that others find the runs that match, on generated filters.
 - Reading uploads, search, sign-in, and each quota at its limit.

@@ -6,12 +6,13 @@ import tasks
 import server/account { Password }
 import server/api_keys_sql { Key }
 import server/auth
-import server/db { Page, Tx }
+import server/db { Page }
 import server/http { Request, Response, SignedIn }
 import server/idempotency_sql
 import server/members
 import server/members_sql
 import server/owned
+import server/repeats
 import server/verbs { Verbs }
 import ./accounts { accounts }
 import ./recording { Name }
@@ -21,7 +22,7 @@ pub const sessions_and_keys: [auth.Kind] = ["_", "key"]
 pub fn add_routes(edit router: http.Router<Text>) {
   router.with(members.slow, group => group.write("POST /keys", create))
   router.read("GET /keys", list)
-  router.change("DELETE /keys/:id", revoke)
+  router.writes(revoke_route, revoke)
 }
 
 data NewKey is Json { label: Name, password: Password }
@@ -41,8 +42,22 @@ fn list(caller: SignedIn<Text>, paging: owned.Wanted<100>) -> Page<Key> {
   api_keys_sql.list(caller.owner(), paging.page(), members_sql.account_of)
 }
 
-fn revoke(caller: SignedIn<Text>, edit tx: Tx, id: Str) {
-  api_keys_sql.revoke(edit tx, caller.owner(), id)
+const revoke_route =
+  http.plan<http.Writes, Text, SignedIn<Text>>("DELETE /keys/:id", [], http.taken_by<InPath>)
+
+data InPath { id: Text }
+
+// This is `router.change`, but the session is only checked as the request comes. To hold it would
+// mean waiting for any logout or new password, and those wait for all of the engineer's changes.
+fn revoke(call: http.Call<SignedIn<Text>>) -> Response {
+  db.skip_caller_check(() => {
+    verbs.change_once<http.Router<Text>, SignedIn<Text>, InPath, ()>(
+      call,
+      repeats.key_sent(call),
+      :optional,
+      (caller, tx) => api_keys_sql.revoke(edit tx, caller.owner(), call.inputs<InPath>().id),
+    )
+  })
 }
 
 // Runs a change again each time that it gives up on a lock, until the request's time is up. A key

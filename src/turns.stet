@@ -6,7 +6,8 @@ import server/slots
 import ./parameters
 
 // Each has its own line, so an engineer whose changes are slow can still read, or revoke a key.
-pub type Line = reads | changes | account
+// A logout or a new password waits for those changes, so revocations don't share their line.
+pub type Line = reads | changes | account | revocations
 
 const served_at_once = 2
 
@@ -39,7 +40,8 @@ fn line_for(pattern: Str, writes: Bool) -> Line? {
   if not writes { return :reads }
   match pattern {
     "/traces" => none
-    "/keys" | "/keys/:id" | "/logout" | "/password" => :account
+    "/keys/:id" => :revocations
+    "/keys" | "/logout" | "/password" => :account
     else => :changes
   }
 }

@@ -77,9 +77,12 @@ def locked(table):
         yield
 
 
+def count(rows):
+    return int(subprocess.check_output([*PSQL, "-c", f"select count(*) from {rows}"]))
+
+
 def saved(name):
-    count = f"select count(*) from trace where name = '{name}'"
-    return int(subprocess.check_output([*PSQL, "-c", count]))
+    return count(f"trace where name = '{name}'")
 
 
 def trace(name, postings=()):
@@ -110,7 +113,7 @@ def revoke_behind(table, others):
     with locked(table):
         if table == "run":
             deleted = threads.submit(send, "DELETE", f"/traces/{doomed}", token)
-            time.sleep(0.5)
+            wait_until(lambda: count("pg_locks where relation = 'run'::regclass and not granted"), 15)
         refused = crowd("POST", "/traces", leaked["key"], trace(name))
         time.sleep(0.5)
         accepted = crowd("POST", "/traces", kept["key"], trace(f"{name} kept"))
