@@ -39,7 +39,7 @@ None.
 - Engineers share nothing, but ids are counted across all of them. So the gaps in one's own may show how many traces, policies and runs the others have added, though not what they hold.
 - Another engineer's trace, policy or run gets 404. A key gets 401 on any signed-in route but the upload.
 - An unknown query parameter is refused after the path, the method and the token have been checked, and before the id or the body is looked at. So a missing run with one gets 400, and so does `POST /login`, even with a wrong password, which isn't tried. If there are several, the error names the first.
-- Each copy of the server serves an engineer two reads, two changes, two revocations and two calls that add a key, log out or change their password at a time, and the rest wait. One that waits too long isn't done: an upload gets 429 or 503 after 2 minutes, and the others get 503 after 30 s.
+- Each copy of the server serves an engineer two reads, two changes, two revocations and two calls that add a key, log out or change their password at a time, and the rest wait. One that waits too long isn't done: an upload gets 429 or 503 after 2 minutes, or 401 if its key has ended, and the others get 503 after 30 s.
 - A key's upload that waits for another change asks again every half second, and the server logs a lock timeout for that. So it has no fixed place among the changes that other copies are serving.
 - A revocation that has passed sign-in is done even if its session ends meanwhile.
 - A name is 1 to 100 bytes, with no NUL. A vector is 0 to 65,535, `at_ns` is 0 to 4 × 10^18, and a window, a suppression, a watchdog or a bound is at most a day.

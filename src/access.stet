@@ -26,7 +26,7 @@ pub Writer is verbs.Caller<Text> {
 }
 
 // A key can't be revoked while a transaction that it began is open. So that one gives up on a lock
-// soon, and `script_keys.until_unlocked` begins another.
+// soon, and `script_keys.change_in_turn` begins another.
 pub fn Writer.limit_lock_waits(self, edit tx: Tx) {
   if @has_key {
     _ = tx.one<Text>("select set_config('lock_timeout', '500ms', true)")

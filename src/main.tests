@@ -158,6 +158,43 @@ test "once a key's revocation is answered, none of its racing uploads is saved" 
   })
 }
 
+// Holds up any delete of a trace for that long.
+fn lock_runs(time: Duration) {
+  var holder = test_db.of_scene()
+  holder.idle_transaction_timeout = none
+  with db.Pool = db.new_pool(), db.Db = holder {
+    db.transaction_no_retry(tx => {
+      _ = tx.execute_and_count("lock table run")
+      _ = tasks.sleep(time)
+    })
+  }
+}
+
+test "an upload whose time runs out behind long deletes gets 401 if its key was revoked" {
+  set_time_limit(2m)
+  with_server(() => {
+    ann = sign_up("ann").with_timeout(10m)
+    keys = List.filled_by(2, _ => add_key(ann, password_of("ann")))
+    trace_ids = List.filled_by(2, _ => upload(ann, "net").int_at("id"))
+
+    // Each step begins a second after the one before.
+    (_, statuses) = tasks.all(
+      () => lock_runs(3m),
+      () => tasks.map_index(5, step => {
+        _ = tasks.sleep(1s * (step + 1))
+        match step {
+          0 | 1 => ann.delete("/traces/{trace_ids[step]}").status()
+          2 | 3 => upload(script_with(keys[step - 2]).with_timeout(10m), "net").status()
+          else => ann.with_timeout(5s).delete("/keys/{keys[0].text_at("id")}").status()
+        }
+      }),
+    )
+
+    expect statuses == [204, 204, 401, 429, 204]
+    expect ann.get("/traces").int_at("items.size") == 0
+  })
+}
+
 // ## Policies
 
 test "an engineer saves, lists and deletes policies, each under its own name" {

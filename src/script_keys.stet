@@ -16,6 +16,7 @@ import server/repeats
 import server/verbs { Verbs }
 import ./accounts { accounts }
 import ./recording { Name }
+import ./turns
 
 pub const sessions_and_keys: [auth.Kind] = ["_", "key"]
 
@@ -25,6 +26,8 @@ pub fn add_routes(edit router: http.Router<Text>) {
   router.writes(revoke_route, revoke)
 }
 
+const max_keys = 1_000
+
 data NewKey is Json { label: Name, password: Password }
 
 // A key outlasts the session that makes it, so a stolen session alone mustn't be enough.
@@ -33,7 +36,7 @@ fn create(caller: SignedIn<Text>, request: Request, new: NewKey) -> Response {
   idempotency_sql.write(request, caller, tx => {
     token = auth.new_prefixed_token("key_")
     options = api_keys_sql.Options { sessions: accounts.sessions() }
-    key = api_keys_sql.add(edit tx, caller, new.label, token, options, :member)
+    key = api_keys_sql.add(edit tx, caller, new.label, token, options, :member, max_keys)
     http.json(201, json.encode(key)).with_token("key", token)
   })
 }
@@ -60,9 +63,21 @@ fn revoke(call: http.Call<SignedIn<Text>>) -> Response {
   })
 }
 
+// Makes a change that may come with a key, once it's the engineer's turn.
+pub fn change_in_turn(
+  caller: SignedIn<Text>,
+  change: fn() -> Response fails error.Error,
+) -> Response {
+  turns.wait_in(:changes, caller.id, () => until_unlocked(change)) catch e {
+    // One that ran out of time is told to try again, unless its key has ended.
+    if e.status is 429 | 503 and e.had_no_effect() { as_cleanup(() => refuse_if_ended(caller)) }
+    fail e
+  }
+}
+
 // Runs a change again each time that it gives up on a lock, until the request's time is up. A key
 // is checked as each try begins, so one that was revoked meanwhile gets 401.
-pub fn until_unlocked(change: fn() -> Response fails error.Error) -> Response {
+fn until_unlocked(change: fn() -> Response fails error.Error) -> Response {
   loop {
     return change() catch e {
       if e.code != lock_not_available or tasks.is_canceled() { fail e }
@@ -72,3 +87,11 @@ pub fn until_unlocked(change: fn() -> Response fails error.Error) -> Response {
 }
 
 const lock_not_available = "55P03"
+
+// Fails with 401 if the caller signed in with a key that has since ended.
+fn refuse_if_ended(caller: SignedIn<Text>) {
+  id = api_keys_sql.caller_key_id(caller) else return
+  whole = db.PageRequest { limit: max_keys }
+  keys = api_keys_sql.list(caller.owner(), whole, members_sql.account_of).items
+  if not keys.any(key => key.id == id and key.active) { fail error.new(401, "That key has ended.") }
+}

@@ -13,7 +13,6 @@ import ./access { Traces, Writer }
 import ./quotas
 import ./recording { Name, Posting, Recording }
 import ./script_keys
-import ./turns
 
 const max_postings = 200_000
 
@@ -53,14 +52,14 @@ data Sent { new: Upload }
 
 // This is `router.change`, with a wait between the body and the transaction.
 fn upload_in_turn(call: http.Call<SignedIn<Text>>) -> http.Response {
-  turns.wait_in(:changes, call.by.id, () => script_keys.until_unlocked(() => {
+  script_keys.change_in_turn(call.by, () => {
     verbs.change_once<http.Router<Text>, Writer, Sent, Created<Trace>>(
       call,
       repeats.key_sent(call),
       :optional,
       (writer, tx) => upload(writer, edit tx, call.inputs<Sent>().new),
     )
-  }))
+  })
 }
 
 fn upload(writer: Writer, edit tx: Tx, new: Upload) -> Created<Trace> {

@@ -12,7 +12,7 @@ pub type Line = reads | changes | account | revocations
 const served_at_once = 2
 
 // Before a route has begun, the wait is cut short by the server's usual time limit, of 30 s.
-pub fn wait_in<R, E>(line: Line, engineer: Str, serve: fn() -> R fails E) -> R {
+pub fn wait_in<R>(line: Line, engineer: Str, serve: fn() -> R fails error.Error) -> R {
   slots.run_when_free("{line} {engineer}", () => served_at_once, 2m, serve)
     else fail error.new(429, "Your earlier requests are still being served.", code: "busy")
 }
