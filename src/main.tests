@@ -32,6 +32,18 @@ fn execute(statement: sql.Statement) {
   with db.Pool = db.new_pool(), db.Db = test_db.of_scene() { _ = db.execute(statement) }
 }
 
+// Takes a lock in the scene's database, and keeps it for that long.
+fn hold_lock(statement: sql.Statement, time: Duration) {
+  var holder = test_db.of_scene()
+  holder.idle_transaction_timeout = none
+  with db.Pool = db.new_pool(), db.Db = holder {
+    db.transaction_no_retry(tx => {
+      _ = tx.execute_and_count(statement)
+      _ = tasks.sleep(time)
+    })
+  }
+}
+
 // ## Accounts
 
 test "a name can be taken once, and needs a real password" {
@@ -158,18 +170,6 @@ test "once a key's revocation is answered, none of its racing uploads is saved" 
   })
 }
 
-// Holds up any delete of a trace for that long.
-fn lock_runs(time: Duration) {
-  var holder = test_db.of_scene()
-  holder.idle_transaction_timeout = none
-  with db.Pool = db.new_pool(), db.Db = holder {
-    db.transaction_no_retry(tx => {
-      _ = tx.execute_and_count("lock table run")
-      _ = tasks.sleep(time)
-    })
-  }
-}
-
 test "an upload whose time runs out behind long deletes gets 401 if its key was revoked" {
   set_time_limit(2m)
   with_server(() => {
@@ -179,7 +179,7 @@ test "an upload whose time runs out behind long deletes gets 401 if its key was 
 
     // Each step begins a second after the one before.
     (_, statuses) = tasks.all(
-      () => lock_runs(3m),
+      () => hold_lock("lock table run", 3m),
       () => tasks.map_index(5, step => {
         _ = tasks.sleep(1s * (step + 1))
         match step {
@@ -1147,6 +1147,45 @@ test "runs that start as their trace is deleted leave nothing behind" {
     expect statuses is [204, 202 | 404]
     expect becomes_true(10s, () => test_db.rows("select id from st_jobs").is_empty())
     expect test_db.rows("select id from run union select run_id from flagged_posting").is_empty()
+  })
+}
+
+// ## Small and large runs
+
+// Starts two runs of a new trace of that size, whose postings each wait 10. Returns their ids.
+fn start_sized(client: TestClient, size: Size, bound_ns: Int) -> List<Int> {
+  trace_id = upload_at(client, List.filled_by(size, n => Time(100 * n)))
+  policy_ids = List.filled_by(2, n => add_policy(client, "{trace_id} {n}").int_at("id"))
+  started = start_runs(client, [trace_id], policy_ids, bound_ns)
+  List.filled_by(2, index => started.int_at("items.{index}.id"))
+}
+
+fn is_done(client: TestClient, run_id: Int) -> Bool {
+  client.get("/runs/{run_id}").text_at("status") == "done"
+}
+
+test "however long runs on one side of 1,000 postings take, those on the other don't wait" {
+  set_time_limit(2m)
+  (slow_size, quick_size) = each((1_001, 0), (1_001, 2), (1_001, 1_000), (1, 1_001), (1_000, 1_001))
+  with_server(() => {
+    (others, dee) = (["ann", "bo", "cy"].map(name => sign_up(name)), sign_up("dee"))
+
+    // The lock holds up just the runs that have late postings.
+    (_, held) = tasks.all(
+      () => hold_lock("lock table flagged_posting in share mode", 15s),
+      () => {
+        wait(1s)
+        slow = others.map(other => start_sized(other, slow_size, 9))
+        quick = start_sized(dee, quick_size, 10)
+        expect becomes_true(5s, () => quick.all(id => is_done(dee, id)))
+        for index, other in others { expect not slow[index].any(id => is_done(other, id)) }
+        slow
+      },
+    )
+
+    for index, other in others {
+      for id in held[index] { expect finished(other, id).int_at("late_count") == slow_size }
+    }
   })
 }
 
