@@ -8,7 +8,7 @@ None.
 2. No notification carries a vector before that vector was posted.
 3. A posting is flagged as late, by name, exactly when it waited longer than its own vector's bound, and a run with a late or lost posting never passes.
 4. No notification is empty, so their number never exceeds the number of postings, even with a watchdog.
-5. A run that was accepted gets its report, once and whole, even if the server crashes. Its verdict, totals and headroom agree with its vectors' lines and flagged postings.
+5. A run that was accepted, small or large, gets its report, once and whole, even across a crash or an upgrade. Its verdict, totals and headroom agree with its vectors' lines and flagged postings.
 6. Nobody sees or changes another engineer's traces, policies, runs or keys, and a build script's key can only upload.
 7. One engineer's requests can't take all of the connections to the database, and no statement goes through the others' rows in place of an index.
 8. A filter that compares `verdict`, `status` or `while_suppressed` with a text that isn't one of that field's words, by `=`, `!=` or `in`, is refused, wherever in the filter that is.
@@ -20,6 +20,7 @@ None.
 14. Policies without a watchdog get the answers that they got before it existed, plus the new field.
 15. When a posting is delivered never depends on postings that come after that delivery.
 16. Once a key's revocation has been answered with 204, nothing more is saved with that key. A revocation doesn't wait for anything that its engineer or that key is waiting for.
+17. A small run, whose trace has at most 1,000 postings, never waits for a larger one to finish, and small runs never keep a larger one from its report.
 
 ## Other rules
 - Suppression is the policy's alone. A trace doesn't record the guest's own masking.
@@ -46,6 +47,7 @@ None.
 - `max_pending` is 0 to 200,000. `vectors` and `vector_bounds` each have at most 256 entries. A list or a setting may be left out, but a null gets 400. If several vectors are listed twice, the error names the lowest.
 - A trace has at most 200,000 postings, in a body of at most 40 MiB. One request compares at most 50 traces under 20 policies.
 - An engineer may keep 10,000 traces with 20 million postings in all, 1,000 policies, and 100,000 runs whose traces add up to 50 million postings. Past that, an addition gets 409.
-- A run that's deleted while it's queued keeps its place until its turn comes. `POST /runs` gets 429 if it would leave an engineer with over 200,000 places.
+- A run that's deleted while it's queued keeps its place until its turn comes. `POST /runs` gets 429 if it would leave an engineer with over 200,000 places, counting runs of all sizes.
+- Each copy of the server replays two small runs and two larger ones at a time, and at most one of each size for an engineer. So reports needn't come in the order that their runs were started. A small run that an older build queued keeps its place among the larger ones.
 - Sign-up is open to anyone who can reach the service. Each limit above is for one account, and requests aren't rationed any further. The reply to a request with an `Idempotency-Key` is kept for a day outside the quotas, which is about 400 KB for a comparison of 1,000 runs. A repeat gets that reply as it was, so one from before an upgrade lacks any new fields.
 - Nothing but the service writes to its database, so it doesn't watch for changes by hand, such as a flagged posting that's deleted.

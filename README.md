@@ -1,6 +1,6 @@
 # Interrupt Posting Coalescer
 
-An HTTP service on Postgres for engineers who tune paravirtual devices. Upload traces of the interrupts that a device posted, and choose coalescing and suppression policies to compare. The service replays each trace under each policy in the background. It reports the worst wait per vector, how many notifications were sent, and each posting that was late or lost.
+An HTTP service on Postgres for engineers who tune paravirtual devices. Upload traces of the interrupts that a device posted, and choose coalescing and suppression policies to compare. The service replays each trace under each policy in the background. It reports the worst wait per vector, how many notifications were sent, and each posting that was late or lost. A run is **small** if its trace has at most 1,000 postings. Small and larger runs have separate queues, so neither waits for the other.
 
 ## Running it
 It needs Postgres 14 or later.
@@ -8,7 +8,7 @@ It needs Postgres 14 or later.
     stet build
     kit/bin/with-database tmp/main    # serves http://127.0.0.1:8080, on a development database
 
-In production, build it with `stet release`, and set `DATABASE_URL`, `HOST`, `PORT` and `HOSTS` (the names that it answers to). It creates its own tables, and several copies can share one database. Nothing else may write to it. While an older copy is still running, a run that has a watchdog or tunes a vector may stay queued, so stop those copies when you upgrade.
+In production, build it with `stet release`, and set `DATABASE_URL`, `HOST`, `PORT` and `HOSTS` (the names that it answers to). It creates its own tables, and several copies can share one database. Nothing else may write to it. While an older copy is still running, a run that has a watchdog or tunes a vector may stay queued, so stop those copies when you upgrade. An older copy doesn't replay the small runs that a newer one queued, either.
 
 **Keep it on a network that only trusted engineers can reach.** Anyone who can reach it may sign up, and each limit is for one account. So a stranger with several accounts could fill the disk, or take every connection to the database.
 
@@ -150,7 +150,7 @@ Changing your password ends your keys too, but it may wait for your own changes 
 - Working out a report always ends, and can't crash short of running out of memory.
 
 **Proved** of the server's steps. These proofs can't see what a SQL statement does, and they trust the library that runs background jobs:
-- Each new run is saved together with a background job. That the job names the right run is only tested.
+- Each new run is saved together with a background job, which is in the small runs' queue if the database gave its trace at most 1,000 postings, and otherwise in the other. That the job names the right run is only tested.
 - Nothing else adds jobs, and new runs are refused if an engineer would have over 200,000 jobs. Counting the jobs is only tested.
 - A job works out the report above from the trace, policy and bounds that it read. It then goes on to save it, unless the database says that the run has gone.
 - Nothing else writes a run or its report, except by deleting the run or its trace.
@@ -167,6 +167,7 @@ Changing your password ends your keys too, but it may wait for your own changes 
 - That a policy's entries are filled in and sorted, and that a bad list, a bad `watchdog_ns` or a repeated vector is refused.
 - That policies and runs from before vectors could be tuned or there was a watchdog show the new fields, that reports which counted idle ticks stay as they are, and that runs which were queued get their reports.
 - That an accepted run is reported once and whole, through simulated crashes, lost replies and days of refused saves, and when one of two real servers is killed.
+- That small runs finish while larger ones are held up, and the other way round, and that 20 small runs take under 5 s behind 18 of the largest.
 - That engineers are kept apart on every route, and that what one is sent doesn't depend on another's traces, policies or reports. Ids are the exception (see NOTES.md).
 - That others are still served while one engineer's requests are held up, and that an engineer's work reads few rows, in a database that another has filled.
 - That a key is revoked within 5 s behind each kind of its engineer's requests, on two real servers, and that none of its uploads is saved after that.

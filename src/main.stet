@@ -37,7 +37,8 @@ fn add_routes(edit router: http.Router<Text>) {
   runs.add_routes(edit router)
   run_details.add_routes(edit router)
   search.add_routes(edit router)
-  router.background(replay_jobs.run)
+  router.background(replay_jobs.run_small)
+  router.background(replay_jobs.run_large)
   router.health("/healthz", () => true)
 }
 

@@ -1708,6 +1708,21 @@ test "the jobs of deleted runs can't pile up without end" {
   })
 }
 
+test "small and large runs share an engineer's places" {
+  set_time_limit(2m)
+  with_server(() => {
+    ann = sign_up("ann")
+    policy_ids = [hold_up_jobs(ann, 200_000 - 2).int_at("items.0.policy_id")]
+    (small, large) = (upload(ann, "net").int_at("id"), upload_at(ann, List.filled(1_001, 0)))
+
+    // A bound of 0 makes its postings late, so this run keeps the last place.
+    expect start_runs(ann, [large], policy_ids, 0).status() == 202
+    for trace_id in [small, large] {
+      expect start_runs(ann, [trace_id], policy_ids, 0).status() == 429
+    }
+  })
+}
+
 test "a comparison past 50 traces, 20 policies or a day's bound is refused" {
   with_server(() => {
     (ann, day) = (sign_up("ann"), 86_400_000_000_000)

@@ -16,6 +16,17 @@ import ./run_details
 data Replay { run_id: Int }
 Replay is Json { is_saved = true }
 
+// Small runs have their own queue and workers, so neither size ever waits for the other.
+const max_small_postings = 1_000
+
+data SmallReplays {}
+
+SmallReplays is jobs_sql.Queue<Owner> {
+  name = "small_replays"
+  Value = Replay
+}
+
+// This also has the runs of any size that an older build queued.
 data Replays {}
 
 Replays is jobs_sql.Queue<Owner> {
@@ -23,24 +34,34 @@ Replays is jobs_sql.Queue<Owner> {
   Value = Replay
 }
 
-pub fn add(edit tx: Tx, owner: Owner, run_id: Int) {
-  claim jobs_sql.Queue.add<Replays, Owner>(_, _, owner, _, _, _) called
+pub fn add(edit tx: Tx, owner: Owner, run_id: Int, posting_count: Int) {
+  claim if posting_count <= 1_000 {
+    jobs_sql.Queue.add<SmallReplays, Owner>(_, _, owner, _, _, _) called
+  } else {
+    jobs_sql.Queue.add<Replays, Owner>(_, _, owner, _, _, _) called
+  }
 
-  Replays {}.add(edit tx, owner, Replay { run_id })
+  if posting_count <= max_small_postings {
+    SmallReplays {}.add(edit tx, owner, Replay { run_id })
+  } else {
+    Replays {}.add(edit tx, owner, Replay { run_id })
+  }
 }
 
 // A deleted run keeps its job until that's reached, so the quota of runs doesn't limit them. This
 // leaves room to delete a whole quota of queued runs, and start them again.
 pub const max_per_engineer = 200_000
 
-pub fn count(edit tx: Tx, owner: Owner) -> Int { Replays {}.count_for(edit tx, owner) }
+pub fn count(edit tx: Tx, owner: Owner) -> Int {
+  SmallReplays {}.count_for(edit tx, owner) + Replays {}.count_for(edit tx, owner)
+}
 
 // A job is never given up, since its run would stay queued for good. Each holds a whole trace in
-// memory and then a database connection, so only a few go at once.
-pub fn run() {
-  options = jobs.Options { give_up: :not_ever, max_concurrent: 2, max_concurrent_per_owner: 1 }
-  Replays {}.run(:exact, replay_run, save, options)
-}
+// memory and then a database connection, so only a few of each queue's go at once.
+const options = jobs.Options { give_up: :not_ever, max_concurrent: 2, max_concurrent_per_owner: 1 }
+
+pub fn run_small() { SmallReplays {}.run(:exact, replay_run, save, options) }
+pub fn run_large() { Replays {}.run(:exact, replay_run, save, options) }
 
 data Inputs is Row { recording: json.AsText<Recording>, policy: Policy, bounds: Bounds }
 

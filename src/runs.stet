@@ -85,21 +85,24 @@ data Comparison is Json {
   vector_bounds: VectorBounds = [],
 }
 
+data Added is Row { id: Int, posting_count: Int }
 data Started is Json { items: List<Run> }
 
 // Queues a run of each trace under each policy. An id that's listed twice counts once.
 fn start(writer: Writer, edit tx: Tx, wanted: Comparison) -> Accepted<Started> {
   // Each run that it adds gets a job, in the same transaction.
-  claim if succeeds { Tx.execute_all<Int>(_, _) returned _ }
+  claim if succeeds { Tx.execute_all<Added>(_, _) returned _ }
   claim if succeeds {
-    after Tx.execute_all<Int>(_, _) returned added {
-      every id in added { replay_jobs.add(_, writer.owner, id) called }
+    after Tx.execute_all<Added>(_, _) returned added {
+      every run in added {
+        replay_jobs.add(_, writer.owner, run.id, run.posting_count) called
+      }
     }
   }
 
   // It's rolled back if that leaves the engineer with too many jobs.
   claim if succeeds {
-    after replay_jobs.add(_, whose, _) returned _ {
+    after replay_jobs.add(_, whose, _, _) returned _ {
       any replay_jobs.count(_, counted) returned jobs {
         counted == whose and jobs <= replay_jobs.max_per_engineer
       }
@@ -109,29 +112,33 @@ fn start(writer: Writer, edit tx: Tx, wanted: Comparison) -> Accepted<Started> {
   vector_lists.refuse_repeats("vector_bounds", wanted.vector_bounds.map(entry => entry.vector))
   owner = writer.owner
   vector_bounds = json.AsText<List<VectorBound>>(wanted.vector_bounds)
-  ids = tx.execute_all<Int>("""
+  new_runs = tx.execute_all<Added>("""
     insert into {access.writable_runs(owner)} (trace_id, policy_id, latency_bound_ns, vector_bounds)
     select trace.id, policy.id, {wanted.latency_bound_ns}, {vector_bounds}
     from {access.traces(owner)} cross join {access.policies(owner)}
     where trace.id = any({wanted.trace_ids}) and policy.id = any({wanted.policy_ids})
     order by trace.id, policy.id
-    returning id
+    returning id,
+      (select posting_count from {access.traces(owner)} where trace.id = run.trace_id)
     """)
-  if ids.size != Set.of(wanted.trace_ids).size * Set.of(wanted.policy_ids).size {
+  if new_runs.size != Set.of(wanted.trace_ids).size * Set.of(wanted.policy_ids).size {
     fail error.new(404, "One of those traces or policies doesn't exist.")
   }
 
   quotas.check(edit tx, writer, :runs)
-  for at, id in ids {
-    invariant every done in 0..at { replay_jobs.add(_, owner, ids[done]) called }
+  for at, run in new_runs {
+    invariant every done in 0..at {
+      replay_jobs.add(_, owner, new_runs[done].id, new_runs[done].posting_count) called
+    }
 
-    replay_jobs.add(edit tx, owner, id)
+    replay_jobs.add(edit tx, owner, run.id, run.posting_count)
   }
 
   if replay_jobs.count(edit tx, owner) > replay_jobs.max_per_engineer {
     fail error.new(429, "Your deleted runs are still leaving the queue.", code: "queue_full")
   }
 
+  ids = new_runs.map(run => run.id)
   items = tx.all<Run>("select * from {runs_of(owner)} where id = any({ids}) order by id")
   Accepted(Started { items })
 }

@@ -73,6 +73,7 @@ try:
     small = prepare("dee", 2, SMALL_RUNS)
     for engineer in large:
         call("/runs", *engineer)
+    wait_until(lambda: queued(large) < 3 * LARGE_RUNS, 120)
 
     began = time.monotonic()
     call("/runs", *small)
