@@ -121,6 +121,10 @@ A query parameter that its route doesn't take gets 400 with the code `unknown_na
 Three fields of a run have fixed words: `verdict` (`pass`, `late`, `lost`), `status` (`queued`, `done`) and `while_suppressed` (`defer`, `ignore`). A filter that compares one with any other text, by `=`, `!=` or `in`, gets 400 with the code `unknown_word`. Case counts. The error names the field, the first wrong word and the allowed words.
 
 ## Sessions and keys
+Signing up, logging in and changing your password each begin a session. It lasts 30 days from then, however much or little it's used. An engineer may have 20 sessions. A 21st ends the one that was used least recently, whose token then gets 401. A session's use is only noted once a minute, so in a quick burst of logins the oldest ends, even if it's in use.
+
+**A script that uploads should use a key,** from `POST /keys`. One that logs in each time will sign you out. A key doesn't count as a session, and lasts until it's revoked or your password changes.
+
 **To stop a leaked key, revoke it** with `DELETE /keys/:id`. That gets 204 within 5 s, whatever else you or that key are waiting for, such as the delete of a large trace. From then on nothing more is saved with the key, and an upload of its that was still waiting gets 401. Your other keys' uploads go on.
 
 Changing your password ends your keys too, but it may wait for your own changes to end, and so may logging out. Behind a long delete, either can get 503 and leave everything as it was.
@@ -173,4 +177,4 @@ Changing your password ends your keys too, but it may wait for your own changes 
 - That a key is revoked within 5 s behind each kind of its engineer's requests, on two real servers, and that none of its uploads is saved after that.
 - That each route but the health check refuses a query parameter that it doesn't read, changes nothing then, and still gives 401 to a caller who may not use it.
 - That a filter with a wrong word is refused, and that others find the runs that match, on generated filters.
-- Reading uploads, search, sign-in, and each quota at its limit.
+- Reading uploads, search, sign-in, when sessions end, and each quota at its limit.

@@ -7,7 +7,7 @@ import tasks
 import server/access_test { Customer }
 import server/db { Schema }
 import server/scenarios {
-  Reply, TestClient, anonymous, as_user, becomes_true, kill, served_routes, start, wait,
+  Reply, TestClient, anonymous, as_user, becomes_true, kill, move_clock, served_routes, start, wait,
 }
 import server/test_db
 import server/two_worlds
@@ -74,6 +74,42 @@ test "a new password takes the old one, and ends the other sessions" {
     expect other.post("/logout", "").status() == 401
     expect anonymous().post("/login", credentials("ann", password_of("ann"))).status() == 401
     expect anonymous().post("/login", credentials("ann", "a newer password")).status() == 200
+  })
+}
+
+fn status_of(session: TestClient) -> Int { session.get("/traces").status() }
+
+test "a 21st session ends the one that was used least recently" {
+  with_server(() => {
+    first = sign_up("ann")
+    later = List.filled_by(20, _ => log_in("ann"))
+    expect status_of(first) == 401
+    expect later.map(session => status_of(session)) == List.filled(20, 200)
+
+    // A use only counts if it's a minute after the last that did.
+    (pause, ended) = each((30s, 0), (61s, 1), (100h, 1))
+    move_clock(pause)
+    expect status_of(later[0]) == 200
+    _ = log_in("ann")
+    for index, session in later {
+      expect status_of(session) == if index == ended { 401 } else { 200 }
+    }
+  })
+}
+
+test "a session lasts 30 days, whether it's used or not, and a key outlasts it" {
+  with_server(() => {
+    (idle, busy) = (sign_up("ann"), log_in("ann"))
+    script = script_with(add_key(busy, password_of("ann")))
+    for _ in 0..30 {
+      move_clock(24h - 1m)
+      expect status_of(busy) == 200
+    }
+
+    expect status_of(idle) == 200
+    move_clock(31m)
+    expect status_of(idle) == 401 and status_of(busy) == 401
+    expect upload(script, "net").status() == 201
   })
 }
 
