@@ -342,14 +342,11 @@ proof fn replays_agree(
     }
 
     until_ns = suppression_end(ours.notifications, number, policy)
-    prove until_ns == suppression_end(theirs.notifications, number, policy)
+
+    // It begins with the same posting in both, and carries only shared ones.
     prove sent.first == first_after(theirs.notifications, number)
     prove sent.end <= shared
-    prove every index in 0..shared { one.postings[index] == other.postings[index] }
-    prove sent.is_due_in(one.postings, policy, until_ns)
     due_in_both(sent, one, other, shared, policy, until_ns)
-    prove number < theirs.notifications.size
-    prove theirs.notifications[number].is_due_in(other.postings, policy, until_ns)
     only_one_is_due(sent, theirs.notifications[number], other, policy, until_ns)
   }
 }
@@ -363,6 +360,7 @@ spec fn Notification.is_due_in(self, all: [Posting], policy: Policy, until_ns: I
     and every index in @first..@end { all[index].at_ns <= @at_ns }
 }
 
+// Only the postings that it carries, and the first of all, decide that it's due.
 proof fn due_in_both(
   sent: Notification,
   one: Recording,
@@ -379,16 +377,9 @@ proof fn due_in_both(
   claim sent.is_due_in(other.postings, policy, until_ns)
 
   prove every index in 0..shared { one.postings[index] == other.postings[index] }
-  prove every index in sent.first..sent.end {
-    one.postings[sent.first..index + 1] == other.postings[sent.first..index + 1]
-  }
-
-  prove every index in sent.first..sent.end {
-    asked_time(one.postings, sent.first, index, policy)
-      == asked_time(other.postings, sent.first, index, policy)
-  }
 }
 
+// The earlier of two would be a tick or an asked time that the later one had let pass.
 proof fn only_one_is_due(
   a: Notification,
   b: Notification,
@@ -468,6 +459,7 @@ spec fn Replay.is_of(self, all: [Posting], policy: Policy) -> Bool {
     }
 }
 
+// Sends each notification in turn, until all is delivered or nothing more asks for one.
 fn send_all(recorded: Recording, policy: Policy) -> Replay {
   spec all = recorded.postings
 
