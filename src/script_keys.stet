@@ -93,5 +93,7 @@ fn refuse_if_ended(caller: SignedIn<Text>) {
   id = api_keys_sql.caller_key_id(caller) else return
   whole = db.PageRequest { limit: max_keys }
   keys = api_keys_sql.list(caller.owner(), whole, members_sql.account_of).items
-  if not keys.any(key => key.id == id and key.active) { fail error.new(401, "That key has ended.") }
+  if not keys.any(key => key.id == id and key.active) {
+    fail error.new(401, "the key has ended", code: "key_ended")
+  }
 }
