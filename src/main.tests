@@ -185,6 +185,26 @@ test "a key is shown once, and ends when it's revoked or the password changes" {
   })
 }
 
+test "a key's upload can be repeated until its own engineer revokes the key" {
+  with_server(() => {
+    (ann, bo) = (sign_up("ann"), sign_up("bo"))
+    key = add_key(ann, password_of("ann"))
+    script = script_with(key).with_header("idempotency-key", "build 7")
+    first = upload(script, "net")
+    expect first.status() == 201
+
+    path = "/keys/{key.text_at("id")}"
+    expect bo.delete(path).status() == 404
+    repeat = upload(script, "net")
+    expect repeat.status() == 201 and repeat.body == first.body
+
+    expect ann.delete(path).status() == 204
+    expect upload(script, "net").status() == 401
+    expect ann.delete(path).status() == 404
+    expect all_items(ann, "/traces", ["id"]) == [first.json_at("id")]
+  })
+}
+
 test "once a key's revocation is answered, none of its racing uploads is saved" {
   set_time_limit(5m)
   with_server(() => {
@@ -318,6 +338,16 @@ test "a policy with a bad limit, a bad entry or a repeated vector isn't saved" {
   })
 }
 
+test "a policy that repeats several vectors is refused for the lowest" {
+  with_server(() => {
+    listed = `"vectors":[{"vector":34},{"vector":33},{"vector":34},{"vector":33}]`
+    refusal = sign_up("ann").post("/policies", policy_with(listed))
+    expect_refusal(refusal, ["33"])
+    expect refusal.text_at("code") == "repeated_vector"
+    expect not refusal.text_at("error").contains("34")
+  })
+}
+
 // ## Runs
 
 // Uploads the sample trace, and starts it under a policy that ignores suppressed postings.
@@ -393,6 +423,25 @@ test "a report has each vector's worst wait, and names each late or lost posting
   })
 }
 
+test "a repeated comparison gets its first reply, a changed one gets 409, and neither adds a run" {
+  with_server(() => {
+    ann = sign_up("ann")
+    trace_ids = [upload(ann, "net").int_at("id")]
+    policy_ids = [add_policy(ann, "deferring").int_at("id")]
+    retrying = ann.with_header("idempotency-key", "comparison 7")
+    first = start_runs(retrying, trace_ids, policy_ids, 10)
+    _ = finished(ann, first.int_at("items.0.id"))
+
+    repeat = start_runs(retrying, trace_ids, policy_ids, 10)
+    expect repeat.status() == 202 and repeat.body == first.body
+    expect repeat.text_at("items.0.status") == "queued"
+
+    changed = start_runs(retrying, trace_ids, policy_ids, 11)
+    expect changed.status() == 409 and changed.text_at("code") == "key_reused"
+    expect ann.get("/runs").int_at("items.size") == 1
+  })
+}
+
 test "a queued run doesn't look as if nothing was flagged" {
   with_server(() => {
     ann = sign_up("ann")
@@ -406,6 +455,27 @@ test "a queued run doesn't look as if nothing was flagged" {
 
     expect ann.get("/runs/99/flagged").status() == 409
     expect ann.get("/runs/99/vectors").status() == 409
+  })
+}
+
+test "a page has at most 1,000 flagged postings, or 100 runs" {
+  with_server(() => {
+    ann = sign_up("ann")
+    trace_id = upload_at(ann, List.filled_by(1_001, n => Time(100 * n)))
+    run = run_under(ann, trace_id, `{"name":"p","window_ns":10}`, 9)
+    expect run.int_at("late_count") == 1_001
+
+    flagged = "/runs/{run.int_at("id")}/flagged"
+    first = ann.get(flagged)
+    expect first.int_at("items.size") == 1_000
+    last = ann.get("{flagged}?after={first.text_at("next")}")
+    expect last.int_at("items.size") == 1 and last.int_at("items.0.position") == 1_000
+    expect json.parse(last.body).at("next").opt_text() is none
+
+    expect ann.get("{flagged}?limit=1000").status() == 200
+    expect ann.get("{flagged}?limit=1001").status() == 400
+    expect ann.get("/runs?limit=100").status() == 200
+    expect ann.get("/runs?limit=101").status() == 400
   })
 }
 
@@ -735,6 +805,27 @@ test "a tick empties the count that a limit goes by" {
   })
 }
 
+test "a watchdog, a suppression, and a vector's own limit and bound all work together" {
+  with_server(() => {
+    ann = sign_up("ann")
+    trace_id = upload_timed(ann, [
+      ("tx-1", 34, 0),
+      ("tx-2", 34, 5_000),
+      ("tx-3", 34, 130_000),
+      ("rx-1", 33, 20_000),
+      ("rx-2", 33, 50_000),
+    ])
+
+    policy = `{"name":"p","window_ns":10000,"suppress_ns":30000,"while_suppressed":"ignore","watchdog_ns":40000,"vectors":[{"vector":34,"window_ns":100000,"max_pending":2}]}`
+    policy_id = ann.post("/policies", policy).int_at("id")
+    looser = `[{"vector":34,"latency_bound_ns":30000}]`
+    id = start_runs(ann, [trace_id], [policy_id], 25_000, looser).int_at("items.0.id")
+    expect outcome_of(finished(ann, id)) == `"late" 4 0 30000 -5000`
+    expect settings_in(ann, id) == "33 10000 0 25000 30000, 34 100000 2 30000 30000"
+    expect all_items(ann, "/runs/{id}/flagged", ["name", "position"]) == [`"rx-2" 3`]
+  })
+}
+
 // Uploads postings on vector 33, each named for its place in the list.
 fn upload_at(client: TestClient, times: [Time]) -> Int {
   postings = List.filled_by(times.size, n => Posting { name: "p{n}", vector: 33, at_ns: times[n] })
@@ -821,6 +912,37 @@ test "a report that counted idle ticks stays as it is, and a queued run gets the
     expect outcome_of(finished(ann, 2)) == `"pass" 2 0 10000 15000`
     expect outcome_of(finished(ann, 1)) == `"late" 3 0 59000 -34000`
     expect flagged_in(ann, finished(ann, 1)) == `"e" 59000`
+  })
+}
+
+// A run of 1,000 postings and one of 1,001, as they were left in the two queues. The postings are
+// 100 apart, and only ticks deliver them.
+const rows_in_both_queues: Sql = """
+  insert into st_member (id, name, login_name, stamp) values ('m1', 'ann', 'ann', '');
+  insert into trace (owner_id, name, device, posting_count, recording)
+    select 'm1', 'steady', 'virtio-net', size, json_build_object('postings',
+      json_agg(json_build_object('name', 'p' || n, 'vector', 33, 'at_ns', 100 * n) order by n))
+    from generate_series(1000, 1001) as size, generate_series(0, size - 1) as n
+    group by size order by size;
+  insert into policy (owner_id, name, window_ns, suppress_ns, while_suppressed, watchdog_ns)
+    values ('m1', 'watched', 1000000, 0, 'defer', 33300);
+  insert into run (owner_id, trace_id, policy_id, latency_bound_ns)
+    values ('m1', 1, 1, 33199), ('m1', 2, 1, 33199);
+  insert into st_call (queue, key, owner, body, added, next) values
+    ('small_replays/members', 'small', 'm1', '\{"run_id":1}', 0, 0),
+    ('replays/members', 'large', 'm1', '\{"run_id":2}', 0, 0)
+  """
+
+test "runs that an earlier build left in either queue get their reports" {
+  test_db.run(main, database.Migrations.steps, inserts: [rows_in_both_queues], () => {
+    ann = saved_ann()
+    (small, large) = (finished(ann, 1), finished(ann, 2))
+    expect outcome_of(small) == `"late" 3 0 33300 -101`
+    expect outcome_of(large) == `"late" 4 0 33300 -101`
+
+    in_both = `"p0" 33300, "p1" 33200, "p334" 33200, "p667" 33200`
+    expect flagged_in(ann, small) == in_both
+    expect flagged_in(ann, large) == "{in_both}, \"p1000\" 33200"
   })
 }
 
@@ -1502,6 +1624,17 @@ test "a list refuses a parameter that it doesn't take, and reads those that it d
     first = ann.get("{flagged}?limit=1")
     expect first.int_at("items.size") == 1 and first.text_at("items.0.name") == "rx-2"
     expect ann.get("{flagged}?after={first.text_at("next")}").text_at("items.0.name") == "tx-2"
+  })
+}
+
+test "a refusal names just the first unknown parameter, and comes before a password is tried" {
+  with_server(() => {
+    refusal = sign_up("ann").get("/runs?zeta=1&alpha=2")
+    expect_refusal(refusal, ["zeta"])
+    expect not refusal.body.contains("alpha")
+
+    wrong = credentials("ann", "not her password")
+    expect_refusal(anonymous().post("/login?zeta=1", wrong), ["zeta"])
   })
 }
 

@@ -113,6 +113,12 @@ test "a tick empties the count, and takes the place of what its postings asked f
   expect sent([0, 8_000, 12_000, 19_000], policy) == [(10_000, 2), (20_000, 2)]
 }
 
+test "after a limit has sent a notification, ticks deliver what's ignored or has a long window" {
+  posted = posted_on([(34, 0), (34, 5_000), (34, 130_000), (33, 20_000), (33, 50_000)])
+  policy = policy_of(10_000, 30_000, :ignore).tuned(0, [(34, 100_000, 2)]).watched(40_000)
+  expect sent_for(posted, policy) == [(5_000, 2), (40_000, 1), (80_000, 1), (160_000, 1)]
+}
+
 test "a watchdog doesn't tick as it starts, or on an empty recording" {
   expect sent([7, 7], policy_of(50, 0, :defer).watched(1)) == [(8, 2)]
   expect sent([], policy_of(50, 0, :defer).watched(1)).is_empty()
