@@ -15,9 +15,10 @@ import ./bounds { Bounds, VectorBound }
 import ./recording { Name, Posting, Recording, Time, Vector }
 import ./replay { Policy, Suppressed, Tuning }
 import ./report { Report, report }
+import ./samples { Early, Few, FewVectors, Period, Short, sample_postings }
 import ./scenes {
   add_key, finished, start_runs, add_policy, script_with, change_password, credentials, log_in,
-  password_of, sample_postings, sign_up, upload,
+  password_of, sign_up, upload,
 }
 
 with scenarios
@@ -1025,9 +1026,6 @@ fn expect_proved_reports(uploads: [List<Posting>], compared: [Policy], bounds: B
   })
 }
 
-type FewVectors = u16 where it <= 4
-type Early = Int where 0 <= it <= 60
-type Short = Int where 0 <= it <= 12
 type Burst = List<(FewVectors, Early)> where it.size <= 16
 
 fn named(burst: Burst) -> List<Posting> {
@@ -1046,8 +1044,6 @@ test "the report that an engineer reads is the proved one" (
     Suppressed.all.map(while_suppressed => Policy { window_ns, suppress_ns, while_suppressed })
   expect_proved_reports([named(first), named(second)], compared, Bounds(bound_ns))
 }
-
-type Few = Int where 0 <= it <= 3
 
 test "so is the report of a run that tunes and bounds each vector" (
   burst: Burst,
@@ -1070,8 +1066,6 @@ test "so is the report of a run that tunes and bounds each vector" (
   listed = bounded.map((vector, latency_bound_ns) => VectorBound { vector, latency_bound_ns })
   expect_proved_reports([named(burst)], compared, Bounds(bound_ns, listed))
 }
-
-type Period = Int where 1 <= it <= 30
 
 test "so is the report of a run with a watchdog" (
   burst: Burst,

@@ -1,4 +1,5 @@
 import ./recording { Time }
+import ./samples { Early, Few, FewVectors, Period, Short }
 
 fn posted_at(times: [Time]) -> Recording {
   Recording(times.map(at_ns => Posting { name: "at {at_ns}", vector: 32, at_ns }))
@@ -204,9 +205,6 @@ fn expect_same_as_model(recorded: Recording, policy: Policy) {
   expect (sent_for(recorded, policy), lost) == model(recorded, policy)
 }
 
-type Early = Int where 0 <= it <= 60
-type Short = Int where 0 <= it <= 12
-
 test "a replay agrees with the model" (times: List<Early>, window: Short, suppress: Short) {
   expect_same_as_model(posted_at(times.map(time => time)), policy_of(window, suppress, :defer))
   expect_same_as_model(posted_at(times.map(time => time)), policy_of(window, suppress, :ignore))
@@ -228,9 +226,6 @@ test "every small replay agrees with the model" {
     }
   }
 }
-
-type FewVectors = u16 where it <= 3
-type Few = Int where 0 <= it <= 4
 
 test "a replay with tuned vectors agrees with the model" (
   posted: List<(FewVectors, Early)>,
@@ -267,8 +262,6 @@ test "every small replay of two vectors agrees with the model" {
     }
   }
 }
-
-type Period = Int where 1 <= it <= 30
 
 test "a replay with a watchdog agrees with the model" (
   posted: List<(FewVectors, Early)>,

@@ -1,19 +1,9 @@
 import ./bounds { VectorBound }
-import ./recording { Name, Time }
 import ./replay { Suppressed }
-
-fn posting(name: Name, vector: Vector, at_ns: Time) -> Posting { Posting { name, vector, at_ns } }
+import ./samples { Early, FewVectors, Short, posting, sample_postings }
 
 // Under `ignoring`, the notifications are at 10 and at 110, and nothing delivers "tail".
-fn sample() -> Recording {
-  Recording([
-    posting("first", 33, 0),
-    posting("rider", 32, 4),
-    posting("stranded", 32, 20),
-    posting("waker", 33, 100),
-    posting("tail", 34, 120),
-  ])
-}
+fn sample() -> Recording { Recording(sample_postings) }
 
 const ignoring = Policy { window_ns: 10, suppress_ns: 50, while_suppressed: :ignore }
 const deferring = Policy { window_ns: 10, suppress_ns: 50, while_suppressed: :defer }
@@ -89,10 +79,6 @@ test "a line shows its vector's own settings, and a vector that wasn't posted ge
   expect found.vectors.map(line => "{line.vector} {line.window_ns} {line.max_pending}")
     == ["32 10 9", "33 5 0", "34 10 9"]
 }
-
-type FewVectors = u16 where it <= 2
-type Early = Int where 0 <= it <= 60
-type Short = Int where 0 <= it <= 12
 
 test "the vectors' lines add up to the totals" (
   posted: List<(FewVectors, Early)>,

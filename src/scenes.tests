@@ -3,6 +3,7 @@ import json
 import server/scenarios { Reply, TestClient, anonymous, as_user, becomes_true }
 import ./recording { Posting }
 import ./replay { Suppressed }
+import ./samples { sample_postings }
 
 pub fn password_of(name: Str) -> Text { "the password of {name}" }
 
@@ -22,16 +23,6 @@ pub fn change_password(client: TestClient, password: Str, new_password: Str) -> 
   body = json.object().put("password", password).put("new_password", new_password).finish()
   client.post("/password", body)
 }
-
-// Under a window of 10 and a suppression of 50, "stranded" and "tail" come while it's suppressed.
-// They're listed out of order, as a tracer might write them.
-pub const sample_postings: List<Posting> = [
-  Posting { name: "waker", vector: 33, at_ns: 100 },
-  Posting { name: "first", vector: 33, at_ns: 0 },
-  Posting { name: "tail", vector: 34, at_ns: 120 },
-  Posting { name: "rider", vector: 32, at_ns: 4 },
-  Posting { name: "stranded", vector: 32, at_ns: 20 },
-]
 
 pub fn upload(client: TestClient, device: Str, postings: [Posting] = sample_postings) -> Reply {
   body = json.object().put("name", "boot").put("device", device).put("postings", postings)
