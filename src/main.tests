@@ -15,10 +15,12 @@ import ./bounds { Bounds, VectorBound }
 import ./recording { Name, Posting, Recording, Time, Vector }
 import ./replay { Policy, Suppressed, Tuning }
 import ./report { Report, report }
-import ./samples { Early, Few, FewVectors, Period, Short, sample_postings }
+import ./samples {
+  Early, Few, FewVectors, Period, Short, numbered, on_vector_33, posting, sample_postings, steady,
+}
 import ./scenes {
-  add_key, finished, start_runs, add_policy, script_with, change_password, credentials, log_in,
-  password_of, sign_up, upload,
+  add_key, add_trace, finished, start_runs, add_policy, script_with, change_password, credentials,
+  log_in, password_of, sign_up, upload,
 }
 
 with scenarios
@@ -232,7 +234,7 @@ test "an upload whose time runs out behind long deletes gets 401 if its key was 
   with_server(() => {
     ann = sign_up("ann").with_timeout(10m)
     keys = List.filled_by(2, _ => add_key(ann, password_of("ann")))
-    trace_ids = List.filled_by(2, _ => upload(ann, "net").int_at("id"))
+    trace_ids = List.filled_by(2, _ => add_trace(ann))
 
     // Each step begins a second after the one before.
     (_, statuses) = tasks.all(
@@ -354,7 +356,7 @@ test "a policy that repeats several vectors is refused for the lowest" {
 // Uploads the sample trace, and starts it under a policy that ignores suppressed postings.
 fn start_sample(client: TestClient, bound_ns: Int = 10) -> Reply {
   policy_id = add_policy(client, "ignoring", :ignore).int_at("id")
-  start_runs(client, [upload(client, "net").int_at("id")], [policy_id], bound_ns)
+  start_runs(client, [add_trace(client)], [policy_id], bound_ns)
 }
 
 test "each trace is replayed under each policy, in the background" {
@@ -427,7 +429,7 @@ test "a report has each vector's worst wait, and names each late or lost posting
 test "a repeated comparison gets its first reply, a changed one gets 409, and neither adds a run" {
   with_server(() => {
     ann = sign_up("ann")
-    trace_ids = [upload(ann, "net").int_at("id")]
+    trace_ids = [add_trace(ann)]
     policy_ids = [add_policy(ann, "deferring").int_at("id")]
     retrying = ann.with_header("idempotency-key", "comparison 7")
     first = start_runs(retrying, trace_ids, policy_ids, 10)
@@ -462,7 +464,7 @@ test "a queued run doesn't look as if nothing was flagged" {
 test "a page has at most 1,000 flagged postings, or 100 runs" {
   with_server(() => {
     ann = sign_up("ann")
-    trace_id = upload_at(ann, List.filled_by(1_001, n => Time(100 * n)))
+    trace_id = add_trace(ann, steady(1_001))
     run = run_under(ann, trace_id, `{"name":"p","window_ns":10}`, 9)
     expect run.int_at("late_count") == 1_001
 
@@ -483,7 +485,7 @@ test "a page has at most 1,000 flagged postings, or 100 runs" {
 test "no run starts if a trace or a policy is missing, or is someone else's" {
   with_server(() => {
     (ann, bo) = (sign_up("ann"), sign_up("bo"))
-    (own, other) = (upload(ann, "net").int_at("id"), upload(bo, "net").int_at("id"))
+    (own, other) = (add_trace(ann), add_trace(bo))
     policy_id = add_policy(ann, "deferring").int_at("id")
     expect start_runs(ann, [own, other], [policy_id], 10).status() == 404
     expect start_runs(ann, [own], [policy_id, 99], 10).status() == 404
@@ -506,11 +508,6 @@ test "a policy can't be deleted while a run uses it, and a trace takes its runs 
 
 // ## Tuning each vector
 
-fn upload_timed(client: TestClient, postings: [(Name, Vector, Time)]) -> Int {
-  listed = postings.map(((name, vector, at_ns)) => Posting { name, vector, at_ns })
-  upload(client, "net", listed).int_at("id")
-}
-
 // Replays a trace under a new policy, and returns the finished run.
 fn run_under(client: TestClient, trace_id: Int, policy: Str, bound_ns: Int) -> Reply {
   policy_id = client.post("/policies", policy).int_at("id")
@@ -524,13 +521,13 @@ fn flagged_in(client: TestClient, run: Reply) -> Text {
 test "a limit cuts a burst short, unless the vector's entry lifts it" {
   with_server(() => {
     ann = sign_up("ann")
-    burst = upload_timed(ann, [
-      ("a", 33, 0),
-      ("b", 33, 1_000),
-      ("c", 33, 2_000),
-      ("d", 33, 2_000),
-      ("e", 33, 5_000),
-      ("x", 34, 500),
+    burst = add_trace(ann, [
+      posting("a", 33, 0),
+      posting("b", 33, 1_000),
+      posting("c", 33, 2_000),
+      posting("d", 33, 2_000),
+      posting("e", 33, 5_000),
+      posting("x", 34, 500),
     ])
 
     limited = run_under(ann, burst, `{"name":"limited","window_ns":50000,"max_pending":3}`, 1_000)
@@ -549,14 +546,9 @@ test "a limit cuts a burst short, unless the vector's entry lifts it" {
 }
 
 // Runs a storm on vector 33, and then any `last` posting, under a limit of 2 and a suppression.
-fn run_storm(client: TestClient, mode: Suppressed, last: [(Name, Vector, Time)]) -> Reply {
-  storm: List<(Name, Vector, Time)> = [
-    ("p0", 33, 0),
-    ("p1", 33, 1_000),
-    ("p2", 33, 2_000),
-    ("p3", 33, 3_000),
-  ]
-  trace_id = upload_timed(client, storm + last)
+fn run_storm(client: TestClient, mode: Suppressed, last: [(Vector, Time)]) -> Reply {
+  storm: List<(Vector, Time)> = [(33, 0), (33, 1_000), (33, 2_000), (33, 3_000)]
+  trace_id = add_trace(client, numbered(storm + last))
   policy = json.object()
     .put("name", "for {trace_id}")
     .put("window_ns", 50_000)
@@ -569,15 +561,15 @@ fn run_storm(client: TestClient, mode: Suppressed, last: [(Name, Vector, Time)])
 test "a storm waits out a suppression, or else depends on a later posting" {
   with_server(() => {
     ann = sign_up("ann")
-    deferred = run_storm(ann, :defer, [("p4", 33, 20_000)])
+    deferred = run_storm(ann, :defer, [(33, 20_000)])
     expect deferred.int_at("notification_count") == 3
     expect flagged_in(ann, deferred) == `"p2" 9000, "p3" 8000, "p4" 50000`
 
-    ignored = run_storm(ann, :ignore, [("p4", 33, 20_000)])
+    ignored = run_storm(ann, :ignore, [(33, 20_000)])
     expect ignored.int_at("notification_count") == 2
     expect flagged_in(ann, ignored) == `"p2" 18000, "p3" 17000`
 
-    by_another = run_storm(ann, :ignore, [("p4", 34, 20_000)])
+    by_another = run_storm(ann, :ignore, [(34, 20_000)])
     expect by_another.int_at("notification_count") == 2
     expect flagged_in(ann, by_another) == `"p2" 68000, "p3" 67000, "p4" 50000`
 
@@ -591,11 +583,11 @@ test "a storm waits out a suppression, or else depends on a later posting" {
 test "each vector is held to its own bound, and the headroom finds the run that broke one" {
   with_server(() => {
     ann = sign_up("ann")
-    mixed = upload_timed(ann, [
-      ("tx-1", 34, 0),
-      ("rx-1", 33, 30_000),
-      ("tx-2", 34, 50_000),
-      ("tx-3", 34, 60_000),
+    mixed = add_trace(ann, [
+      posting("tx-1", 34, 0),
+      posting("rx-1", 33, 30_000),
+      posting("tx-2", 34, 50_000),
+      posting("tx-3", 34, 60_000),
     ])
 
     policy = `{"name":"split","window_ns":100000,"vectors":[{"vector":33,"window_ns":10000}]}`
@@ -625,8 +617,7 @@ test "each vector is held to its own bound, and the headroom finds the run that 
 test "no run starts if a vector's bound is bad or repeated" {
   with_server(() => {
     ann = sign_up("ann")
-    (trace_ids, policy_ids) =
-      ([upload(ann, "net").int_at("id")], [add_policy(ann, "p").int_at("id")])
+    (trace_ids, policy_ids) = ([add_trace(ann)], [add_policy(ann, "p").int_at("id")])
     bound = `,"latency_bound_ns":86400000000000`
     for listed in [
       "null",
@@ -784,7 +775,8 @@ test "runs from before the watchdog show none, and one delivers what their polic
 test "the watchdog starts at the earliest posting, and ticks through any suppression" {
   with_server(() => {
     ann = sign_up("ann")
-    trace_id = upload_timed(ann, [("c", 33, 55_000), ("a", 33, 1_000), ("b", 33, 15_000)])
+    trace_id =
+      add_trace(ann, [posting("c", 33, 55_000), posting("a", 33, 1_000), posting("b", 33, 15_000)])
     for mode in Suppressed.all {
       run = run_under(ann, trace_id, masked_with(30_000, mode), 25_000)
       expect outcome_of(run) == `"pass" 3 0 16000 9000`
@@ -799,8 +791,12 @@ test "the watchdog starts at the earliest posting, and ticks through any suppres
 test "a tick empties the count that a limit goes by" {
   with_server(() => {
     ann = sign_up("ann")
-    trace_id =
-      upload_timed(ann, [("a", 33, 0), ("b", 33, 8_000), ("c", 33, 12_000), ("d", 33, 19_000)])
+    trace_id = add_trace(ann, [
+      posting("a", 33, 0),
+      posting("b", 33, 8_000),
+      posting("c", 33, 12_000),
+      posting("d", 33, 19_000),
+    ])
     policy = `{"name":"p","window_ns":100000,"max_pending":3,"watchdog_ns":10000}`
     expect outcome_of(run_under(ann, trace_id, policy, 10_000)) == `"pass" 2 0 10000 0`
   })
@@ -809,12 +805,12 @@ test "a tick empties the count that a limit goes by" {
 test "a watchdog, a suppression, and a vector's own limit and bound all work together" {
   with_server(() => {
     ann = sign_up("ann")
-    trace_id = upload_timed(ann, [
-      ("tx-1", 34, 0),
-      ("tx-2", 34, 5_000),
-      ("tx-3", 34, 130_000),
-      ("rx-1", 33, 20_000),
-      ("rx-2", 33, 50_000),
+    trace_id = add_trace(ann, [
+      posting("tx-1", 34, 0),
+      posting("tx-2", 34, 5_000),
+      posting("tx-3", 34, 130_000),
+      posting("rx-1", 33, 20_000),
+      posting("rx-2", 33, 50_000),
     ])
 
     policy = `{"name":"p","window_ns":10000,"suppress_ns":30000,"while_suppressed":"ignore","watchdog_ns":40000,"vectors":[{"vector":34,"window_ns":100000,"max_pending":2}]}`
@@ -825,12 +821,6 @@ test "a watchdog, a suppression, and a vector's own limit and bound all work tog
     expect settings_in(ann, id) == "33 10000 0 25000 30000, 34 100000 2 30000 30000"
     expect all_items(ann, "/runs/{id}/flagged", ["name", "position"]) == [`"rx-2" 3`]
   })
-}
-
-// Uploads postings on vector 33, each named for its place in the list.
-fn upload_at(client: TestClient, times: [Time]) -> Int {
-  postings = List.filled_by(times.size, n => Posting { name: "p{n}", vector: 33, at_ns: times[n] })
-  upload(client, "net", postings).int_at("id")
 }
 
 test "an idle tick makes no posting late, however many others the trace has" {
@@ -845,7 +835,8 @@ test "an idle tick makes no posting late, however many others the trace has" {
     ]
 
     for (times, notification_count) in traces {
-      id = start_runs(ann, [upload_at(ann, times)], [policy_id], 25_000).int_at("items.0.id")
+      id = start_runs(ann, [add_trace(ann, on_vector_33(times))], [policy_id], 25_000)
+        .int_at("items.0.id")
       expect outcome_of(finished(ann, id)) == "\"pass\" {notification_count} 0 10000 15000"
     }
   })
@@ -854,7 +845,7 @@ test "an idle tick makes no posting late, however many others the trace has" {
 test "a posting that comes just after an idle tick isn't suppressed" {
   with_server(() => {
     ann = sign_up("ann")
-    trace_id = upload_at(ann, [0, 0, 110_000])
+    trace_id = add_trace(ann, on_vector_33([0, 0, 110_000]))
     for watchdog_ns in [100_000, 50_000] {
       expect outcome_of(run_under(ann, trace_id, masked_with(watchdog_ns), 25_000))
         == `"pass" 2 0 10000 15000`
@@ -865,7 +856,7 @@ test "a posting that comes just after an idle tick isn't suppressed" {
 test "watchdogs whose ticks all find nothing pending cost the same" {
   with_server(() => {
     ann = sign_up("ann")
-    bursts = upload_at(ann, List.filled_by(100, n => Time(n / 10 * 1_000_000)))
+    bursts = add_trace(ann, on_vector_33(List.filled_by(100, n => Time(n / 10 * 1_000_000))))
     for watchdog_ns in [500_000, 100_000, 50_000] {
       policy = "\{\"name\":\"{watchdog_ns}\",\"window_ns\":10000,\"watchdog_ns\":{watchdog_ns}}"
       expect outcome_of(run_under(ann, bursts, policy, 25_000)) == `"pass" 10 0 10000 15000`
@@ -876,7 +867,7 @@ test "watchdogs whose ticks all find nothing pending cost the same" {
 test "a tick that carries a posting starts a suppression, even after an idle one" {
   with_server(() => {
     ann = sign_up("ann")
-    trace_id = upload_at(ann, [0, 1, 2, 3, 115_000, 130_000])
+    trace_id = add_trace(ann, on_vector_33([0, 1, 2, 3, 115_000, 130_000]))
     run = run_under(ann, trace_id, masked_with(60_000), 25_000)
     expect outcome_of(run) == `"late" 3 0 50000 -25000`
     expect flagged_in(ann, run) == `"p5" 50000`
@@ -1028,8 +1019,9 @@ fn expect_proved_reports(uploads: [List<Posting>], compared: [Policy], bounds: B
 
 type Burst = List<(FewVectors, Early)> where it.size <= 16
 
-fn named(burst: Burst) -> List<Posting> {
-  List.filled_by(burst.size, n => Posting { name: "p{n}", vector: burst[n].0, at_ns: burst[n].1 })
+fn expect_proved_bursts(bursts: [Burst], compared: [Policy], bounds: Bounds) {
+  uploads = bursts.map(burst => numbered(burst.map(one => (one.0, one.1))))
+  expect_proved_reports(uploads, compared, bounds)
 }
 
 test "the report that an engineer reads is the proved one" (
@@ -1042,7 +1034,7 @@ test "the report that an engineer reads is the proved one" (
   set_time_limit(2m)
   compared =
     Suppressed.all.map(while_suppressed => Policy { window_ns, suppress_ns, while_suppressed })
-  expect_proved_reports([named(first), named(second)], compared, Bounds(bound_ns))
+  expect_proved_bursts([first, second], compared, Bounds(bound_ns))
 }
 
 test "so is the report of a run that tunes and bounds each vector" (
@@ -1064,7 +1056,7 @@ test "so is the report of a run that tunes and bounds each vector" (
   })
 
   listed = bounded.map((vector, latency_bound_ns) => VectorBound { vector, latency_bound_ns })
-  expect_proved_reports([named(burst)], compared, Bounds(bound_ns, listed))
+  expect_proved_bursts([burst], compared, Bounds(bound_ns, listed))
 }
 
 test "so is the report of a run with a watchdog" (
@@ -1080,7 +1072,7 @@ test "so is the report of a run with a watchdog" (
     Policy { window_ns, suppress_ns, while_suppressed, max_pending, watchdog_ns }
   })
 
-  expect_proved_reports([named(burst)], compared, Bounds(bound_ns))
+  expect_proved_bursts([burst], compared, Bounds(bound_ns))
 }
 
 test "odd names and the largest numbers come through a report unchanged" {
@@ -1204,7 +1196,7 @@ test "the database refuses an older build's report of a run that tunes any vecto
     ann = sign_up("ann")
     ignoring = `"name":"p","window_ns":10,"suppress_ns":50,"while_suppressed":"ignore"`
     policy_id = ann.post("/policies", "\{{ignoring},{tuning}}").int_at("id")
-    started = start_runs(ann, [upload(ann, "net").int_at("id")], [policy_id], 10, bounded)
+    started = start_runs(ann, [add_trace(ann)], [policy_id], 10, bounded)
     _ = finished(ann, started.int_at("items.0.id"))
 
     right: sql.Fragment<Totals> = "'lost', 2, 1, 1, 90"
@@ -1218,7 +1210,7 @@ test "the database refuses an older build's report of a run with a watchdog" {
     ann = sign_up("ann")
     policy =
       `{"name":"p","window_ns":10,"suppress_ns":50,"while_suppressed":"ignore","watchdog_ns":200}`
-    _ = run_under(ann, upload(ann, "net").int_at("id"), policy, 10)
+    _ = run_under(ann, add_trace(ann), policy, 10)
 
     right: sql.Fragment<Totals> = "'late', 3, 2, 0, 90"
     expect refusal_of(right, headroom_ns: -80).contains("watchdog_was_replayed")
@@ -1244,7 +1236,7 @@ test "whatever fails, a run that was accepted is reported once and whole" {
   set_time_limit(5m)
   with_server(() => {
     ann = sign_up("ann")
-    trace_id = upload(ann, "net").int_at("id")
+    trace_id = add_trace(ann)
     policy_id = add_policy(ann, "ignoring", :ignore).int_at("id")
     retrying = ann.with_header("idempotency-key", "k")
     simulate(() => {
@@ -1286,7 +1278,7 @@ test "runs that start as their trace is deleted leave nothing behind" {
   set_time_limit(5m)
   with_server(() => {
     ann = sign_up("ann")
-    trace_id = upload(ann, "net").int_at("id")
+    trace_id = add_trace(ann)
     policy_id = add_policy(ann, "ignoring", :ignore).int_at("id")
     expect start_runs(ann, [trace_id], [policy_id], 10).status() == 202
 
@@ -1306,7 +1298,7 @@ test "runs that start as their trace is deleted leave nothing behind" {
 
 // Starts two runs of a new trace of that size, whose postings each wait 10. Returns their ids.
 fn start_sized(client: TestClient, size: Size, bound_ns: Int) -> List<Int> {
-  trace_id = upload_at(client, List.filled_by(size, n => Time(100 * n)))
+  trace_id = add_trace(client, steady(size))
   policy_ids = List.filled_by(2, n => add_policy(client, "{trace_id} {n}").int_at("id"))
   started = start_runs(client, [trace_id], policy_ids, bound_ns)
   List.filled_by(2, index => started.int_at("items.{index}.id"))
@@ -1379,7 +1371,7 @@ test "past runs are found by device, policy or verdict, newest first" {
 test "paging by worst wait lists each run once, despite ties and runs that have none" {
   with_server(() => {
     ann = sign_up("ann")
-    trace_ids = [upload(ann, "idle", []).int_at("id"), upload(ann, "net").int_at("id")]
+    trace_ids = [upload(ann, "idle", []).int_at("id"), add_trace(ann)]
     policy_ids = List.filled_by(4, n => add_policy(ann, "{n}", Suppressed.all[n % 2]).int_at("id"))
     started = start_runs(ann, trace_ids, policy_ids, 39)
     for index in 0..8 { _ = finished(ann, started.int_at("items.{index}.id")) }
@@ -1432,10 +1424,10 @@ test "a search that makes no sense is refused" {
 fn ann_with_three_runs() -> TestClient {
   ann = sign_up("ann")
   postings: List<Posting> = [
-    Posting { name: "rx-1", vector: 33, at_ns: 0 },
-    Posting { name: "rx-2", vector: 33, at_ns: 20_000 },
-    Posting { name: "tx-1", vector: 34, at_ns: 100_000 },
-    Posting { name: "tx-2", vector: 34, at_ns: 120_000 },
+    posting("rx-1", 33, 0),
+    posting("rx-2", 33, 20_000),
+    posting("tx-1", 34, 100_000),
+    posting("tx-2", 34, 120_000),
   ]
 
   trace_id = upload(ann, "virtio-net", postings).int_at("id")
@@ -1756,7 +1748,7 @@ fn expect_over_quota(reply: Reply) {
 test "of two uploads at once, only one gets the last of the room" {
   with_server(() => {
     ann = sign_up("ann")
-    full = upload(ann, "net").int_at("id")
+    full = add_trace(ann)
     execute("update trace set posting_count = 20000000 - 5")
     statuses = simulate(only: [], () => tasks.map_index(2, _ => upload(ann, "net").status()))
     expect statuses.sorted() == [201, 409]
@@ -1770,7 +1762,7 @@ test "of two uploads at once, only one gets the last of the room" {
 test "runs that would pass the quota are all refused" {
   with_server(() => {
     ann = sign_up("ann")
-    trace_id = upload(ann, "net").int_at("id")
+    trace_id = add_trace(ann)
     policy_ids = ["a", "b", "c"].map(name => add_policy(ann, name).int_at("id"))
     execute("update trace set posting_count = 25000000")
     expect start_runs(ann, [trace_id], policy_ids, 10).status() == 409
@@ -1824,7 +1816,7 @@ test "an engineer can have 100,000 runs" {
 test "of two comparisons at once, only one gets the last of the room" {
   with_server(() => {
     ann = sign_up("ann")
-    trace_id = upload(ann, "net").int_at("id")
+    trace_id = add_trace(ann)
     policy_id = add_policy(ann, "deferring").int_at("id")
     execute("update trace set posting_count = 50000000")
     statuses = simulate(only: [], () => {
@@ -1858,7 +1850,7 @@ test "the jobs of deleted runs can't pile up without end" {
       test_db.rows("select count(*) from st_call") == [[some("199999")]]
     })
 
-    trace_ids = [upload(ann, "net").int_at("id")]
+    trace_ids = [add_trace(ann)]
     policy_ids = [first.int_at("items.0.policy_id"), add_policy(ann, "other").int_at("id")]
     expect start_runs(ann, trace_ids, policy_ids, 10).status() == 429
     expect ann.get("/runs").int_at("items.size") == 0
@@ -1876,7 +1868,7 @@ test "small and large runs share an engineer's places" {
   with_server(() => {
     ann = sign_up("ann")
     policy_ids = [hold_up_jobs(ann, 200_000 - 2).int_at("items.0.policy_id")]
-    (small, large) = (upload(ann, "net").int_at("id"), upload_at(ann, List.filled(1_001, 0)))
+    (small, large) = (add_trace(ann), add_trace(ann, on_vector_33(List.filled(1_001, 0))))
 
     // A bound of 0 makes its postings late, so this run keeps the last place.
     expect start_runs(ann, [large], policy_ids, 0).status() == 202
@@ -1889,7 +1881,7 @@ test "small and large runs share an engineer's places" {
 test "a comparison past 50 traces, 20 policies or a day's bound is refused" {
   with_server(() => {
     (ann, day) = (sign_up("ann"), 86_400_000_000_000)
-    trace_id = upload(ann, "net").int_at("id")
+    trace_id = add_trace(ann)
     policy_id = add_policy(ann, "longest", window_ns: day).int_at("id")
     expect add_policy(ann, "too long", window_ns: day + 1).status() == 400
     expect start_runs(ann, List.filled(51, trace_id), [policy_id], 10).status() == 400

@@ -5,6 +5,18 @@ pub fn posting(name: Name, vector: Vector, at_ns: Time) -> Posting {
   Posting { name, vector, at_ns }
 }
 
+// Names each posting for its place in the list: "p0", "p1" and so on.
+pub fn numbered(posted: [(Vector, Time)]) -> List<Posting> {
+  List.filled_by(posted.size, n => posting("p{n}", posted[n].0, posted[n].1))
+}
+
+pub fn on_vector_33(times: [Time]) -> List<Posting> { numbered(times.map(at_ns => (33, at_ns))) }
+
+// Returns that many postings, 100 ns apart.
+pub fn steady(count: Size) -> List<Posting> {
+  on_vector_33(List.filled_by(count, n => Time(100 * n)))
+}
+
 // Under a window of 10 and a suppression of 50, "stranded" and "tail" come while it's suppressed.
 // They're listed out of order, as a tracer might write them.
 pub const sample_postings: List<Posting> = [

@@ -29,6 +29,11 @@ pub fn upload(client: TestClient, device: Str, postings: [Posting] = sample_post
   client.post("/traces", body.finish())
 }
 
+// Returns the new trace's id.
+pub fn add_trace(client: TestClient, postings: [Posting] = sample_postings) -> Int {
+  upload(client, "net", postings).int_at("id")
+}
+
 pub fn add_key(client: TestClient, password: Str) -> Reply {
   client.post("/keys", json.object().put("label", "nightly").put("password", password).finish())
 }
