@@ -19,8 +19,9 @@ import ./samples {
   Early, Few, FewVectors, Period, Short, numbered, on_vector_33, posting, sample_postings, steady,
 }
 import ./scenes {
-  add_key, add_trace, finished, start_runs, add_policy, script_with, change_password, credentials,
-  log_in, password_of, sign_up, upload,
+  PolicyBody, add_sample_policy, masked, sample_policy, watched, add_key, add_trace, finished,
+  start_runs, add_policy, script_with, change_password, credentials, log_in, password_of, sign_up,
+  upload,
 }
 
 with scenarios
@@ -259,11 +260,11 @@ test "an upload whose time runs out behind long deletes gets 401 if its key was 
 test "an engineer saves, lists and deletes policies, each under its own name" {
   with_server(() => {
     (ann, bo) = (sign_up("ann"), sign_up("bo"))
-    plain = ann.post("/policies", `{"name":"plain","window_ns":500}`)
+    plain = add_policy(ann, PolicyBody { name: "plain", window_ns: 500 })
     expect plain.int_at("suppress_ns") == 0 and plain.text_at("while_suppressed") == "defer"
-    expect add_policy(ann, "plain").status() == 409
-    expect add_policy(bo, "plain").status() == 201
-    expect ann.post("/policies", `{"name":"early","window_ns":-1}`).status() == 400
+    expect add_policy(ann, sample_policy("plain")).status() == 409
+    expect add_policy(bo, sample_policy("plain")).status() == 201
+    expect add_policy(ann, PolicyBody { name: "early", window_ns: -1 }).status() == 400
 
     path = "/policies/{plain.int_at("id")}"
     expect ann.get(path).body == plain.body
@@ -273,9 +274,9 @@ test "an engineer saves, lists and deletes policies, each under its own name" {
   })
 }
 
-// Returns a policy with a window of 500, and these fields as well.
-fn policy_with(fields: Str, name: Str = "tuned") -> Text {
-  "\{\"name\":{json.quote(name)},\"window_ns\":500,{fields}}"
+// Sends a policy that's good but for one field, whose value is JSON.
+fn add_policy_with(client: TestClient, field: Str, value: Str) -> Reply {
+  client.post("/policies", PolicyBody { window_ns: 500 }.object().raw(field, value).finish())
 }
 
 // Returns a JSON list of entries for the vectors below `count`, each followed by `rest`.
@@ -288,7 +289,7 @@ test "a policy shows its entries lowest first, and fills them in from its own se
     ann = sign_up("ann")
     listed =
       `[{"vector":34},{"vector":33},{"vector":65535,"window_ns":0},{"vector":0,"max_pending":0}]`
-    added = ann.post("/policies", policy_with("\"max_pending\":200000,\"vectors\":{listed}"))
+    added = add_policy(ann, PolicyBody { window_ns: 500, max_pending: 200_000, vectors: listed })
     expect added.status() == 201 and added.int_at("max_pending") == 200_000
     expect List.filled_by(added.int_at("vectors.size"), n => added.json_at("vectors.{n}")) == [
       `{"vector":0,"window_ns":500,"max_pending":0}`,
@@ -301,50 +302,49 @@ test "a policy shows its entries lowest first, and fills them in from its own se
     expect ann.get("/policies").json_at("items.0") == added.body
 
     for plain in [
-      add_policy(ann, "plain"),
-      ann.post("/policies", policy_with(`"vectors":[]`, "0")),
+      add_policy(ann, sample_policy("plain")),
+      add_policy(ann, PolicyBody { name: "0", window_ns: 500, vectors: "[]" }),
     ] {
       expect plain.int_at("max_pending") == 0 and plain.json_at("vectors") == "[]"
     }
 
-    expect ann.post("/policies", policy_with("\"vectors\":{entries(256)}", "256"))
-        .int_at("vectors.size")
-      == 256
+    longest = PolicyBody { name: "256", window_ns: 500, vectors: entries(256) }
+    expect add_policy(ann, longest).int_at("vectors.size") == 256
   })
 }
 
 test "a policy with a bad limit, a bad entry or a repeated vector isn't saved" {
   with_server(() => {
     ann = sign_up("ann")
-    for fields in [
-      `"max_pending":-1`,
-      `"max_pending":200001`,
-      `"max_pending":null`,
-      `"vectors":null`,
-      `"vectors":[{}]`,
-      `"vectors":[{"vector":-1}]`,
-      `"vectors":[{"vector":65536}]`,
-      `"vectors":[{"vector":33,"suppress_ns":0}]`,
-      `"vectors":[{"vector":33,"window_ns":-1}]`,
-      `"vectors":[{"vector":33,"window_ns":86400000000001}]`,
-      `"vectors":[{"vector":33,"window_ns":null}]`,
-      `"vectors":[{"vector":33,"max_pending":-1}]`,
-      `"vectors":[{"vector":33,"max_pending":200001}]`,
-      "\"vectors\":{entries(257)}",
+    for (field, value) in [
+      ("max_pending", "-1"),
+      ("max_pending", "200001"),
+      ("max_pending", "null"),
+      ("vectors", "null"),
+      ("vectors", `[{}]`),
+      ("vectors", `[{"vector":-1}]`),
+      ("vectors", `[{"vector":65536}]`),
+      ("vectors", `[{"vector":33,"suppress_ns":0}]`),
+      ("vectors", `[{"vector":33,"window_ns":-1}]`),
+      ("vectors", `[{"vector":33,"window_ns":86400000000001}]`),
+      ("vectors", `[{"vector":33,"window_ns":null}]`),
+      ("vectors", `[{"vector":33,"max_pending":-1}]`),
+      ("vectors", `[{"vector":33,"max_pending":200001}]`),
+      ("vectors", "{entries(257)}"),
     ] {
-      expect ann.post("/policies", policy_with(fields)).status() == 400
+      expect add_policy_with(ann, field, value).status() == 400
     }
 
-    twice = policy_with(`"vectors":[{"vector":33},{"vector":7},{"vector":33}]`)
-    expect_refusal(ann.post("/policies", twice), ["vectors", "33"])
+    twice = `[{"vector":33},{"vector":7},{"vector":33}]`
+    expect_refusal(add_policy_with(ann, "vectors", twice), ["vectors", "33"])
     expect test_db.rows("select id from policy").is_empty()
   })
 }
 
 test "a policy that repeats several vectors is refused for the lowest" {
   with_server(() => {
-    listed = `"vectors":[{"vector":34},{"vector":33},{"vector":34},{"vector":33}]`
-    refusal = sign_up("ann").post("/policies", policy_with(listed))
+    listed = `[{"vector":34},{"vector":33},{"vector":34},{"vector":33}]`
+    refusal = add_policy_with(sign_up("ann"), "vectors", listed)
     expect_refusal(refusal, ["33"])
     expect refusal.text_at("code") == "repeated_vector"
     expect not refusal.text_at("error").contains("34")
@@ -355,7 +355,7 @@ test "a policy that repeats several vectors is refused for the lowest" {
 
 // Uploads the sample trace, and starts it under a policy that ignores suppressed postings.
 fn start_sample(client: TestClient, bound_ns: Int = 10) -> Reply {
-  policy_id = add_policy(client, "ignoring", :ignore).int_at("id")
+  policy_id = add_sample_policy(client, "ignoring", :ignore)
   start_runs(client, [add_trace(client)], [policy_id], bound_ns)
 }
 
@@ -363,8 +363,8 @@ test "each trace is replayed under each policy, in the background" {
   with_server(() => {
     ann = sign_up("ann")
     trace_ids = [upload(ann, "net").int_at("id"), upload(ann, "idle", []).int_at("id")]
-    deferring = add_policy(ann, "deferring").int_at("id")
-    ignoring = add_policy(ann, "ignoring", :ignore).int_at("id")
+    deferring = add_sample_policy(ann, "deferring")
+    ignoring = add_sample_policy(ann, "ignoring", :ignore)
     started = start_runs(ann, trace_ids, [deferring, ignoring, deferring], 39)
     expect started.status() == 202 and started.int_at("items.size") == 4
     expect started.text_at("items.0.status") == "queued"
@@ -430,7 +430,7 @@ test "a repeated comparison gets its first reply, a changed one gets 409, and ne
   with_server(() => {
     ann = sign_up("ann")
     trace_ids = [add_trace(ann)]
-    policy_ids = [add_policy(ann, "deferring").int_at("id")]
+    policy_ids = [add_sample_policy(ann, "deferring")]
     retrying = ann.with_header("idempotency-key", "comparison 7")
     first = start_runs(retrying, trace_ids, policy_ids, 10)
     _ = finished(ann, first.int_at("items.0.id"))
@@ -465,7 +465,7 @@ test "a page has at most 1,000 flagged postings, or 100 runs" {
   with_server(() => {
     ann = sign_up("ann")
     trace_id = add_trace(ann, steady(1_001))
-    run = run_under(ann, trace_id, `{"name":"p","window_ns":10}`, 9)
+    run = run_under(ann, trace_id, PolicyBody { window_ns: 10 }, 9)
     expect run.int_at("late_count") == 1_001
 
     flagged = "/runs/{run.int_at("id")}/flagged"
@@ -486,7 +486,7 @@ test "no run starts if a trace or a policy is missing, or is someone else's" {
   with_server(() => {
     (ann, bo) = (sign_up("ann"), sign_up("bo"))
     (own, other) = (add_trace(ann), add_trace(bo))
-    policy_id = add_policy(ann, "deferring").int_at("id")
+    policy_id = add_sample_policy(ann, "deferring")
     expect start_runs(ann, [own, other], [policy_id], 10).status() == 404
     expect start_runs(ann, [own], [policy_id, 99], 10).status() == 404
     expect start_runs(ann, [own], [], 10).status() == 400
@@ -509,8 +509,8 @@ test "a policy can't be deleted while a run uses it, and a trace takes its runs 
 // ## Tuning each vector
 
 // Replays a trace under a new policy, and returns the finished run.
-fn run_under(client: TestClient, trace_id: Int, policy: Str, bound_ns: Int) -> Reply {
-  policy_id = client.post("/policies", policy).int_at("id")
+fn run_under(client: TestClient, trace_id: Int, policy: PolicyBody, bound_ns: Int) -> Reply {
+  policy_id = add_policy(client, policy).int_at("id")
   finished(client, start_runs(client, [trace_id], [policy_id], bound_ns).int_at("items.0.id"))
 }
 
@@ -530,16 +530,27 @@ test "a limit cuts a burst short, unless the vector's entry lifts it" {
       posting("x", 34, 500),
     ])
 
-    limited = run_under(ann, burst, `{"name":"limited","window_ns":50000,"max_pending":3}`, 1_000)
+    limited = run_under(
+      ann,
+      burst,
+      PolicyBody { name: "limited", window_ns: 50_000, max_pending: 3 },
+      1_000,
+    )
     expect limited.int_at("notification_count") == 2 and limited.int_at("max_pending") == 3
     expect flagged_in(ann, limited) == `"a" 2000, "x" 1500, "e" 50000`
     expect limited.int_at("headroom_ns") == -49_000
 
-    policy = `{"name":"lifted","window_ns":50000,"max_pending":3,"vectors":[{"vector":33,"max_pending":0}]}`
+    policy = PolicyBody {
+      name: "lifted",
+      window_ns: 50_000,
+      max_pending: 3,
+      vectors: `[{"vector":33,"max_pending":0}]`,
+    }
+
     lifted = run_under(ann, burst, policy, 1_000)
     expect lifted.int_at("notification_count") == 1 and lifted.int_at("worst_wait_ns") == 50_000
 
-    _ = run_under(ann, burst, `{"name":"plain","window_ns":50000}`, 1_000)
+    _ = run_under(ann, burst, PolicyBody { name: "plain", window_ns: 50_000 }, 1_000)
     expect policies_in(filtered(ann, "max_pending = 3")) == ["lifted", "limited"]
     expect all_items(ann, "/runs", ["max_pending"], "sort=-max_pending") == ["3", "3", "0"]
   })
@@ -549,13 +560,15 @@ test "a limit cuts a burst short, unless the vector's entry lifts it" {
 fn run_storm(client: TestClient, mode: Suppressed, last: [(Vector, Time)]) -> Reply {
   storm: List<(Vector, Time)> = [(33, 0), (33, 1_000), (33, 2_000), (33, 3_000)]
   trace_id = add_trace(client, numbered(storm + last))
-  policy = json.object()
-    .put("name", "for {trace_id}")
-    .put("window_ns", 50_000)
-    .put("max_pending", 2)
-    .put("suppress_ns", 10_000)
-    .put("while_suppressed", mode)
-  run_under(client, trace_id, policy.finish(), 5_000)
+  policy = PolicyBody {
+    name: "for {trace_id}",
+    window_ns: 50_000,
+    suppress_ns: 10_000,
+    while_suppressed: mode,
+    max_pending: 2,
+  }
+
+  run_under(client, trace_id, policy, 5_000)
 }
 
 test "a storm waits out a suppression, or else depends on a later posting" {
@@ -590,8 +603,13 @@ test "each vector is held to its own bound, and the headroom finds the run that 
       posting("tx-3", 34, 60_000),
     ])
 
-    policy = `{"name":"split","window_ns":100000,"vectors":[{"vector":33,"window_ns":10000}]}`
-    split = ann.post("/policies", policy)
+    policy = PolicyBody {
+      name: "split",
+      window_ns: 100_000,
+      vectors: `[{"vector":33,"window_ns":10000}]`,
+    }
+
+    split = add_policy(ann, policy)
     expect split.int_at("max_pending") == 0 and split.int_at("vectors.0.max_pending") == 0
 
     looser = `[{"vector":34,"latency_bound_ns":120000}]`
@@ -617,7 +635,7 @@ test "each vector is held to its own bound, and the headroom finds the run that 
 test "no run starts if a vector's bound is bad or repeated" {
   with_server(() => {
     ann = sign_up("ann")
-    (trace_ids, policy_ids) = ([add_trace(ann)], [add_policy(ann, "p").int_at("id")])
+    (trace_ids, policy_ids) = ([add_trace(ann)], [add_sample_policy(ann, "p")])
     bound = `,"latency_bound_ns":86400000000000`
     for listed in [
       "null",
@@ -707,17 +725,6 @@ test "policies and runs from before vectors could be tuned show the new fields" 
 
 // ## The watchdog
 
-// Returns README.md's policy `masked`, with a watchdog.
-fn masked_with(watchdog_ns: Int, mode: Suppressed = :ignore) -> Text {
-  json.object()
-    .put("name", "{mode.name} {watchdog_ns}")
-    .put("window_ns", 10_000)
-    .put("suppress_ns", 50_000)
-    .put("while_suppressed", mode)
-    .put("watchdog_ns", watchdog_ns)
-    .finish()
-}
-
 fn outcome_of(run: Reply) -> Text {
   fields = ["verdict", "notification_count", "lost_count", "worst_wait_ns", "headroom_ns"]
   fields.map(field => run.json_at(field)).join(" ")
@@ -726,23 +733,23 @@ fn outcome_of(run: Reply) -> Text {
 test "a policy's watchdog is from 0 to a day, and a vector can't have its own" {
   with_server(() => {
     ann = sign_up("ann")
-    for fields in [
-      `"watchdog_ns":-1`,
-      `"watchdog_ns":86400000000001`,
-      `"watchdog_ns":null`,
-      `"watchdog_ns":1.5`,
-      `"watchdog_ns":"1"`,
-      `"vectors":[{"vector":33,"watchdog_ns":0}]`,
+    for (field, value) in [
+      ("watchdog_ns", "-1"),
+      ("watchdog_ns", "86400000000001"),
+      ("watchdog_ns", "null"),
+      ("watchdog_ns", "1.5"),
+      ("watchdog_ns", `"1"`),
+      ("vectors", `[{"vector":33,"watchdog_ns":0}]`),
     ] {
-      expect ann.post("/policies", policy_with(fields)).status() == 400
+      expect add_policy_with(ann, field, value).status() == 400
     }
 
     expect test_db.rows("select id from policy").is_empty()
 
-    longest = ann.post("/policies", policy_with(`"watchdog_ns":86400000000000`))
+    longest = add_policy(ann, PolicyBody { window_ns: 500, watchdog_ns: 86_400_000_000_000 })
     expect longest.status() == 201 and longest.int_at("watchdog_ns") == 86_400_000_000_000
     expect ann.get("/policies/{longest.int_at("id")}").body == longest.body
-    expect add_policy(ann, "plain").int_at("watchdog_ns") == 0
+    expect add_policy(ann, sample_policy("plain")).int_at("watchdog_ns") == 0
   })
 }
 
@@ -756,13 +763,13 @@ test "runs from before the watchdog show none, and one delivers what their polic
       expect outcome_of(finished(ann, id)) == `"lost" 2 1 90000 -65000`
     }
 
-    sooner = run_under(ann, 1, masked_with(60_000), 25_000)
+    sooner = run_under(ann, 1, watched(60_000), 25_000)
     expect outcome_of(sooner) == `"late" 3 0 40000 -15000`
     expect flagged_in(ann, sooner) == `"rx-2" 40000`
     expect ann.get("/runs/{sooner.int_at("id")}/vectors").json_at("items.1")
       == `{"vector":34,"posting_count":2,"late_count":0,"lost_count":0,"worst_wait_ns":20000,"window_ns":10000,"max_pending":0,"latency_bound_ns":25000}`
 
-    later = run_under(ann, 1, masked_with(65_000), 25_000)
+    later = run_under(ann, 1, watched(65_000), 25_000)
     expect outcome_of(later) == `"late" 3 0 45000 -20000`
     expect flagged_in(ann, later) == `"rx-2" 45000, "tx-1" 30000`
 
@@ -778,11 +785,11 @@ test "the watchdog starts at the earliest posting, and ticks through any suppres
     trace_id =
       add_trace(ann, [posting("c", 33, 55_000), posting("a", 33, 1_000), posting("b", 33, 15_000)])
     for mode in Suppressed.all {
-      run = run_under(ann, trace_id, masked_with(30_000, mode), 25_000)
+      run = run_under(ann, trace_id, watched(30_000, mode), 25_000)
       expect outcome_of(run) == `"pass" 3 0 16000 9000`
     }
 
-    unwatched = run_under(ann, trace_id, masked_with(0), 25_000)
+    unwatched = run_under(ann, trace_id, watched(0), 25_000)
     expect outcome_of(unwatched) == `"lost" 1 2 10000 15000`
     expect flagged_in(ann, unwatched) == `"b" null, "c" null`
   })
@@ -797,7 +804,7 @@ test "a tick empties the count that a limit goes by" {
       posting("c", 33, 12_000),
       posting("d", 33, 19_000),
     ])
-    policy = `{"name":"p","window_ns":100000,"max_pending":3,"watchdog_ns":10000}`
+    policy = PolicyBody { window_ns: 100_000, max_pending: 3, watchdog_ns: 10_000 }
     expect outcome_of(run_under(ann, trace_id, policy, 10_000)) == `"pass" 2 0 10000 0`
   })
 }
@@ -813,8 +820,15 @@ test "a watchdog, a suppression, and a vector's own limit and bound all work tog
       posting("rx-2", 33, 50_000),
     ])
 
-    policy = `{"name":"p","window_ns":10000,"suppress_ns":30000,"while_suppressed":"ignore","watchdog_ns":40000,"vectors":[{"vector":34,"window_ns":100000,"max_pending":2}]}`
-    policy_id = ann.post("/policies", policy).int_at("id")
+    policy = PolicyBody {
+      window_ns: 10_000,
+      suppress_ns: 30_000,
+      while_suppressed: :ignore,
+      vectors: `[{"vector":34,"window_ns":100000,"max_pending":2}]`,
+      watchdog_ns: 40_000,
+    }
+
+    policy_id = add_policy(ann, policy).int_at("id")
     looser = `[{"vector":34,"latency_bound_ns":30000}]`
     id = start_runs(ann, [trace_id], [policy_id], 25_000, looser).int_at("items.0.id")
     expect outcome_of(finished(ann, id)) == `"late" 4 0 30000 -5000`
@@ -826,7 +840,7 @@ test "a watchdog, a suppression, and a vector's own limit and bound all work tog
 test "an idle tick makes no posting late, however many others the trace has" {
   with_server(() => {
     ann = sign_up("ann")
-    policy_id = ann.post("/policies", masked_with(60_000, each(Suppressed.all))).int_at("id")
+    policy_id = add_policy(ann, watched(60_000, each(Suppressed.all))).int_at("id")
     traces: List<(List<Time>, Int)> = [
       ([0, 1, 2, 3, 61_000], 2),
       ([0, 1, 2, 3, 61_000, 1_000_000_000], 3),
@@ -847,7 +861,7 @@ test "a posting that comes just after an idle tick isn't suppressed" {
     ann = sign_up("ann")
     trace_id = add_trace(ann, on_vector_33([0, 0, 110_000]))
     for watchdog_ns in [100_000, 50_000] {
-      expect outcome_of(run_under(ann, trace_id, masked_with(watchdog_ns), 25_000))
+      expect outcome_of(run_under(ann, trace_id, watched(watchdog_ns), 25_000))
         == `"pass" 2 0 10000 15000`
     }
   })
@@ -858,7 +872,7 @@ test "watchdogs whose ticks all find nothing pending cost the same" {
     ann = sign_up("ann")
     bursts = add_trace(ann, on_vector_33(List.filled_by(100, n => Time(n / 10 * 1_000_000))))
     for watchdog_ns in [500_000, 100_000, 50_000] {
-      policy = "\{\"name\":\"{watchdog_ns}\",\"window_ns\":10000,\"watchdog_ns\":{watchdog_ns}}"
+      policy = PolicyBody { name: "{watchdog_ns}", window_ns: 10_000, watchdog_ns }
       expect outcome_of(run_under(ann, bursts, policy, 25_000)) == `"pass" 10 0 10000 15000`
     }
   })
@@ -868,7 +882,7 @@ test "a tick that carries a posting starts a suppression, even after an idle one
   with_server(() => {
     ann = sign_up("ann")
     trace_id = add_trace(ann, on_vector_33([0, 1, 2, 3, 115_000, 130_000]))
-    run = run_under(ann, trace_id, masked_with(60_000), 25_000)
+    run = run_under(ann, trace_id, watched(60_000), 25_000)
     expect outcome_of(run) == `"late" 3 0 50000 -25000`
     expect flagged_in(ann, run) == `"p5" 50000`
   })
@@ -992,15 +1006,17 @@ fn expect_proved_reports(uploads: [List<Posting>], compared: [Policy], bounds: B
     trace_ids = uploads.map(postings => upload(ann, "net", postings).int_at("id"))
     policy_ids = List.filled_by(compared.size, index => {
       policy = compared[index]
-      body = json.object()
-        .put("name", "policy {index}")
-        .put("window_ns", policy.window_ns)
-        .put("suppress_ns", policy.suppress_ns)
-        .put("while_suppressed", policy.while_suppressed)
-        .put("max_pending", policy.max_pending)
-        .put("vectors", policy.vectors.value)
-        .put("watchdog_ns", policy.watchdog_ns)
-      ann.post("/policies", body.finish()).int_at("id")
+      body = PolicyBody {
+        name: "policy {index}",
+        window_ns: policy.window_ns,
+        suppress_ns: policy.suppress_ns,
+        while_suppressed: policy.while_suppressed,
+        max_pending: policy.max_pending,
+        vectors: json.encode(policy.vectors.value),
+        watchdog_ns: policy.watchdog_ns,
+      }
+
+      add_policy(ann, body).int_at("id")
     })
 
     listed = json.encode(bounds.vector_bounds.value)
@@ -1186,16 +1202,16 @@ test "the database holds the headroom and each flagged posting to their own line
 
 test "the database refuses an older build's report of a run that tunes any vector" {
   // None of these changes the sample's report.
-  (tuning, bounded) = each(
-    (`"max_pending":9`, "[]"),
-    (`"vectors":[{"vector":7}]`, "[]"),
-    (`"vectors":[]`, `[{"vector":7,"latency_bound_ns":0}]`),
+  ignoring = sample_policy("p", :ignore)
+  (policy, bounded) = each(
+    (PolicyBody { ..ignoring, max_pending: 9 }, "[]"),
+    (PolicyBody { ..ignoring, vectors: `[{"vector":7}]` }, "[]"),
+    (PolicyBody { ..ignoring, vectors: "[]" }, `[{"vector":7,"latency_bound_ns":0}]`),
   )
 
   with_server(() => {
     ann = sign_up("ann")
-    ignoring = `"name":"p","window_ns":10,"suppress_ns":50,"while_suppressed":"ignore"`
-    policy_id = ann.post("/policies", "\{{ignoring},{tuning}}").int_at("id")
+    policy_id = add_policy(ann, policy).int_at("id")
     started = start_runs(ann, [add_trace(ann)], [policy_id], 10, bounded)
     _ = finished(ann, started.int_at("items.0.id"))
 
@@ -1208,8 +1224,7 @@ test "the database refuses an older build's report of a run that tunes any vecto
 test "the database refuses an older build's report of a run with a watchdog" {
   with_server(() => {
     ann = sign_up("ann")
-    policy =
-      `{"name":"p","window_ns":10,"suppress_ns":50,"while_suppressed":"ignore","watchdog_ns":200}`
+    policy = PolicyBody { ..sample_policy("p", :ignore), watchdog_ns: 200 }
     _ = run_under(ann, add_trace(ann), policy, 10)
 
     right: sql.Fragment<Totals> = "'late', 3, 2, 0, 90"
@@ -1237,7 +1252,7 @@ test "whatever fails, a run that was accepted is reported once and whole" {
   with_server(() => {
     ann = sign_up("ann")
     trace_id = add_trace(ann)
-    policy_id = add_policy(ann, "ignoring", :ignore).int_at("id")
+    policy_id = add_sample_policy(ann, "ignoring", :ignore)
     retrying = ann.with_header("idempotency-key", "k")
     simulate(() => {
       _ = start_runs(retrying, [trace_id], [policy_id], 10)
@@ -1279,7 +1294,7 @@ test "runs that start as their trace is deleted leave nothing behind" {
   with_server(() => {
     ann = sign_up("ann")
     trace_id = add_trace(ann)
-    policy_id = add_policy(ann, "ignoring", :ignore).int_at("id")
+    policy_id = add_sample_policy(ann, "ignoring", :ignore)
     expect start_runs(ann, [trace_id], [policy_id], 10).status() == 202
 
     statuses = simulate(only: [], () => tasks.map_index(2, index => {
@@ -1299,7 +1314,7 @@ test "runs that start as their trace is deleted leave nothing behind" {
 // Starts two runs of a new trace of that size, whose postings each wait 10. Returns their ids.
 fn start_sized(client: TestClient, size: Size, bound_ns: Int) -> List<Int> {
   trace_id = add_trace(client, steady(size))
-  policy_ids = List.filled_by(2, n => add_policy(client, "{trace_id} {n}").int_at("id"))
+  policy_ids = List.filled_by(2, n => add_sample_policy(client, "{trace_id} {n}"))
   started = start_runs(client, [trace_id], policy_ids, bound_ns)
   List.filled_by(2, index => started.int_at("items.{index}.id"))
 }
@@ -1346,7 +1361,7 @@ test "past runs are found by device, policy or verdict, newest first" {
   with_server(() => {
     (ann, bo) = (sign_up("ann"), sign_up("bo"))
     trace_ids = [upload(ann, "net").int_at("id"), upload(ann, "idle", []).int_at("id")]
-    policy_ids = Suppressed.all.map(mode => add_policy(ann, mode.name, mode).int_at("id"))
+    policy_ids = Suppressed.all.map(mode => add_sample_policy(ann, mode.name, mode))
     started = start_runs(ann, trace_ids, policy_ids, 39)
     for index in 0..4 { _ = finished(ann, started.int_at("items.{index}.id")) }
 
@@ -1372,7 +1387,7 @@ test "paging by worst wait lists each run once, despite ties and runs that have 
   with_server(() => {
     ann = sign_up("ann")
     trace_ids = [upload(ann, "idle", []).int_at("id"), add_trace(ann)]
-    policy_ids = List.filled_by(4, n => add_policy(ann, "{n}", Suppressed.all[n % 2]).int_at("id"))
+    policy_ids = List.filled_by(4, n => add_sample_policy(ann, "{n}", Suppressed.all[n % 2]))
     started = start_runs(ann, trace_ids, policy_ids, 39)
     for index in 0..8 { _ = finished(ann, started.int_at("items.{index}.id")) }
 
@@ -1432,9 +1447,9 @@ fn ann_with_three_runs() -> TestClient {
 
   trace_id = upload(ann, "virtio-net", postings).int_at("id")
   policy_ids = [
-    add_policy(ann, "short", :defer, 10_000, 0).int_at("id"),
-    add_policy(ann, "masked", :ignore, 10_000, 50_000).int_at("id"),
-    add_policy(ann, "long", :defer, 30_000, 0).int_at("id"),
+    add_policy(ann, PolicyBody { name: "short", window_ns: 10_000 }).int_at("id"),
+    add_policy(ann, masked).int_at("id"),
+    add_policy(ann, PolicyBody { name: "long", window_ns: 30_000 }).int_at("id"),
   ]
 
   started = start_runs(ann, [trace_id], policy_ids, 25_000)
@@ -1763,7 +1778,7 @@ test "runs that would pass the quota are all refused" {
   with_server(() => {
     ann = sign_up("ann")
     trace_id = add_trace(ann)
-    policy_ids = ["a", "b", "c"].map(name => add_policy(ann, name).int_at("id"))
+    policy_ids = ["a", "b", "c"].map(name => add_sample_policy(ann, name))
     execute("update trace set posting_count = 25000000")
     expect start_runs(ann, [trace_id], policy_ids, 10).status() == 409
     expect ann.get("/runs").int_at("items.size") == 0
@@ -1796,7 +1811,7 @@ test "an engineer can have 100,000 runs" {
   with_server(() => {
     ann = sign_up("ann")
     trace_id = upload(ann, "idle", []).int_at("id")
-    policy_ids = ["a", "b", "c"].map(name => add_policy(ann, name).int_at("id"))
+    policy_ids = ["a", "b", "c"].map(name => add_sample_policy(ann, name))
     first = start_runs(ann, [trace_id], policy_ids[..1], 10).int_at("items.0.id")
     execute("""
       insert into run (owner_id, trace_id, policy_id, latency_bound_ns)
@@ -1817,7 +1832,7 @@ test "of two comparisons at once, only one gets the last of the room" {
   with_server(() => {
     ann = sign_up("ann")
     trace_id = add_trace(ann)
-    policy_id = add_policy(ann, "deferring").int_at("id")
+    policy_id = add_sample_policy(ann, "deferring")
     execute("update trace set posting_count = 50000000")
     statuses = simulate(only: [], () => {
       tasks.map_index(2, _ => start_runs(ann, [trace_id], [policy_id], 10).status())
@@ -1851,7 +1866,7 @@ test "the jobs of deleted runs can't pile up without end" {
     })
 
     trace_ids = [add_trace(ann)]
-    policy_ids = [first.int_at("items.0.policy_id"), add_policy(ann, "other").int_at("id")]
+    policy_ids = [first.int_at("items.0.policy_id"), add_sample_policy(ann, "other")]
     expect start_runs(ann, trace_ids, policy_ids, 10).status() == 429
     expect ann.get("/runs").int_at("items.size") == 0
     expect start_runs(ann, trace_ids, policy_ids[..1], 10).status() == 202
@@ -1882,8 +1897,9 @@ test "a comparison past 50 traces, 20 policies or a day's bound is refused" {
   with_server(() => {
     (ann, day) = (sign_up("ann"), 86_400_000_000_000)
     trace_id = add_trace(ann)
-    policy_id = add_policy(ann, "longest", window_ns: day).int_at("id")
-    expect add_policy(ann, "too long", window_ns: day + 1).status() == 400
+    policy_id =
+      add_policy(ann, PolicyBody { ..sample_policy("longest"), window_ns: day }).int_at("id")
+    expect add_policy(ann, PolicyBody { name: "too long", window_ns: day + 1 }).status() == 400
     expect start_runs(ann, List.filled(51, trace_id), [policy_id], 10).status() == 400
     expect start_runs(ann, [trace_id], List.filled(21, policy_id), 10).status() == 400
     expect start_runs(ann, [trace_id], [policy_id], day + 1).status() == 400
@@ -1901,8 +1917,8 @@ test "an engineer can have a thousand policies" {
       insert into policy (owner_id, name, window_ns, suppress_ns, while_suppressed)
       select id, n::text, 0, 0, 'defer' from st_member, generate_series(1, 999) as n
       """)
-    expect add_policy(ann, "last").status() == 201
-    expect add_policy(ann, "one more").status() == 409
+    expect add_policy(ann, sample_policy("last")).status() == 201
+    expect add_policy(ann, sample_policy("one more")).status() == 409
   })
 }
 
@@ -1922,19 +1938,23 @@ fn set_up_engineer(name: Str) -> Customer {
   var lists: List<Text> = ["/keys", "/traces", "/policies", "/runs"]
   for number in 0..2 {
     trace_id = upload(engineer, name, postings).int_at("id")
-    policy_id =
-      add_policy(engineer, "{name} {number}", window_ns: 71_234_567_890_123 + own).int_at("id")
+    policy = PolicyBody { ..sample_policy("{name} {number}"), window_ns: 71_234_567_890_123 + own }
+    policy_id = add_policy(engineer, policy).int_at("id")
     listed = entries(2, `,"latency_bound_ns":1`)
     run_id = start_runs(engineer, [trace_id], [policy_id], 0, listed).int_at("items.0.id")
     _ = finished(engineer, run_id)
     lists.append(["/runs/{run_id}/vectors", "/runs/{run_id}/flagged"])
   }
 
-  tuned = policy_with(
-    "\"watchdog_ns\":9,\"max_pending\":3,\"vectors\":{entries(2, `,"window_ns":1,"max_pending":2`)}",
-    "{name} unused",
-  )
-  _ = engineer.post("/policies", tuned)
+  tuned = PolicyBody {
+    name: "{name} unused",
+    window_ns: 500,
+    max_pending: 3,
+    vectors: entries(2, `,"window_ns":1,"max_pending":2`),
+    watchdog_ns: 9,
+  }
+
+  _ = add_policy(engineer, tuned)
   _ = engineer.get("/runs?filter=late_count%3E0&sort=-late_count")
   for list in lists {
     _ = engineer.get("{list}?after={engineer.get("{list}?limit=1").text_at("next")}")
@@ -1956,7 +1976,7 @@ test "each route keeps engineers apart" {
 // Uploads the postings, and replays them under a new policy.
 fn upload_and_run(client: TestClient, label: Str, postings: [Posting]) -> Reply {
   trace_id = upload(client, label, postings).int_at("id")
-  started = start_runs(client, [trace_id], [add_policy(client, label, :ignore).int_at("id")], 10)
+  started = start_runs(client, [trace_id], [add_sample_policy(client, label, :ignore)], 10)
   finished(client, started.int_at("items.0.id"))
 }
 

@@ -42,16 +42,51 @@ pub fn script_with(added: Reply, owner: Str = "ann") -> TestClient {
   as_user("{owner}'s script").with_header("authorization", "Bearer {added.text_at("key")}")
 }
 
-pub fn add_policy(
-  client: TestClient,
-  name: Str,
-  while_suppressed: Suppressed = :defer,
-  window_ns: Int = 10,
-  suppress_ns: Int = 50,
-) -> Reply {
-  times =
-    json.object().put("name", name).put("window_ns", window_ns).put("suppress_ns", suppress_ns)
-  client.post("/policies", times.put("while_suppressed", while_suppressed).finish())
+// The body of `POST /policies`. A setting that's none is left out, and `vectors` is JSON.
+pub data PolicyBody {
+  name: Text = "p",
+  window_ns: Int,
+  suppress_ns: Int? = none,
+  while_suppressed: Suppressed? = none,
+  max_pending: Int? = none,
+  vectors: Text? = none,
+  watchdog_ns: Int? = none,
+}
+
+pub fn PolicyBody.object(self) -> json.Writer {
+  var body = json.object().put("name", @name).put("window_ns", @window_ns)
+  if @suppress_ns is some(span) { body = body.put("suppress_ns", span) }
+  if @while_suppressed is some(mode) { body = body.put("while_suppressed", mode) }
+  if @max_pending is some(limit) { body = body.put("max_pending", limit) }
+  if @vectors is some(listed) { body = body.raw("vectors", listed) }
+  if @watchdog_ns is some(period) { body = body.put("watchdog_ns", period) }
+  body
+}
+
+pub fn add_policy(client: TestClient, policy: PolicyBody) -> Reply {
+  client.post("/policies", policy.object().finish())
+}
+
+// It has the window and the suppression that `sample_postings` were chosen for.
+pub fn sample_policy(name: Str, while_suppressed: Suppressed = :defer) -> PolicyBody {
+  PolicyBody { name, window_ns: 10, suppress_ns: 50, while_suppressed }
+}
+
+// Returns the new policy's id.
+pub fn add_sample_policy(client: TestClient, name: Str, mode: Suppressed = :defer) -> Int {
+  add_policy(client, sample_policy(name, mode)).int_at("id")
+}
+
+// README.md's policy of that name.
+pub const masked = PolicyBody {
+  name: "masked",
+  window_ns: 10_000,
+  suppress_ns: 50_000,
+  while_suppressed: :ignore,
+}
+
+pub fn watched(watchdog_ns: Int, mode: Suppressed = :ignore) -> PolicyBody {
+  PolicyBody { ..masked, name: "{mode.name} {watchdog_ns}", while_suppressed: mode, watchdog_ns }
 }
 
 // `vector_bounds` is JSON.
