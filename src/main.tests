@@ -18,10 +18,12 @@ import ./report { Report, report }
 import ./samples {
   Early, Few, FewVectors, Period, Short, numbered, on_vector_33, posting, sample_postings, steady,
 }
-import ./scenes {
-  PolicyBody, add_sample_policy, masked, sample_policy, watched, add_key, add_trace, finished,
-  start_runs, add_policy, script_with, change_password, credentials, log_in, password_of, sign_up,
-  upload,
+import ./scenes/helpers {
+  PolicyBody, Totals, add_key, add_policy, add_sample_policy, add_trace, all_items,
+  ann_with_three_runs, change_password, credentials, entries, execute, expect_refusal,
+  expect_sample_report, filtered, finished, flagged_in, hold_lock, log_in, masked, outcome_of,
+  password_of, policies_in, refusal_of, run_under, sample_policy, script_with, settings_in, sign_up,
+  start_runs, start_sample, upload, watched,
 }
 
 with scenarios
@@ -30,23 +32,6 @@ with scenarios
 with Keys, KeyChecks = FakeKeys.with_keys([("DATABASE_URL", "".bytes)])
 
 fn with_server(scene: fn()) { test_db.run(main, database.Migrations.steps, scene) }
-
-// Changes the scene's database behind the server's back.
-fn execute(statement: sql.Statement) {
-  with db.Pool = db.new_pool(), db.Db = test_db.of_scene() { _ = db.execute(statement) }
-}
-
-// Takes a lock in the scene's database, and keeps it for that long.
-fn hold_lock(statement: sql.Statement, time: Duration) {
-  var holder = test_db.of_scene()
-  holder.idle_transaction_timeout = none
-  with db.Pool = db.new_pool(), db.Db = holder {
-    db.transaction_no_retry(tx => {
-      _ = tx.execute_and_count(statement)
-      _ = tasks.sleep(time)
-    })
-  }
-}
 
 // ## Accounts
 
@@ -279,11 +264,6 @@ fn add_policy_with(client: TestClient, field: Str, value: Str) -> Reply {
   client.post("/policies", PolicyBody { window_ns: 500 }.object().raw(field, value).finish())
 }
 
-// Returns a JSON list of entries for the vectors below `count`, each followed by `rest`.
-fn entries(count: Size, rest: Str = "") -> Text {
-  "[{List.filled_by(count, vector => "\{\"vector\":{vector}{rest}}").join(",")}]"
-}
-
 test "a policy shows its entries lowest first, and fills them in from its own settings" {
   with_server(() => {
     ann = sign_up("ann")
@@ -353,12 +333,6 @@ test "a policy that repeats several vectors is refused for the lowest" {
 
 // ## Runs
 
-// Uploads the sample trace, and starts it under a policy that ignores suppressed postings.
-fn start_sample(client: TestClient, bound_ns: Int = 10) -> Reply {
-  policy_id = add_sample_policy(client, "ignoring", :ignore)
-  start_runs(client, [add_trace(client)], [policy_id], bound_ns)
-}
-
 test "each trace is replayed under each policy, in the background" {
   with_server(() => {
     ann = sign_up("ann")
@@ -387,25 +361,6 @@ test "each trace is replayed under each policy, in the background" {
       `"idle" "ignoring" "pass" 0 0 0 null null`,
     ]
   })
-}
-
-fn expect_sample_report(client: TestClient, id: Int) {
-  expect finished(client, id).text_at("verdict") == "lost"
-
-  vectors = client.get("/runs/{id}/vectors")
-  expect List.filled_by(vectors.int_at("items.size"), index => vectors.json_at("items.{index}"))
-    == [
-      `{"vector":32,"posting_count":2,"late_count":1,"lost_count":0,"worst_wait_ns":90,"window_ns":10,"max_pending":0,"latency_bound_ns":10}`,
-      `{"vector":33,"posting_count":2,"late_count":0,"lost_count":0,"worst_wait_ns":10,"window_ns":10,"max_pending":0,"latency_bound_ns":10}`,
-      `{"vector":34,"posting_count":1,"late_count":0,"lost_count":1,"worst_wait_ns":null,"window_ns":10,"max_pending":0,"latency_bound_ns":10}`,
-    ]
-
-  flagged = client.get("/runs/{id}/flagged")
-  expect List.filled_by(flagged.int_at("items.size"), index => flagged.json_at("items.{index}"))
-    == [
-      `{"position":2,"name":"stranded","vector":32,"at_ns":20,"problem":"late","wait_ns":90}`,
-      `{"position":4,"name":"tail","vector":34,"at_ns":120,"problem":"lost","wait_ns":null}`,
-    ]
 }
 
 test "a report has each vector's worst wait, and names each late or lost posting" {
@@ -507,16 +462,6 @@ test "a policy can't be deleted while a run uses it, and a trace takes its runs 
 }
 
 // ## Tuning each vector
-
-// Replays a trace under a new policy, and returns the finished run.
-fn run_under(client: TestClient, trace_id: Int, policy: PolicyBody, bound_ns: Int) -> Reply {
-  policy_id = add_policy(client, policy).int_at("id")
-  finished(client, start_runs(client, [trace_id], [policy_id], bound_ns).int_at("items.0.id"))
-}
-
-fn flagged_in(client: TestClient, run: Reply) -> Text {
-  all_items(client, "/runs/{run.int_at("id")}/flagged", ["name", "wait_ns"]).join(", ")
-}
 
 test "a limit cuts a burst short, unless the vector's entry lifts it" {
   with_server(() => {
@@ -690,11 +635,6 @@ const rows_before_tuning: Sql = """
 
 const migrations_before_tuning = 21
 
-fn settings_in(client: TestClient, run_id: Int) -> Text {
-  fields = ["vector", "window_ns", "max_pending", "latency_bound_ns", "worst_wait_ns"]
-  all_items(client, "/runs/{run_id}/vectors", fields).join(", ")
-}
-
 // Signs in the Ann of those rows, who borrows the hash of Bo's password.
 fn saved_ann() -> TestClient {
   _ = sign_up("bo")
@@ -724,11 +664,6 @@ test "policies and runs from before vectors could be tuned show the new fields" 
 }
 
 // ## The watchdog
-
-fn outcome_of(run: Reply) -> Text {
-  fields = ["verdict", "notification_count", "lost_count", "worst_wait_ns", "headroom_ns"]
-  fields.map(field => run.json_at(field)).join(" ")
-}
 
 test "a policy's watchdog is from 0 to a day, and a vector can't have its own" {
   with_server(() => {
@@ -954,19 +889,6 @@ test "runs that an earlier build left in either queue get their reports" {
 
 // ## Saved reports
 
-// Returns each item of a list, as the JSON of the given fields. It asks for small pages.
-fn all_items(client: TestClient, path: Str, fields: [Str], query: Str = "") -> List<Text> {
-  var items = List<Text>(), after = ""
-  loop {
-    page = client.get("{path}?limit=3&{query}&after={after}")
-    for index in 0..page.int_at("items.size") {
-      items.push(fields.map(field => page.json_at("items.{index}.{field}")).join(" "))
-    }
-
-    after = json.parse(page.body).at("next").opt_text() else return items
-  }
-}
-
 fn or_null(number: Int?) -> Text {
   if number is some(n) { "{n}" } else { "null" }
 }
@@ -1107,41 +1029,6 @@ test "odd names and the largest numbers come through a report unchanged" {
   })
 
   expect_proved_reports([postings], compared, Bounds(each(0, day)))
-}
-
-type Totals {}
-
-// Saves the sample's report by hand for a new run, with these totals, after a statement that may
-// spoil its details. Returns the database's refusal.
-fn refusal_of(
-  totals: sql.Fragment<Totals>,
-  spoil: sql.Statement? = none,
-  headroom_ns: Int? = none,
-  knows_watchdog: Bool = false,
-  skips_idle_ticks: Bool = false,
-) -> Text {
-  with db.Pool = db.new_pool(), db.Db = test_db.of_scene() {
-    db.transaction(tx => {
-      tx.execute("""
-        insert into run (id, owner_id, trace_id, policy_id, latency_bound_ns, vector_bounds)
-        select 99, owner_id, trace_id, policy_id, latency_bound_ns, vector_bounds from run
-        """)
-      tx.execute("update run_vector set run_id = 99")
-      tx.execute("update flagged_posting set run_id = 99")
-      if spoil is some(statement) { tx.execute(statement) }
-      tx.execute("""
-        update run
-        set (verdict, notification_count, late_count, lost_count, worst_wait_ns) = ({totals}),
-          headroom_ns = {headroom_ns}, knows_watchdog = {knows_watchdog},
-          skips_idle_ticks = {skips_idle_ticks}
-        where id = 99
-        """)
-    }) catch e {
-      return "{e.detail()}"
-    }
-  }
-
-  "accepted"
 }
 
 test "the database refuses a report that disagrees with itself" {
@@ -1434,41 +1321,6 @@ test "a search that makes no sense is refused" {
 }
 
 // ## Requests that would be misread
-
-// Gives Ann README.md's trace, and a run of it that passed, one that's lost and one that's late.
-fn ann_with_three_runs() -> TestClient {
-  ann = sign_up("ann")
-  postings: List<Posting> = [
-    posting("rx-1", 33, 0),
-    posting("rx-2", 33, 20_000),
-    posting("tx-1", 34, 100_000),
-    posting("tx-2", 34, 120_000),
-  ]
-
-  trace_id = upload(ann, "virtio-net", postings).int_at("id")
-  policy_ids = [
-    add_policy(ann, PolicyBody { name: "short", window_ns: 10_000 }).int_at("id"),
-    add_policy(ann, masked).int_at("id"),
-    add_policy(ann, PolicyBody { name: "long", window_ns: 30_000 }).int_at("id"),
-  ]
-
-  started = start_runs(ann, [trace_id], policy_ids, 25_000)
-  for index in 0..3 { _ = finished(ann, started.int_at("items.{index}.id")) }
-  ann
-}
-
-fn filtered(client: TestClient, filter: Str) -> Reply {
-  client.get("/runs?filter={filter.percent_encode()}")
-}
-
-fn policies_in(page: Reply) -> List<Text> {
-  List.filled_by(page.int_at("items.size"), index => page.text_at("items.{index}.policy"))
-}
-
-fn expect_refusal(reply: Reply, naming: [Str]) {
-  expect reply.status() == 400
-  for word in naming { expect reply.text_at("error").contains(word) }
-}
 
 test "a filter with a misspelled word is refused, whether or not there are runs" {
   with_server(() => {
