@@ -1,5 +1,6 @@
 // The helpers that several files of scenes use. One that a single file uses is at the top of that.
 import json
+import keys { FakeKeys }
 import sql
 import tasks
 import server/db
@@ -224,7 +225,10 @@ pub fn expect_refusal(reply: Reply, naming: [Str]) {
   for word in naming { expect reply.text_at("error").contains(word) }
 }
 
-// ## Reaching into the database
+// ## The database
+
+// The test database accepts any client, so its password is empty.
+pub fn database_keys() -> FakeKeys { FakeKeys.with_keys([("DATABASE_URL", "".bytes)]) }
 
 // Changes the scene's database behind the server's back.
 pub fn execute(statement: sql.Statement) {
