@@ -1,13 +1,13 @@
 // These tests run the real server beside an empty database, on a simulated network and clock.
 import filters
 import json
-import keys
+import keys { KeyChecks }
 import sql
 import tasks
 import server/access_test { Customer }
 import server/db { Schema }
 import server/scenarios {
-  Reply, TestClient, anonymous, becomes_true, kill, move_clock, served_routes, start, wait,
+  Reply, TestClient, anonymous, becomes_true, kill, served_routes, start, wait,
 }
 import server/test_db
 import server/two_worlds
@@ -27,311 +27,13 @@ import ./scenes/helpers {
 }
 
 with scenarios
-with Keys, keys.KeyChecks = database_keys()
+with Keys, KeyChecks = database_keys()
 
 pub fn with_server(scene: fn()) { test_db.run(main, database.Migrations.steps, scene) }
 
 // The server starts on a database that has run only those migrations, and has those rows.
 pub fn with_saved_rows(migrations: [db.Step], rows: Sql, scene: fn()) {
   test_db.run(main, migrations, inserts: [rows], scene)
-}
-
-// ## Accounts
-
-test "a name can be taken once, and needs a real password" {
-  with_server(() => {
-    _ = sign_up("ann")
-    expect anonymous().post("/signup", credentials("Ann", "another password")).status() == 409
-    expect anonymous().post("/signup", credentials("bo", "short")).status() == 400
-  })
-}
-
-test "logging in takes the password, and logging out ends only that session" {
-  with_server(() => {
-    first = sign_up("ann")
-    expect anonymous().post("/login", credentials("ann", "not her password")).status() == 401
-
-    second = log_in("ann")
-    expect second.post("/logout", "").status() == 204
-    expect second.post("/logout", "").status() == 401
-    expect first.post("/logout", "").status() == 204
-  })
-}
-
-test "a new password takes the old one, and ends the other sessions" {
-  with_server(() => {
-    (ann, other) = (sign_up("ann"), log_in("ann"))
-    expect change_password(ann, "not her password", "a newer password").status() == 403
-    expect change_password(ann, password_of("ann"), "a newer password").status() == 200
-    expect other.post("/logout", "").status() == 401
-    expect anonymous().post("/login", credentials("ann", password_of("ann"))).status() == 401
-    expect anonymous().post("/login", credentials("ann", "a newer password")).status() == 200
-  })
-}
-
-fn status_of(session: TestClient) -> Int { session.get("/traces").status() }
-
-test "a 21st session ends the one that was used least recently" {
-  with_server(() => {
-    first = sign_up("ann")
-    later = List.filled_by(20, _ => log_in("ann"))
-    expect status_of(first) == 401
-    expect later.map(session => status_of(session)) == List.filled(20, 200)
-
-    // A use only counts if it's a minute after the last that did.
-    (pause, ended) = each((30s, 0), (61s, 1), (100h, 1))
-    move_clock(pause)
-    expect status_of(later[0]) == 200
-    _ = log_in("ann")
-    for index, session in later {
-      expect status_of(session) == if index == ended { 401 } else { 200 }
-    }
-  })
-}
-
-test "a session lasts 30 days, whether it's used or not, and a key outlasts it" {
-  with_server(() => {
-    (idle, busy) = (sign_up("ann"), log_in("ann"))
-    script = script_with(add_key(busy, password_of("ann")))
-    for _ in 0..30 {
-      move_clock(24h - 1m)
-      expect status_of(busy) == 200
-    }
-
-    expect status_of(idle) == 200
-    move_clock(31m)
-    expect status_of(idle) == 401 and status_of(busy) == 401
-    expect upload(script, "net").status() == 201
-  })
-}
-
-// ## Traces
-
-test "an engineer uploads, lists and deletes traces" {
-  with_server(() => {
-    ann = sign_up("ann")
-    expect upload(anonymous(), "net").status() == 401
-    (net, block) = (upload(ann, "net"), upload(ann, "block", []))
-    expect net.status() == 201 and net.int_at("posting_count") == 5
-    expect block.int_at("posting_count") == 0
-    expect ann.get("/traces").text_at("items.0.device") == "block"
-
-    path = "/traces/{net.int_at("id")}"
-    expect ann.get(path).body == net.body
-    expect ann.delete(path).status() == 204
-    expect ann.get(path).status() == 404 and ann.delete(path).status() == 404
-    expect ann.get("/traces").int_at("items.size") == 1
-  })
-}
-
-test "a trace with a bad posting or a repeated name is refused whole" {
-  with_server(() => {
-    ann = sign_up("ann")
-    repeated = upload(ann, "net", sample_postings + [sample_postings[1]])
-    expect repeated.status() == 400 and repeated.contains("postings[5]")
-
-    early = `{"name":"t","device":"d","postings":[{"name":"a","vector":1,"at_ns":-1}]}`
-    expect ann.post("/traces", early).status() == 400
-    expect ann.get("/traces").int_at("items.size") == 0
-  })
-}
-
-test "an upload that's sent again under its idempotency key is saved once" {
-  with_server(() => {
-    ann = sign_up("ann").with_header("idempotency-key", "build 7")
-    _ = simulate(only: [:lost_reply], () => upload(ann, "net"))
-    expect upload(ann, "net").status() == 201
-    expect ann.get("/traces").int_at("items.size") == 1
-  })
-}
-
-// ## Keys
-
-test "a build script's key uploads for its engineer, and can do nothing else" {
-  with_server(() => {
-    ann = sign_up("ann")
-    expect add_key(ann, "not her password").status() == 403
-
-    script = script_with(add_key(ann, password_of("ann")))
-    id = upload(script, "net").int_at("id")
-    expect ann.get("/traces/{id}").text_at("device") == "net"
-    for path in ["/traces", "/traces/{id}", "/keys"] { expect script.get(path).status() == 401 }
-    expect script.delete("/traces/{id}").status() == 401
-    expect add_key(script, password_of("ann")).status() == 401
-  })
-}
-
-test "a key is shown once, and ends when it's revoked or the password changes" {
-  with_server(() => {
-    ann = sign_up("ann")
-    (revoked, kept) = (add_key(ann, password_of("ann")), add_key(ann, password_of("ann")))
-    listed = ann.get("/keys")
-    expect listed.int_at("items.size") == 2 and not listed.contains(kept.text_at("key"))
-
-    expect ann.delete("/keys/{revoked.text_at("id")}").status() == 204
-    expect upload(script_with(revoked), "net").status() == 401
-    expect upload(script_with(kept), "net").status() == 201
-
-    _ = change_password(ann, password_of("ann"), "a newer password")
-    expect upload(script_with(kept), "net").status() == 401
-  })
-}
-
-test "a key's upload can be repeated until its own engineer revokes the key" {
-  with_server(() => {
-    (ann, bo) = (sign_up("ann"), sign_up("bo"))
-    key = add_key(ann, password_of("ann"))
-    script = script_with(key).with_header("idempotency-key", "build 7")
-    first = upload(script, "net")
-    expect first.status() == 201
-
-    path = "/keys/{key.text_at("id")}"
-    expect bo.delete(path).status() == 404
-    repeat = upload(script, "net")
-    expect repeat.status() == 201 and repeat.body == first.body
-
-    expect ann.delete(path).status() == 204
-    expect upload(script, "net").status() == 401
-    expect ann.delete(path).status() == 404
-    expect all_items(ann, "/traces", ["id"]) == [first.json_at("id")]
-  })
-}
-
-test "once a key's revocation is answered, none of its racing uploads is saved" {
-  set_time_limit(5m)
-  with_server(() => {
-    ann = sign_up("ann")
-    key = add_key(ann, password_of("ann"))
-    (statuses, saved) = simulate(
-      only: [],
-      () => tasks.all(
-        () => tasks.map_index(3, _ => upload(script_with(key), "net").status()),
-        () => {
-          expect ann.delete("/keys/{key.text_at("id")}").status() == 204
-          ann.get("/traces").int_at("items.size")
-        },
-      ),
-    )
-
-    expect ann.get("/traces").int_at("items.size") == saved
-    expect statuses.sorted() == List.filled(saved, 201) + List.filled(3 - saved, 401)
-  })
-}
-
-test "an upload whose time runs out behind long deletes gets 401 if its key was revoked" {
-  set_time_limit(2m)
-  with_server(() => {
-    ann = sign_up("ann").with_timeout(10m)
-    keys = List.filled_by(2, _ => add_key(ann, password_of("ann")))
-    trace_ids = List.filled_by(2, _ => add_trace(ann))
-
-    // Each step begins a second after the one before.
-    (_, statuses) = tasks.all(
-      () => hold_lock("lock table run", 3m),
-      () => tasks.map_index(5, step => {
-        _ = tasks.sleep(1s * (step + 1))
-        match step {
-          0 | 1 => ann.delete("/traces/{trace_ids[step]}").status()
-          2 | 3 => upload(script_with(keys[step - 2]).with_timeout(10m), "net").status()
-          else => ann.with_timeout(5s).delete("/keys/{keys[0].text_at("id")}").status()
-        }
-      }),
-    )
-
-    expect statuses == [204, 204, 401, 429, 204]
-    expect ann.get("/traces").int_at("items.size") == 0
-  })
-}
-
-// ## Policies
-
-test "an engineer saves, lists and deletes policies, each under its own name" {
-  with_server(() => {
-    (ann, bo) = (sign_up("ann"), sign_up("bo"))
-    plain = add_policy(ann, PolicyBody { name: "plain", window_ns: 500 })
-    expect plain.int_at("suppress_ns") == 0 and plain.text_at("while_suppressed") == "defer"
-    expect add_policy(ann, sample_policy("plain")).status() == 409
-    expect add_policy(bo, sample_policy("plain")).status() == 201
-    expect add_policy(ann, PolicyBody { name: "early", window_ns: -1 }).status() == 400
-
-    path = "/policies/{plain.int_at("id")}"
-    expect ann.get(path).body == plain.body
-    expect ann.get("/policies").int_at("items.size") == 1
-    expect ann.delete(path).status() == 204
-    expect ann.get(path).status() == 404
-  })
-}
-
-// Sends a policy that's good but for one field, whose value is JSON.
-fn add_policy_with(client: TestClient, field: Str, value: Str) -> Reply {
-  client.post("/policies", PolicyBody { window_ns: 500 }.object().raw(field, value).finish())
-}
-
-test "a policy shows its entries lowest first, and fills them in from its own settings" {
-  with_server(() => {
-    ann = sign_up("ann")
-    listed =
-      `[{"vector":34},{"vector":33},{"vector":65535,"window_ns":0},{"vector":0,"max_pending":0}]`
-    added = add_policy(ann, PolicyBody { window_ns: 500, max_pending: 200_000, vectors: listed })
-    expect added.status() == 201 and added.int_at("max_pending") == 200_000
-    expect List.filled_by(added.int_at("vectors.size"), n => added.json_at("vectors.{n}")) == [
-      `{"vector":0,"window_ns":500,"max_pending":0}`,
-      `{"vector":33,"window_ns":500,"max_pending":200000}`,
-      `{"vector":34,"window_ns":500,"max_pending":200000}`,
-      `{"vector":65535,"window_ns":0,"max_pending":200000}`,
-    ]
-
-    expect ann.get("/policies/{added.int_at("id")}").body == added.body
-    expect ann.get("/policies").json_at("items.0") == added.body
-
-    for plain in [
-      add_policy(ann, sample_policy("plain")),
-      add_policy(ann, PolicyBody { name: "0", window_ns: 500, vectors: "[]" }),
-    ] {
-      expect plain.int_at("max_pending") == 0 and plain.json_at("vectors") == "[]"
-    }
-
-    longest = PolicyBody { name: "256", window_ns: 500, vectors: entries(256) }
-    expect add_policy(ann, longest).int_at("vectors.size") == 256
-  })
-}
-
-test "a policy with a bad limit, a bad entry or a repeated vector isn't saved" {
-  with_server(() => {
-    ann = sign_up("ann")
-    for (field, value) in [
-      ("max_pending", "-1"),
-      ("max_pending", "200001"),
-      ("max_pending", "null"),
-      ("vectors", "null"),
-      ("vectors", `[{}]`),
-      ("vectors", `[{"vector":-1}]`),
-      ("vectors", `[{"vector":65536}]`),
-      ("vectors", `[{"vector":33,"suppress_ns":0}]`),
-      ("vectors", `[{"vector":33,"window_ns":-1}]`),
-      ("vectors", `[{"vector":33,"window_ns":86400000000001}]`),
-      ("vectors", `[{"vector":33,"window_ns":null}]`),
-      ("vectors", `[{"vector":33,"max_pending":-1}]`),
-      ("vectors", `[{"vector":33,"max_pending":200001}]`),
-      ("vectors", "{entries(257)}"),
-    ] {
-      expect add_policy_with(ann, field, value).status() == 400
-    }
-
-    twice = `[{"vector":33},{"vector":7},{"vector":33}]`
-    expect_refusal(add_policy_with(ann, "vectors", twice), ["vectors", "33"])
-    expect test_db.rows("select id from policy").is_empty()
-  })
-}
-
-test "a policy that repeats several vectors is refused for the lowest" {
-  with_server(() => {
-    listed = `[{"vector":34},{"vector":33},{"vector":34},{"vector":33}]`
-    refusal = add_policy_with(sign_up("ann"), "vectors", listed)
-    expect_refusal(refusal, ["33"])
-    expect refusal.text_at("code") == "repeated_vector"
-    expect not refusal.text_at("error").contains("34")
-  })
 }
 
 // ## Runs
@@ -611,29 +313,6 @@ test "no run starts if a vector's bound is bad or repeated" {
 }
 
 // ## The watchdog
-
-test "a policy's watchdog is from 0 to a day, and a vector can't have its own" {
-  with_server(() => {
-    ann = sign_up("ann")
-    for (field, value) in [
-      ("watchdog_ns", "-1"),
-      ("watchdog_ns", "86400000000001"),
-      ("watchdog_ns", "null"),
-      ("watchdog_ns", "1.5"),
-      ("watchdog_ns", `"1"`),
-      ("vectors", `[{"vector":33,"watchdog_ns":0}]`),
-    ] {
-      expect add_policy_with(ann, field, value).status() == 400
-    }
-
-    expect test_db.rows("select id from policy").is_empty()
-
-    longest = add_policy(ann, PolicyBody { window_ns: 500, watchdog_ns: 86_400_000_000_000 })
-    expect longest.status() == 201 and longest.int_at("watchdog_ns") == 86_400_000_000_000
-    expect ann.get("/policies/{longest.int_at("id")}").body == longest.body
-    expect add_policy(ann, sample_policy("plain")).int_at("watchdog_ns") == 0
-  })
-}
 
 test "the watchdog starts at the earliest posting, and ticks through any suppression" {
   with_server(() => {

@@ -1,5 +1,5 @@
 // Upgrades: the rows that older builds saved, and the reports of older copies that still run.
-import keys
+import keys { KeyChecks }
 import sql
 import server/db { Schema }
 import server/scenarios { TestClient, anonymous, as_user }
@@ -12,7 +12,7 @@ import ./helpers {
 }
 
 with scenarios
-with Keys, keys.KeyChecks = database_keys()
+with Keys, KeyChecks = database_keys()
 
 // Returns the migrations of the last build that had no such column.
 fn migrations_before(column: Str) -> [db.Step] {
