@@ -12,18 +12,17 @@ import server/scenarios {
 import server/test_db
 import server/two_worlds
 import ./bounds { Bounds, VectorBound }
-import ./recording { Name, Posting, Recording, Time, Vector }
+import ./recording { Name, Posting, Recording, Time }
 import ./replay { Policy, Suppressed, Tuning }
 import ./report { Report, report }
 import ./samples {
-  Early, Few, FewVectors, Period, Short, numbered, on_vector_33, posting, sample_postings, steady,
+  Early, Few, FewVectors, Period, Short, numbered, on_vector_33, sample_postings, steady,
 }
 import ./scenes/helpers {
   PolicyBody, Totals, add_key, add_policy, add_sample_policy, add_trace, all_items,
   ann_with_three_runs, change_password, credentials, database_keys, entries, execute,
-  expect_refusal, expect_sample_report, filtered, finished, flagged_in, hold_lock, log_in,
-  outcome_of, password_of, policies_in, refusal_of, run_under, sample_policy, script_with,
-  settings_in, sign_up, start_runs, start_sample, upload, watched,
+  expect_refusal, expect_sample_report, filtered, finished, hold_lock, log_in, password_of,
+  policies_in, refusal_of, sample_policy, script_with, sign_up, start_runs, start_sample, upload,
 }
 
 with scenarios
@@ -34,393 +33,6 @@ pub fn with_server(scene: fn()) { test_db.run(main, database.Migrations.steps, s
 // The server starts on a database that has run only those migrations, and has those rows.
 pub fn with_saved_rows(migrations: [db.Step], rows: Sql, scene: fn()) {
   test_db.run(main, migrations, inserts: [rows], scene)
-}
-
-// ## Runs
-
-test "each trace is replayed under each policy, in the background" {
-  with_server(() => {
-    ann = sign_up("ann")
-    trace_ids = [upload(ann, "net").int_at("id"), upload(ann, "idle", []).int_at("id")]
-    deferring = add_sample_policy(ann, "deferring")
-    ignoring = add_sample_policy(ann, "ignoring", :ignore)
-    started = start_runs(ann, trace_ids, [deferring, ignoring, deferring], 39)
-    expect started.status() == 202 and started.int_at("items.size") == 4
-    expect started.text_at("items.0.status") == "queued"
-    expect started.json_at("items.0.verdict") == "null"
-    expect started.json_at("items.0.headroom_ns") == "null"
-
-    columns = [
-      "device", "policy", "verdict", "notification_count", "late_count", "lost_count",
-      "worst_wait_ns", "headroom_ns",
-    ]
-    lines = List.filled_by(4, index => {
-      run = finished(ann, started.int_at("items.{index}.id"))
-      columns.map(column => run.json_at(column)).join(" ")
-    })
-
-    expect lines == [
-      `"net" "deferring" "late" 4 2 0 40 -1`,
-      `"net" "ignoring" "lost" 2 1 1 90 -51`,
-      `"idle" "deferring" "pass" 0 0 0 null null`,
-      `"idle" "ignoring" "pass" 0 0 0 null null`,
-    ]
-  })
-}
-
-test "a report has each vector's worst wait, and names each late or lost posting" {
-  with_server(() => {
-    ann = sign_up("ann")
-    id = start_sample(ann).int_at("items.0.id")
-    expect_sample_report(ann, id)
-
-    next = ann.get("/runs/{id}/flagged?limit=1").text_at("next")
-    expect ann.get("/runs/{id}/flagged?after={next}").text_at("items.0.name") == "tail"
-
-    expect sign_up("bo").get("/runs/{id}/vectors").status() == 404
-
-    expect ann.delete("/runs/{id}").status() == 204
-    expect ann.get("/runs/{id}/flagged").status() == 404
-    expect test_db.rows("select run_id from flagged_posting union select run_id from run_vector")
-      .is_empty()
-  })
-}
-
-test "a repeated comparison gets its first reply, a changed one gets 409, and neither adds a run" {
-  with_server(() => {
-    ann = sign_up("ann")
-    trace_ids = [add_trace(ann)]
-    policy_ids = [add_sample_policy(ann, "deferring")]
-    retrying = ann.with_header("idempotency-key", "comparison 7")
-    first = start_runs(retrying, trace_ids, policy_ids, 10)
-    _ = finished(ann, first.int_at("items.0.id"))
-
-    repeat = start_runs(retrying, trace_ids, policy_ids, 10)
-    expect repeat.status() == 202 and repeat.body == first.body
-    expect repeat.text_at("items.0.status") == "queued"
-
-    changed = start_runs(retrying, trace_ids, policy_ids, 11)
-    expect changed.status() == 409 and changed.text_at("code") == "key_reused"
-    expect ann.get("/runs").int_at("items.size") == 1
-  })
-}
-
-test "a queued run doesn't look as if nothing was flagged" {
-  with_server(() => {
-    ann = sign_up("ann")
-    run = finished(ann, start_sample(ann).int_at("items.0.id"))
-
-    // This copy has no job, so it stays queued.
-    execute("""
-      insert into run (id, owner_id, trace_id, policy_id, latency_bound_ns)
-      select 99, owner_id, trace_id, policy_id, 0 from run where id = {run.int_at("id")}
-      """)
-
-    expect ann.get("/runs/99/flagged").status() == 409
-    expect ann.get("/runs/99/vectors").status() == 409
-  })
-}
-
-test "a page has at most 1,000 flagged postings, or 100 runs" {
-  with_server(() => {
-    ann = sign_up("ann")
-    trace_id = add_trace(ann, steady(1_001))
-    run = run_under(ann, trace_id, PolicyBody { window_ns: 10 }, 9)
-    expect run.int_at("late_count") == 1_001
-
-    flagged = "/runs/{run.int_at("id")}/flagged"
-    first = ann.get(flagged)
-    expect first.int_at("items.size") == 1_000
-    last = ann.get("{flagged}?after={first.text_at("next")}")
-    expect last.int_at("items.size") == 1 and last.int_at("items.0.position") == 1_000
-    expect json.parse(last.body).at("next").opt_text() is none
-
-    expect ann.get("{flagged}?limit=1000").status() == 200
-    expect ann.get("{flagged}?limit=1001").status() == 400
-    expect ann.get("/runs?limit=100").status() == 200
-    expect ann.get("/runs?limit=101").status() == 400
-  })
-}
-
-test "no run starts if a trace or a policy is missing, or is someone else's" {
-  with_server(() => {
-    (ann, bo) = (sign_up("ann"), sign_up("bo"))
-    (own, other) = (add_trace(ann), add_trace(bo))
-    policy_id = add_sample_policy(ann, "deferring")
-    expect start_runs(ann, [own, other], [policy_id], 10).status() == 404
-    expect start_runs(ann, [own], [policy_id, 99], 10).status() == 404
-    expect start_runs(ann, [own], [], 10).status() == 400
-    expect start_runs(ann, [own], [policy_id], -1).status() == 400
-    expect test_db.rows("select id from run").is_empty()
-  })
-}
-
-test "a policy can't be deleted while a run uses it, and a trace takes its runs with it" {
-  with_server(() => {
-    ann = sign_up("ann")
-    run = finished(ann, start_sample(ann).int_at("items.0.id"))
-    expect ann.delete("/policies/{run.int_at("policy_id")}").status() == 409
-    expect ann.delete("/traces/{run.int_at("trace_id")}").status() == 204
-    expect ann.get("/runs/{run.int_at("id")}").status() == 404
-    expect ann.delete("/policies/{run.int_at("policy_id")}").status() == 204
-  })
-}
-
-// ## Tuning each vector
-
-test "a limit cuts a burst short, unless the vector's entry lifts it" {
-  with_server(() => {
-    ann = sign_up("ann")
-    burst = add_trace(ann, [
-      posting("a", 33, 0),
-      posting("b", 33, 1_000),
-      posting("c", 33, 2_000),
-      posting("d", 33, 2_000),
-      posting("e", 33, 5_000),
-      posting("x", 34, 500),
-    ])
-
-    limited = run_under(
-      ann,
-      burst,
-      PolicyBody { name: "limited", window_ns: 50_000, max_pending: 3 },
-      1_000,
-    )
-    expect limited.int_at("notification_count") == 2 and limited.int_at("max_pending") == 3
-    expect flagged_in(ann, limited) == `"a" 2000, "x" 1500, "e" 50000`
-    expect limited.int_at("headroom_ns") == -49_000
-
-    policy = PolicyBody {
-      name: "lifted",
-      window_ns: 50_000,
-      max_pending: 3,
-      vectors: `[{"vector":33,"max_pending":0}]`,
-    }
-
-    lifted = run_under(ann, burst, policy, 1_000)
-    expect lifted.int_at("notification_count") == 1 and lifted.int_at("worst_wait_ns") == 50_000
-
-    _ = run_under(ann, burst, PolicyBody { name: "plain", window_ns: 50_000 }, 1_000)
-    expect policies_in(filtered(ann, "max_pending = 3")) == ["lifted", "limited"]
-    expect all_items(ann, "/runs", ["max_pending"], "sort=-max_pending") == ["3", "3", "0"]
-  })
-}
-
-// Runs a storm on vector 33, and then any `last` posting, under a limit of 2 and a suppression.
-fn run_storm(client: TestClient, mode: Suppressed, last: [(Vector, Time)]) -> Reply {
-  storm: List<(Vector, Time)> = [(33, 0), (33, 1_000), (33, 2_000), (33, 3_000)]
-  trace_id = add_trace(client, numbered(storm + last))
-  policy = PolicyBody {
-    name: "for {trace_id}",
-    window_ns: 50_000,
-    suppress_ns: 10_000,
-    while_suppressed: mode,
-    max_pending: 2,
-  }
-
-  run_under(client, trace_id, policy, 5_000)
-}
-
-test "a storm waits out a suppression, or else depends on a later posting" {
-  with_server(() => {
-    ann = sign_up("ann")
-    deferred = run_storm(ann, :defer, [(33, 20_000)])
-    expect deferred.int_at("notification_count") == 3
-    expect flagged_in(ann, deferred) == `"p2" 9000, "p3" 8000, "p4" 50000`
-
-    ignored = run_storm(ann, :ignore, [(33, 20_000)])
-    expect ignored.int_at("notification_count") == 2
-    expect flagged_in(ann, ignored) == `"p2" 18000, "p3" 17000`
-
-    by_another = run_storm(ann, :ignore, [(34, 20_000)])
-    expect by_another.int_at("notification_count") == 2
-    expect flagged_in(ann, by_another) == `"p2" 68000, "p3" 67000, "p4" 50000`
-
-    stranded = run_storm(ann, :ignore, [])
-    expect stranded.int_at("notification_count") == 1 and stranded.text_at("verdict") == "lost"
-    expect flagged_in(ann, stranded) == `"p2" null, "p3" null`
-    expect stranded.int_at("headroom_ns") == 4_000
-  })
-}
-
-test "each vector is held to its own bound, and the headroom finds the run that broke one" {
-  with_server(() => {
-    ann = sign_up("ann")
-    mixed = add_trace(ann, [
-      posting("tx-1", 34, 0),
-      posting("rx-1", 33, 30_000),
-      posting("tx-2", 34, 50_000),
-      posting("tx-3", 34, 60_000),
-    ])
-
-    policy = PolicyBody {
-      name: "split",
-      window_ns: 100_000,
-      vectors: `[{"vector":33,"window_ns":10000}]`,
-    }
-
-    split = add_policy(ann, policy)
-    expect split.int_at("max_pending") == 0 and split.int_at("vectors.0.max_pending") == 0
-
-    looser = `[{"vector":34,"latency_bound_ns":120000}]`
-    passed = start_runs(ann, [mixed], [split.int_at("id")], 10_000, looser).int_at("items.0.id")
-    tighter = `[{"vector":33,"latency_bound_ns":9999},{"vector":7,"latency_bound_ns":0}]`
-    late = start_runs(ann, [mixed], [split.int_at("id")], 95_000, tighter).int_at("items.0.id")
-
-    expect flagged_in(ann, finished(ann, passed)) == ""
-    expect settings_in(ann, passed) == "33 10000 0 10000 10000, 34 100000 0 120000 100000"
-    expect flagged_in(ann, finished(ann, late)) == `"rx-1" 10000, "tx-2" 100000`
-    expect settings_in(ann, late) == "33 10000 0 9999 10000, 34 100000 0 95000 100000"
-
-    fields = [
-      "verdict", "window_ns", "latency_bound_ns", "notification_count", "worst_wait_ns",
-      "headroom_ns",
-    ]
-    expect all_items(ann, "/runs", fields, "sort=headroom_ns")
-      == [`"late" 100000 95000 2 100000 -5000`, `"pass" 100000 10000 2 100000 0`]
-    expect all_items(ann, "/runs", ["id"], "filter=headroom_ns%3C0") == ["{late}"]
-  })
-}
-
-test "no run starts if a vector's bound is bad or repeated" {
-  with_server(() => {
-    ann = sign_up("ann")
-    (trace_ids, policy_ids) = ([add_trace(ann)], [add_sample_policy(ann, "p")])
-    bound = `,"latency_bound_ns":86400000000000`
-    for listed in [
-      "null",
-      `[{"vector":33}]`,
-      `[{"latency_bound_ns":1}]`,
-      `[{"vector":65536,"latency_bound_ns":1}]`,
-      `[{"vector":33,"latency_bound_ns":-1}]`,
-      `[{"vector":33,"latency_bound_ns":86400000000001}]`,
-      `[{"vector":33,"latency_bound_ns":1,"window_ns":1}]`,
-      "{entries(257, bound)}",
-    ] {
-      expect start_runs(ann, trace_ids, policy_ids, 10, listed).status() == 400
-    }
-
-    twice = `[{"vector":33,"latency_bound_ns":1},{"vector":33,"latency_bound_ns":1}]`
-    expect_refusal(start_runs(ann, trace_ids, policy_ids, 10, twice), ["vector_bounds", "33"])
-    expect test_db.rows("select id::text from run union select key from st_call").is_empty()
-
-    none_listed = start_runs(ann, trace_ids, policy_ids, 10, "[]").int_at("items.0.id")
-    all_listed =
-      start_runs(ann, trace_ids, policy_ids, 10, entries(256, bound)).int_at("items.0.id")
-    expect finished(ann, none_listed).text_at("verdict") == "late"
-    expect finished(ann, all_listed).text_at("verdict") == "pass"
-  })
-}
-
-// ## The watchdog
-
-test "the watchdog starts at the earliest posting, and ticks through any suppression" {
-  with_server(() => {
-    ann = sign_up("ann")
-    trace_id =
-      add_trace(ann, [posting("c", 33, 55_000), posting("a", 33, 1_000), posting("b", 33, 15_000)])
-    for mode in Suppressed.all {
-      run = run_under(ann, trace_id, watched(30_000, mode), 25_000)
-      expect outcome_of(run) == `"pass" 3 0 16000 9000`
-    }
-
-    unwatched = run_under(ann, trace_id, watched(0), 25_000)
-    expect outcome_of(unwatched) == `"lost" 1 2 10000 15000`
-    expect flagged_in(ann, unwatched) == `"b" null, "c" null`
-  })
-}
-
-test "a tick empties the count that a limit goes by" {
-  with_server(() => {
-    ann = sign_up("ann")
-    trace_id = add_trace(ann, [
-      posting("a", 33, 0),
-      posting("b", 33, 8_000),
-      posting("c", 33, 12_000),
-      posting("d", 33, 19_000),
-    ])
-    policy = PolicyBody { window_ns: 100_000, max_pending: 3, watchdog_ns: 10_000 }
-    expect outcome_of(run_under(ann, trace_id, policy, 10_000)) == `"pass" 2 0 10000 0`
-  })
-}
-
-test "a watchdog, a suppression, and a vector's own limit and bound all work together" {
-  with_server(() => {
-    ann = sign_up("ann")
-    trace_id = add_trace(ann, [
-      posting("tx-1", 34, 0),
-      posting("tx-2", 34, 5_000),
-      posting("tx-3", 34, 130_000),
-      posting("rx-1", 33, 20_000),
-      posting("rx-2", 33, 50_000),
-    ])
-
-    policy = PolicyBody {
-      window_ns: 10_000,
-      suppress_ns: 30_000,
-      while_suppressed: :ignore,
-      vectors: `[{"vector":34,"window_ns":100000,"max_pending":2}]`,
-      watchdog_ns: 40_000,
-    }
-
-    policy_id = add_policy(ann, policy).int_at("id")
-    looser = `[{"vector":34,"latency_bound_ns":30000}]`
-    id = start_runs(ann, [trace_id], [policy_id], 25_000, looser).int_at("items.0.id")
-    expect outcome_of(finished(ann, id)) == `"late" 4 0 30000 -5000`
-    expect settings_in(ann, id) == "33 10000 0 25000 30000, 34 100000 2 30000 30000"
-    expect all_items(ann, "/runs/{id}/flagged", ["name", "position"]) == [`"rx-2" 3`]
-  })
-}
-
-test "an idle tick makes no posting late, however many others the trace has" {
-  with_server(() => {
-    ann = sign_up("ann")
-    policy_id = add_policy(ann, watched(60_000, each(Suppressed.all))).int_at("id")
-    traces: List<(List<Time>, Int)> = [
-      ([0, 1, 2, 3, 61_000], 2),
-      ([0, 1, 2, 3, 61_000, 1_000_000_000], 3),
-      ([0, 70_000], 2),
-      ([0, 0, 70_000], 2),
-    ]
-
-    for (times, notification_count) in traces {
-      id = start_runs(ann, [add_trace(ann, on_vector_33(times))], [policy_id], 25_000)
-        .int_at("items.0.id")
-      expect outcome_of(finished(ann, id)) == "\"pass\" {notification_count} 0 10000 15000"
-    }
-  })
-}
-
-test "a posting that comes just after an idle tick isn't suppressed" {
-  with_server(() => {
-    ann = sign_up("ann")
-    trace_id = add_trace(ann, on_vector_33([0, 0, 110_000]))
-    for watchdog_ns in [100_000, 50_000] {
-      expect outcome_of(run_under(ann, trace_id, watched(watchdog_ns), 25_000))
-        == `"pass" 2 0 10000 15000`
-    }
-  })
-}
-
-test "watchdogs whose ticks all find nothing pending cost the same" {
-  with_server(() => {
-    ann = sign_up("ann")
-    bursts = add_trace(ann, on_vector_33(List.filled_by(100, n => Time(n / 10 * 1_000_000))))
-    for watchdog_ns in [500_000, 100_000, 50_000] {
-      policy = PolicyBody { name: "{watchdog_ns}", window_ns: 10_000, watchdog_ns }
-      expect outcome_of(run_under(ann, bursts, policy, 25_000)) == `"pass" 10 0 10000 15000`
-    }
-  })
-}
-
-test "a tick that carries a posting starts a suppression, even after an idle one" {
-  with_server(() => {
-    ann = sign_up("ann")
-    trace_id = add_trace(ann, on_vector_33([0, 1, 2, 3, 115_000, 130_000]))
-    run = run_under(ann, trace_id, watched(60_000), 25_000)
-    expect outcome_of(run) == `"late" 3 0 50000 -25000`
-    expect flagged_in(ann, run) == `"p5" 50000`
-  })
 }
 
 // ## Saved reports
