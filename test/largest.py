@@ -1,68 +1,22 @@
 #!/usr/bin/env python3
 # Sends the largest trace and the largest comparison through the built server, and checks the
 # reports against numbers that are worked out here.
-import json
-import os
-import subprocess
 import time
-import urllib.error
-import urllib.request
 
-MAX_POSTINGS = 200_000
+from harness import (
+    MAX_POSTINGS, add_key, add_policy, add_trace, all_items, call, queued, serving, sign_up,
+    start_runs, wait_until,
+)
+
 ORIGIN_NS = 1_800_000_000_000_000_000
 DAY_NS = 86_400_000_000_000
-PASSWORD = "a password for this test"
 
 
-def call(method, path, token=None, body=None, status=200):
-    headers = {"content-type": "application/json"}
-    if token:
-        headers["authorization"] = f"Bearer {token}"
-    data = None if body is None else json.dumps(body).encode()
-    request = urllib.request.Request(os.environ["URL"] + path, data, headers, method=method)
-    try:
-        reply = urllib.request.urlopen(request, timeout=120)
-    except urllib.error.HTTPError as refusal:
-        reply = refusal
-    text = reply.read()
-    assert reply.status == status, (method, path, reply.status, text[:300])
-    return json.loads(text) if text.startswith(b"{") else None
-
-
-def all_items(path, token):
-    page = call("GET", path, token)
-    items = page["items"]
-    while page.get("next"):
-        page = call("GET", f"{path}?after={page['next']}", token)
-        items += page["items"]
-    return items
-
-
-def wait_until(condition, seconds):
-    deadline = time.monotonic() + seconds
-    while not condition():
-        assert time.monotonic() < deadline, "timed out"
-        time.sleep(0.1)
-
-
-def is_up():
-    try:
-        call("GET", "/healthz")
-        return True
-    except OSError:
-        return False
-
-
+# Starts runs, and waits for their reports.
 def compare(token, trace_ids, policy_ids, bound_ns, **more):
-    body = {"trace_ids": trace_ids, "policy_ids": policy_ids, "latency_bound_ns": bound_ns, **more}
-    started = call("POST", "/runs", token, body, 202)["items"]
-    wait_until(lambda: not call("GET", "/runs?filter=status='queued'", token)["items"], 240)
+    started = start_runs(token, trace_ids, policy_ids, bound_ns, **more)
+    wait_until(lambda: queued(token) == 0, 240)
     return started
-
-
-def add_policy(token, name, window_ns, **more):
-    body = {"name": name, "window_ns": window_ns, **more}
-    return call("POST", "/policies", token, body, 201)["id"]
 
 
 # Returns the finished run and its vectors' lines.
@@ -77,7 +31,7 @@ def replay(token, trace_id, policy_id, bound_ns, **more):
 
 
 def largest_trace(token):
-    key = call("POST", "/keys", token, {"label": "nightly", "password": PASSWORD}, 201)["key"]
+    key = add_key(token)["key"]
     postings = [
         {"name": f"{n:0100}", "vector": n % 65_536, "at_ns": ORIGIN_NS + 10 * n}
         for n in range(MAX_POSTINGS + 1)
@@ -86,7 +40,7 @@ def largest_trace(token):
     postings.pop()
     upload = {"name": "big", "device": "net", "postings": postings[::-1]}
     assert call("POST", "/traces?replace=true", key, upload, 400)["field"] == "replace"
-    trace_id = call("POST", "/traces", key, upload, 201)["id"]
+    trace_id = add_trace(key, upload)
 
     # Each window takes in ten postings, which wait 95, 85, … 5, so every one of them is late.
     [run] = compare(token, [trace_id], [add_policy(token, "tens", 95)], 4)
@@ -106,7 +60,7 @@ def largest_trace(token):
 def largest_tuned_trace(token):
     postings = [{"name": f"{n}", "vector": n % 65_536, "at_ns": n} for n in range(MAX_POSTINGS)]
     upload = {"name": "wide", "device": "net", "postings": postings}
-    trace_id = call("POST", "/traces", token, upload, 201)["id"]
+    trace_id = add_trace(token, upload)
 
     run, lines = replay(token, trace_id, add_policy(token, "pairs", 10**6, max_pending=2), 10**6)
     assert (run["verdict"], run["notification_count"], run["headroom_ns"]) == ("pass", 4, 0), run
@@ -143,7 +97,7 @@ def largest_watched_trace(token):
         {"name": f"{n}", "vector": 33, "at_ns": ORIGIN_NS + 7 + 10 * n} for n in range(MAX_POSTINGS)
     ]
     upload = {"name": "steady", "device": "net", "postings": postings}
-    steady = call("POST", "/traces", token, upload, 201)["id"]
+    steady = add_trace(token, upload)
     assert outcome(steady, "hundreds", 1_000, 1_000) == ("pass", 2_000, 0)
 
     # The first tick carries two postings, and each of the others carries one.
@@ -155,7 +109,7 @@ def largest_watched_trace(token):
     for posting in postings:
         posting["at_ns"] = ORIGIN_NS
     postings[-1]["at_ns"] += span_ns
-    quiet = call("POST", "/traces", token, {**upload, "name": "quiet"}, 201)["id"]
+    quiet = add_trace(token, {**upload, "name": "quiet"})
     assert outcome(quiet, "fewer", 10**13 + 6 * 10**7, 10**6) == ("pass", 2, 0)
     assert outcome(quiet, "as many", 10**13, 10**6) == ("pass", 2, 0)
     assert outcome(quiet, "shortest", 1, 1) == ("pass", 2, 0)
@@ -165,7 +119,7 @@ def largest_watched_trace(token):
 
 def largest_comparison(token):
     upload = {"name": "one", "device": "block", "postings": [{"name": "a", "vector": 1, "at_ns": 0}]}
-    trace_ids = [call("POST", "/traces", token, upload, 201)["id"] for _ in range(50)]
+    trace_ids = [add_trace(token, upload) for _ in range(50)]
     policy_ids = [add_policy(token, f"window {n}", n) for n in range(20)]
     assert len(compare(token, trace_ids, policy_ids, 9)) == 1_000
 
@@ -176,7 +130,7 @@ def largest_comparison(token):
 
 def largest_tuned_comparison(token):
     upload = {"name": "one", "device": "gpu", "postings": [{"name": "a", "vector": 65_535, "at_ns": 0}]}
-    trace_ids = [call("POST", "/traces", token, upload, 201)["id"] for _ in range(50)]
+    trace_ids = [add_trace(token, upload) for _ in range(50)]
     listed = range(65_536 - 256, 65_536)
     entries = [{"vector": vector, "window_ns": DAY_NS, "max_pending": 200_000} for vector in listed]
     policy_ids = [add_policy(token, f"tuned {n}", 0, vectors=entries) for n in range(100)]
@@ -189,16 +143,10 @@ def largest_tuned_comparison(token):
     assert [(run["verdict"], run["headroom_ns"]) for run in runs] == [("late", -1)] * 1_000
 
 
-with open("server.log", "w") as log:
-    server = subprocess.Popen([os.environ["PROGRAM"]], stderr=log)
-try:
-    wait_until(is_up, 60)
-    session = call("POST", "/signup", body={"name": "ann", "password": PASSWORD})["token"]
+with serving():
+    session = sign_up("ann")
     traces = [largest_trace, largest_tuned_trace, largest_watched_trace]
     for scene in traces + [largest_comparison, largest_tuned_comparison]:
         began = time.monotonic()
         scene(session)
         print(f"{scene.__name__}: {time.monotonic() - began:.1f} s")
-finally:
-    server.terminate()
-    server.wait(60)

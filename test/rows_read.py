@@ -2,11 +2,8 @@
 # Counts the rows that Postgres reads for an engineer's work, in a database that others have filled.
 # Its choice of a plan goes by their rows, and a bad one gives the same answers, so no scene sees it.
 import contextlib
-import json
-import os
-import subprocess
-import time
-import urllib.request
+
+from harness import add_policy, add_trace, call, serving, sign_up, sql, start_runs, wait_until
 
 TABLES = ["trace", "policy", "run", "run_vector", "flagged_posting"]
 
@@ -16,49 +13,16 @@ REPEATS = 10
 # The engineers whose work is counted have this many traces, and ten times as many runs.
 OWN_TRACES = 200
 
-
-def call(method, path, token=None, body=None):
-    headers = {"content-type": "application/json"}
-    if token:
-        headers["authorization"] = f"Bearer {token}"
-    data = None if body is None else json.dumps(body).encode()
-    request = urllib.request.Request(os.environ["URL"] + path, data, headers, method=method)
-    text = urllib.request.urlopen(request, timeout=120).read()
-    return json.loads(text) if text.startswith(b"{") else None
+WINDOW_NS = 5
 
 
-def sql(statement):
-    command = ["psql", "-XAtq", "-d", os.environ["DATABASE_URL"], "-c", statement]
-    return subprocess.check_output(command, text=True).strip()
-
-
-def wait_until(condition, seconds):
-    deadline = time.monotonic() + seconds
-    while not condition():
-        assert time.monotonic() < deadline, "timed out"
-        time.sleep(0.02)
-
-
-def is_up():
-    try:
-        call("GET", "/healthz")
-        return True
-    except OSError:
-        return False
-
-
-# A connection's counts are only sure to be recorded once it has closed, so this waits for that.
+# Serves until the block and its jobs have ended. A connection's counts are only sure to be recorded
+# once it has closed, so this waits for that too.
 @contextlib.contextmanager
-def serving():
-    with open("server.log", "a") as log:
-        server = subprocess.Popen([os.environ["PROGRAM"]], stdout=log, stderr=log)
-    try:
-        wait_until(is_up, 60)
+def serving_until_counted():
+    with serving():
         yield
         wait_until(lambda: sql("select count(*) from st_jobs") == "0", 240)
-    finally:
-        server.terminate()
-        server.wait(60)
 
     others = "select pid from pg_stat_activity where datname = current_database()"
     wait_until(lambda: not sql(f"{others} and pid <> pg_backend_pid()"), 60)
@@ -72,23 +36,14 @@ def rows_read():
         """))
 
 
-def sign_up(name):
-    return call("POST", "/signup", body={"name": name, "password": "a test's password"})["token"]
-
-
 def upload(token, size):
     postings = [{"name": f"p{n}", "vector": n, "at_ns": 10 * n} for n in range(size)]
-    return call("POST", "/traces", token, {"name": "t", "device": "net", "postings": postings})["id"]
-
-
-def add_policy(token, name):
-    return call("POST", "/policies", token, {"name": name, "window_ns": 5})["id"]
+    return add_trace(token, {"name": "t", "device": "net", "postings": postings})
 
 
 # Every posting is late.
 def compare(token, trace_ids, policy_ids):
-    body = {"trace_ids": trace_ids, "policy_ids": policy_ids, "latency_bound_ns": 0}
-    return [run["id"] for run in call("POST", "/runs", token, body)["items"]]
+    return [run["id"] for run in start_runs(token, trace_ids, policy_ids, bound_ns=0)]
 
 
 # Gives whoever owns the policy that many empty traces, each with a run under ten new policies.
@@ -112,10 +67,10 @@ def fill(policy_id, trace_count):
 # Returns a line for each kind of work that reads too much. Work on one thing may read a few rows.
 # A search, a quota or a foreign key may also go through the engineer's own, but only a few times.
 def overruns(name, is_in_statistics):
-    with serving():
+    with serving_until_counted():
         token = sign_up(name)
         trace_ids = [upload(token, 1) for _ in range(REPEATS)]
-        policy_ids = [add_policy(token, f"{n}") for n in range(REPEATS)]
+        policy_ids = [add_policy(token, f"{n}", WINDOW_NS) for n in range(REPEATS)]
         run_ids = compare(token, trace_ids, policy_ids[:1])
     fill(policy_ids[0], OWN_TRACES)
     if is_in_statistics:
@@ -125,14 +80,14 @@ def overruns(name, is_in_statistics):
         return lambda n: call("GET", path.format(ids[n]), token)
 
     def delete(path, ids):
-        return lambda n: call("DELETE", path.format(ids[n]), token)
+        return lambda n: call("DELETE", path.format(ids[n]), token, status=204)
 
     few, own = 200, 10 * OWN_TRACES * 10
     searches = ["", "device=net", "policy=0", "verdict=late", "sort=-worst_wait_ns", "sort=trace"]
     searches += ["filter=max_pending%3D3", "sort=headroom_ns"]
     works = [
         ("upload", own, lambda n: upload(token, 1)),
-        ("add a policy", own, lambda n: add_policy(token, f"new {n}")),
+        ("add a policy", own, lambda n: add_policy(token, f"new {n}", WINDOW_NS)),
         ("30 replays", own, lambda n: compare(token, trace_ids, policy_ids[:3])),
         ("a wide report", own, lambda n: compare(token, [upload(token, 500)], policy_ids[:1])),
         ("list traces", own, get("/traces")),
@@ -149,7 +104,7 @@ def overruns(name, is_in_statistics):
 
     lines, total = [], rows_read()
     for label, most, work in works:
-        with serving():
+        with serving_until_counted():
             for n in range(REPEATS):
                 work(n)
         before, total = total, rows_read()
@@ -160,7 +115,7 @@ def overruns(name, is_in_statistics):
     return lines
 
 
-with serving():
+with serving_until_counted():
     # The statistics are taken here, and not whenever Postgres gets around to it. No table has over
     # 30,000 rows, so they're of every row and not of a random sample.
     for table in TABLES:
@@ -168,14 +123,14 @@ with serving():
     ann, bo = sign_up("ann"), sign_up("bo")
 
     # Postgres rightly scans a table of a page or two, so each table needs more rows than that.
-    policies = [add_policy(ann, f"{n}") for n in range(900)]
+    policies = [add_policy(ann, f"{n}", WINDOW_NS) for n in range(900)]
     compare(ann, [upload(ann, 5_000)], policies[:4])
 fill(policies[0], 2_000)
 sql(f"analyze {', '.join(TABLES)}")
 
 before = rows_read()
-with serving():
-    compare(bo, [upload(bo, 1)], [add_policy(bo, f"{n}") for n in range(REPEATS)])
+with serving_until_counted():
+    compare(bo, [upload(bo, 1)], [add_policy(bo, f"{n}", WINDOW_NS) for n in range(REPEATS)])
 read = rows_read() - before
 failures = [f"{REPEATS} runs of one posting read {read} rows"] if read > 1_000 else []
 
