@@ -7,12 +7,15 @@ import subprocess
 import time
 import urllib.error
 import urllib.request
+from concurrent.futures import ThreadPoolExecutor
 
 PORT = int(os.environ["PORT"])
 TWO_PORTS = [PORT, PORT + 1]
 PASSWORD = "a test's password"
 MAX_POSTINGS = 200_000
 PSQL = ["psql", "-XAtq", "-d", os.environ["DATABASE_URL"]]
+
+threads = ThreadPoolExecutor(500)
 
 
 def wait_until(condition, seconds):
@@ -23,10 +26,12 @@ def wait_until(condition, seconds):
 
 
 # Returns the reply's status and its JSON. A body of bytes is sent as it is.
-def send(method, path, token=None, body=None, *, port=PORT, timeout=120):
+def send(method, path, token=None, body=None, *, port=PORT, timeout=120, idempotency_key=None):
     headers = {"content-type": "application/json"}
     if token:
         headers["authorization"] = f"Bearer {token}"
+    if idempotency_key:
+        headers["idempotency-key"] = idempotency_key
     data = body if body is None or isinstance(body, bytes) else json.dumps(body).encode()
     request = urllib.request.Request(f"http://127.0.0.1:{port}{path}", data, headers, method=method)
     try:
@@ -42,6 +47,15 @@ def call(method, path, token=None, body=None, status=200, **options):
     got, reply = send(method, path, token, body, **options)
     assert got == status, (method, path, got, str(reply)[:300])
     return reply
+
+
+# Like `send`, but it doesn't wait. `statuses` waits for the replies.
+def begin(*request, **options):
+    return threads.submit(send, *request, **options)
+
+
+def statuses(begun):
+    return [one.result()[0] for one in begun]
 
 
 def is_up(port):
@@ -107,3 +121,24 @@ def all_items(path, token, port=PORT):
 
 def sql(statement):
     return subprocess.check_output([*PSQL, "-c", statement], text=True).strip()
+
+
+# Until the block ends, all that reaches those tables is held up, as if it were slow.
+@contextlib.contextmanager
+def locked(*tables):
+    with subprocess.Popen(PSQL, text=True, stdin=subprocess.PIPE, stdout=subprocess.PIPE) as psql:
+        print(f"begin; lock table {', '.join(tables)}; select 1;", file=psql.stdin, flush=True)
+        psql.stdout.readline()
+        yield
+
+
+# Until the block ends, the trace's delete goes on, as that of a large one would. It's held up by a
+# lock on the runs, which can cover other tables too.
+@contextlib.contextmanager
+def slow_delete(token, trace_id, also_locking=()):
+    with locked(*also_locking, "run"):
+        deleted = begin("DELETE", f"/traces/{trace_id}", token)
+        waiting = "select pid from pg_locks where relation = 'run'::regclass and not granted"
+        wait_until(lambda: sql(waiting), 15)
+        yield
+    assert statuses([deleted]) == [204]
