@@ -1,7 +1,6 @@
 // Which rows an engineer may reach. A statement takes each table from one of these functions, and
 // the library adds the owner's condition, so a handler can't forget it.
 import sql
-import server/api_keys_sql
 import server/auth { Owner }
 import server/db { Tx }
 import server/http { SignedIn }
@@ -11,25 +10,21 @@ import server/verbs
 
 // An engineer who is changing their traces, policies or runs. Those changes take turns, so what
 // one has checked, such as a quota or that a trace exists, is still true when it commits.
-pub check Writer { pub readonly owner: Owner, has_key: Bool }
+pub check Writer { pub readonly owner: Owner }
 
-data NoInputs {}
+// Waits for the engineer's lock, and keeps it until the transaction ends.
+pub fn Writer.lock(by: SignedIn<Text>, edit tx: Tx) -> Writer {
+  owner = by.owner()
+  tx.lock(owner)
+  Writer { owner }
+}
+
+pub data NoInputs {}
 
 pub Writer is verbs.Caller<Text> {
   checks = []
   fn admit(take by: SignedIn<Text>, _given: NoInputs, edit tx: Tx) -> Writer {
-    writer = Writer { owner: by.owner(), has_key: api_keys_sql.caller_key_id(by) is not none }
-    writer.limit_lock_waits(edit tx)
-    tx.lock(writer.owner)
-    writer
-  }
-}
-
-// A key can't be revoked while a transaction that it began is open. So that one gives up on a lock
-// soon, and `script_keys.change_in_turn` begins another.
-pub fn Writer.limit_lock_waits(self, edit tx: Tx) {
-  if @has_key {
-    _ = tx.one<Text>("select set_config('lock_timeout', '500ms', true)")
+    Writer.lock(by, edit tx)
   }
 }
 

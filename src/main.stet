@@ -20,6 +20,7 @@ import ./script_keys
 import ./search
 import ./traces
 import ./turns
+import ./uploads
 
 // Only `runs.start` adds runs, and it gives each a job. Only that job writes a run's details, in
 // the transaction that saves its verdict, which is when the database checks them.
@@ -32,6 +33,7 @@ claim never uses run_details.save except [replay_jobs.save]
 fn add_routes(edit router: http.Router<Text>) {
   accounts.add_routes(edit router)
   script_keys.add_routes(edit router)
+  uploads.add_routes(edit router)
   traces.add_routes(edit router)
   policies.add_routes(edit router)
   runs.add_routes(edit router)

@@ -1,8 +1,7 @@
-// The keys that build scripts upload with. A key acts as the engineer who made it, and only on
-// routes whose options have `sessions_and_keys`.
+// The keys that build scripts upload with. A key acts as the engineer who made it, and only on the
+// route in uploads.stet. That file explains why revoking a key is both quick and safe.
 import error
 import json { Json }
-import tasks
 import server/account { Password }
 import server/api_keys_sql { Key }
 import server/auth
@@ -16,9 +15,6 @@ import server/repeats
 import server/verbs { Verbs }
 import ./accounts { accounts }
 import ./recording { Name }
-import ./turns
-
-pub const sessions_and_keys: [auth.Kind] = ["_", "key"]
 
 pub fn add_routes(edit router: http.Router<Text>) {
   router.with(members.slow, group => group.write("POST /keys", create))
@@ -63,33 +59,8 @@ fn revoke(call: http.Call<SignedIn<Text>>) -> Response {
   })
 }
 
-// Makes a change that may come with a key, once it's the engineer's turn.
-pub fn change_in_turn(
-  caller: SignedIn<Text>,
-  change: fn() -> Response fails error.Error,
-) -> Response {
-  turns.wait_in(:changes, caller.id, () => until_unlocked(change)) catch e {
-    // One that ran out of time is told to try again, unless its key has ended.
-    if e.status is 429 | 503 and e.had_no_effect() { as_cleanup(() => refuse_if_ended(caller)) }
-    fail e
-  }
-}
-
-// Runs a change again each time that it gives up on a lock, until the request's time is up. A key
-// is checked as each try begins, so one that was revoked meanwhile gets 401.
-fn until_unlocked(change: fn() -> Response fails error.Error) -> Response {
-  loop {
-    return change() catch e {
-      if e.code != lock_not_available or tasks.is_canceled() { fail e }
-      continue
-    }
-  }
-}
-
-const lock_not_available = "55P03"
-
 // Fails with 401 if the caller signed in with a key that has since ended.
-fn refuse_if_ended(caller: SignedIn<Text>) {
+pub fn refuse_if_ended(caller: SignedIn<Text>) {
   id = api_keys_sql.caller_key_id(caller) else return
   whole = db.PageRequest { limit: max_keys }
   keys = api_keys_sql.list(caller.owner(), whole, members_sql.account_of).items

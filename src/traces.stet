@@ -1,31 +1,21 @@
-// The routes for traces. A trace never changes once it's uploaded, so its runs stay true of it.
+// Saves, shows and deletes traces. A trace never changes once it's saved, so its runs stay true of
+// it. The route that adds one is in uploads.stet.
 import error
 import json { Json }
 import sql { Row }
 import server/db { Page, Tx }
 import server/http { Created, SignedIn }
 import server/owned
-import server/repeats
 import server/row
 import server/row_ids { Id }
 import server/verbs { Verbs }
 import ./access { Traces, Writer }
 import ./quotas
 import ./recording { Name, Posting, Recording }
-import ./script_keys
 
 const max_postings = 200_000
 
-// The body has room for that many postings with the longest names.
-const uploading = http.Options {
-  max_body: 40 << 20,
-  cpu: 5s,
-  time_limit: 2m,
-  caller_kinds: script_keys.sessions_and_keys,
-}
-
 pub fn add_routes(edit router: http.Router<Text>) {
-  router.with(uploading, group => group.writes(upload_route, upload_in_turn))
   router.read("GET /traces", list)
   router.query("GET /traces/:id", show)
 
@@ -35,9 +25,9 @@ pub fn add_routes(edit router: http.Router<Text>) {
 
 type Postings = List<Posting> where it.size <= max_postings
 
-data Upload is Json { name: Name, device: Name, postings: Postings }
+pub data Upload is Json { name: Name, device: Name, postings: Postings }
 
-data Trace is Json, Row {
+pub data Trace is Json, Row {
   id: Id<Traces>,
   name: Text,
   device: Text,
@@ -45,24 +35,7 @@ data Trace is Json, Row {
   created_at: Moment,
 }
 
-const upload_route =
-  http.plan<http.Writes, Text, SignedIn<Text>>("POST /traces", [], http.taken_by<Sent>)
-
-data Sent { new: Upload }
-
-// This is `router.change`, with a wait between the body and the transaction.
-fn upload_in_turn(call: http.Call<SignedIn<Text>>) -> http.Response {
-  script_keys.change_in_turn(call.by, () => {
-    verbs.change_once<http.Router<Text>, Writer, Sent, Created<Trace>>(
-      call,
-      repeats.key_sent(call),
-      :optional,
-      (writer, tx) => upload(writer, edit tx, call.inputs<Sent>().new),
-    )
-  })
-}
-
-fn upload(writer: Writer, edit tx: Tx, new: Upload) -> Created<Trace> {
+pub fn add(writer: Writer, edit tx: Tx, new: Upload) -> Created<Trace> {
   if recording.find_repeated_name(new.postings) is some(index) {
     fail error.bad_request(
       "postings[{index}] has the name of an earlier one",
@@ -70,7 +43,6 @@ fn upload(writer: Writer, edit tx: Tx, new: Upload) -> Created<Trace> {
     )
   }
 
-  writer.limit_lock_waits(edit tx)  // Claiming an idempotency key resets the limit.
   recorded = json.AsText(Recording(new.postings))
   added = row.required(tx.execute_one<Trace>("""
     insert into {access.traces(writer.owner)} (name, device, posting_count, recording)

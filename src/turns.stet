@@ -4,6 +4,7 @@ import error
 import server/http
 import server/slots
 import ./parameters
+import ./uploads
 
 // Each has its own line, so an engineer whose changes are slow can still read, or revoke a key.
 // A logout or a new password waits for those changes, so revocations don't share their line.
@@ -35,11 +36,11 @@ pub InTurn is http.Order<Text> {
   }
 }
 
-// An upload joins its line in traces.stet, once its body has come, since that may take a while.
+// Returns none for the upload, which joins its line by itself. uploads.stet says why.
 fn line_for(pattern: Str, writes: Bool) -> Line? {
   if not writes { return :reads }
   match pattern {
-    "/traces" => none
+    uploads.path => none
     "/keys/:id" => :revocations
     "/keys" | "/logout" | "/password" => :account
     else => :changes
