@@ -90,7 +90,7 @@ fn next_notification(
       and sent.is_sent_when_due(all, policy, suppressed_until)
       and (sent.at_ns == tick_ns or sent.waits_for_window_or_limit(all, policy))
       and every index in first..sent.end { all[index].at_ns <= sent.at_ns }
-      and every index in sent.end..all.size { sent.at_ns < all[index].at_ns }
+      and are_after(sent.at_ns, all, sent.end)
   }
 
   claim if result is some(sent) and policy.is_plain() {

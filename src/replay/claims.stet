@@ -45,9 +45,7 @@ pub fn replay(recorded: Recording, policy: Policy) -> Replay {
     sent.is_sent_when_due(all, policy, suppression_end(result.notifications, number, policy))
   }
 
-  claim every sent in result.notifications {
-    every index in sent.end..all.size { sent.at_ns < all[index].at_ns }
-  }
+  claim every sent in result.notifications { are_after(sent.at_ns, all, sent.end) }
 
   // No posting stays pending through a tick.
   claim every sent in result.notifications {
@@ -61,11 +59,12 @@ pub fn replay(recorded: Recording, policy: Policy) -> Replay {
     }
   }
 
-  // A plain policy's are sent when they were before vectors could be tuned.
+  // Under a plain policy, each is sent when the window ends for its first posting that isn't
+  // ignored, or when the suppression ends if that's later.
   claim if policy.is_plain() {
     every number, sent in result.notifications {
-      until_ns = suppression_end(result.notifications, number, policy)
-      sent.is_sent_after_one_window(all, policy, until_ns)
+      suppressed_until = suppression_end(result.notifications, number, policy)
+      sent.is_sent_after_one_window(all, policy, suppressed_until)
     }
   }
 
@@ -115,11 +114,13 @@ pub fn replay(recorded: Recording, policy: Policy) -> Replay {
   spec all_sent = done.notifications
   prove every number, sent in all_sent {
     every index in sent.first..sent.end {
-      until_ns = suppression_end(all_sent, number, policy)
+      suppressed_until = suppression_end(all_sent, number, policy)
       instant_after(all_sent, number) <= all[index].at_ns
-        and (is_ignored(all[index], policy, until_ns)
-          or sent.at_ns
-            <= max(all[index].at_ns + policy.tuning_of(all[index].vector).window_ns, until_ns))
+        and (is_ignored(all[index], policy, suppressed_until)
+          or sent.at_ns <= max(
+            all[index].at_ns + policy.tuning_of(all[index].vector).window_ns,
+            suppressed_until,
+          ))
     }
   }
 
@@ -207,8 +208,8 @@ pub spec fn instant_after(sent: [Notification], count: Int) -> Int {
 }
 
 // Whether the policy lets a posting ask for no notification, given when the suppression ends.
-pub spec fn is_ignored(posting: Posting, policy: Policy, until_ns: Int) -> Bool {
-  policy.while_suppressed is :ignore and posting.at_ns < until_ns
+pub spec fn is_ignored(posting: Posting, policy: Policy, suppressed_until: Int) -> Bool {
+  policy.while_suppressed is :ignore and posting.at_ns < suppressed_until
 }
 
 // The time that `all[index]` asks for, if the postings from `first` on are pending.
@@ -227,16 +228,16 @@ pub spec fn Notification.is_sent_when_due(
   self,
   all: [Posting],
   policy: Policy,
-  until_ns: Int,
+  suppressed_until: Int,
 ) -> Bool {
   @end <= all.size
     and (is_tick(@at_ns, all, policy) or any asker in @first..@end {
-      not is_ignored(all[asker], policy, until_ns)
-        and @at_ns == max(asked_time(all, @first, asker, policy), until_ns)
+      not is_ignored(all[asker], policy, suppressed_until)
+        and @at_ns == max(asked_time(all, @first, asker, policy), suppressed_until)
     })
     and every index in @first..@end {
-      is_ignored(all[index], policy, until_ns)
-        or @at_ns <= max(asked_time(all, @first, index, policy), until_ns)
+      is_ignored(all[index], policy, suppressed_until)
+        or @at_ns <= max(asked_time(all, @first, index, policy), suppressed_until)
     }
 }
 
@@ -246,12 +247,12 @@ pub spec fn Notification.is_sent_after_one_window(
   self,
   all: [Posting],
   policy: Policy,
-  until_ns: Int,
+  suppressed_until: Int,
 ) -> Bool {
   @end <= all.size and any raiser in @first..@end {
-    not is_ignored(all[raiser], policy, until_ns)
-      and @at_ns == max(all[raiser].at_ns + policy.window_ns, until_ns)
-      and every earlier in @first..raiser { is_ignored(all[earlier], policy, until_ns) }
+    not is_ignored(all[raiser], policy, suppressed_until)
+      and @at_ns == max(all[raiser].at_ns + policy.window_ns, suppressed_until)
+      and every earlier in @first..raiser { is_ignored(all[earlier], policy, suppressed_until) }
   }
 }
 

@@ -22,56 +22,65 @@ spec fn carry_in_order(sent: [Notification], end: Int, all: [Posting]) -> Bool {
     and every one in sent {
       one.first < one.end <= end
         and every index in one.first..one.end { all[index].at_ns <= one.at_ns }
-        and every index in one.end..all.size { one.at_ns < all[index].at_ns }
+        and are_after(one.at_ns, all, one.end)
     }
 }
 
 // Whether it's sent when it's due, and carries just what's been posted by then.
-spec fn Notification.is_due_in(self, all: [Posting], policy: Policy, until_ns: Int) -> Bool {
+spec fn Notification.is_due_in(
+  self,
+  all: [Posting],
+  policy: Policy,
+  suppressed_until: Int,
+) -> Bool {
   @first < @end <= all.size
-    and @is_sent_when_due(all, policy, until_ns)
+    and @is_sent_when_due(all, policy, suppressed_until)
     and has_no_tick(all[@first].at_ns, @at_ns, all, policy)
     and are_after(@at_ns, all, @end)
     and every index in @first..@end { all[index].at_ns <= @at_ns }
 }
 
-// Whether it's the one that comes next, when the one before was sent just before `from_ns`, and
-// suppresses others before `until_ns`.
-spec fn Notification.is_next(
+// Whether it waited for a window or a limit, unless it's a tick's, and held no posting longer than
+// the policy allows. `from_ns` is just after the one before it, and none of its postings is
+// earlier.
+spec fn Notification.has_allowed_waits(
   self,
-  from_ns: Int,
-  until_ns: Int,
   all: [Posting],
   policy: Policy,
+  suppressed_until: Int,
+  from_ns: Int,
 ) -> Bool {
-  @first < all.size
-    and from_ns <= @at_ns
-    and @is_sent_when_due(all, policy, until_ns)
-    and (not policy.is_plain() or @is_sent_after_one_window(all, policy, until_ns))
+  @end <= all.size
+    and (not policy.is_plain() or @is_sent_after_one_window(all, policy, suppressed_until))
     and (is_tick(@at_ns, all, policy) or @waits_for_window_or_limit(all, policy))
-    and has_no_tick(all[@first].at_ns, @at_ns, all, policy)
     and every index in @first..@end {
       posting = all[index]
       from_ns <= posting.at_ns
         and (policy.watchdog_ns == 0 or @at_ns <= posting.at_ns + policy.watchdog_ns)
-        and (is_ignored(posting, policy, until_ns)
-          or @at_ns <= max(posting.at_ns + policy.tuning_of(posting.vector).window_ns, until_ns))
+        and (is_ignored(posting, policy, suppressed_until)
+          or @at_ns
+            <= max(posting.at_ns + policy.tuning_of(posting.vector).window_ns, suppressed_until))
     }
 }
 
+// Whether each is sent at the right time, given the one before it and the suppression that it
+// began.
 spec fn are_timed_right(sent: [Notification], all: [Posting], policy: Policy) -> Bool {
   every number, one in sent {
-    until_ns = suppression_end(sent, number, policy)
-    one.is_next(instant_after(sent, number), until_ns, all, policy)
+    suppressed_until = suppression_end(sent, number, policy)
+    one.is_due_in(all, policy, suppressed_until)
+      and one.has_allowed_waits(all, policy, suppressed_until, instant_after(sent, number))
   }
 }
 
+// Whether it's what replaying those postings gives. Its notifications carry them in order and at
+// the right times, and any that are left over were ignored, with no watchdog to deliver them.
 spec fn Replay.is_of(self, all: [Posting], policy: Policy) -> Bool {
-  until_ns = suppression_end(@notifications, @notifications.size, policy)
+  suppressed_until = suppression_end(@notifications, @notifications.size, policy)
   carry_in_order(@notifications, @lost_from, all)
     and are_timed_right(@notifications, all, policy)
     and every index in @lost_from..all.size {
-      policy.watchdog_ns == 0 and is_ignored(all[index], policy, until_ns)
+      policy.watchdog_ns == 0 and is_ignored(all[index], policy, suppressed_until)
     }
 }
 
@@ -106,13 +115,13 @@ proof fn replays_agree(
       replays_agree(ours, theirs, one, other, shared, policy, number - 1)
     }
 
-    until_ns = suppression_end(ours.notifications, number, policy)
+    suppressed_until = suppression_end(ours.notifications, number, policy)
 
     // It begins with the same posting in both, and carries only shared ones.
     prove sent.first == first_after(theirs.notifications, number)
     prove sent.end <= shared
-    due_in_both(sent, one, other, shared, policy, until_ns)
-    only_one_is_due(sent, theirs.notifications[number], other, policy, until_ns)
+    due_in_both(sent, one, other, shared, policy, suppressed_until)
+    only_one_is_due(sent, theirs.notifications[number], other, policy, suppressed_until)
   }
 }
 
@@ -123,14 +132,14 @@ proof fn due_in_both(
   other: Recording,
   shared: Size,
   policy: Policy,
-  until_ns: Int,
+  suppressed_until: Int,
 ) {
   require sent.end <= shared <= one.postings.size and shared <= other.postings.size
   require one.postings[..shared] == other.postings[..shared]
-  require sent.is_due_in(one.postings, policy, until_ns)
+  require sent.is_due_in(one.postings, policy, suppressed_until)
   require are_after(sent.at_ns, other.postings, shared)
 
-  claim sent.is_due_in(other.postings, policy, until_ns)
+  claim sent.is_due_in(other.postings, policy, suppressed_until)
 
   prove every index in 0..shared { one.postings[index] == other.postings[index] }
 }
@@ -141,11 +150,11 @@ proof fn only_one_is_due(
   b: Notification,
   recorded: Recording,
   policy: Policy,
-  until_ns: Int,
+  suppressed_until: Int,
 ) {
   require a.first == b.first
-  require a.is_due_in(recorded.postings, policy, until_ns)
-  require b.is_due_in(recorded.postings, policy, until_ns)
+  require a.is_due_in(recorded.postings, policy, suppressed_until)
+  require b.is_due_in(recorded.postings, policy, suppressed_until)
 
   claim a == b
 
