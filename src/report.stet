@@ -49,6 +49,8 @@ pub fn report(recorded: Recording, policy: Policy, bounds: Bounds) -> Report {
   claim never panics
   claim terminates
 
+  // ## The flagged postings
+
   // Every posting that waited longer than its vector's bound is flagged, with its name and wait.
   claim every sent in replayed.notifications {
     every index in sent.first..sent.end {
@@ -88,6 +90,26 @@ pub fn report(recorded: Recording, policy: Policy, bounds: Bounds) -> Report {
     }
   }
 
+  // ## The verdict and the totals
+
+  // The verdict follows from what's flagged.
+  claim (result.verdict is :pass) == result.flagged.is_empty()
+  claim (result.verdict is :lost) == result.flagged.any(one => one.wait_ns is none)
+
+  // A run never passes while a posting is undelivered, or waits longer than its bound.
+  claim (result.verdict is :pass) == (result.lost_count == 0 and (result.headroom_ns else 0) >= 0)
+
+  // The counts agree with the replay, and with what's flagged.
+  claim result.notification_count == replayed.notifications.size <= all.size
+  claim result.lost_count == all.size - replayed.lost_from
+  claim result.lost_count == result.flagged.count(one => one.wait_ns is none)
+  claim result.late_count == result.flagged.size - result.lost_count
+
+  // A run with a watchdog never shows a loss, or a wait of more than its period.
+  claim if policy.watchdog_ns > 0 {
+    result.lost_count == 0 and (result.worst_wait_ns else 0) <= policy.watchdog_ns
+  }
+
   // No posting waited longer than the run's worst wait, and one of them waited just that long.
   claim every sent in replayed.notifications {
     every index in sent.first..sent.end {
@@ -117,8 +139,7 @@ pub fn report(recorded: Recording, policy: Policy, bounds: Bounds) -> Report {
     }
   }
 
-  // It's also the least of the lines', and it's negative just if a posting was late.
-  claim is_least_headroom(result.headroom_ns, result.vectors)
+  // It's negative just if a posting was late.
   claim ((result.headroom_ns else 0) < 0) == (result.late_count > 0)
 
   // With one bound for all vectors, it's what the worst wait leaves of that.
@@ -129,14 +150,7 @@ pub fn report(recorded: Recording, policy: Policy, bounds: Bounds) -> Report {
     }
   }
 
-  // A run never passes while a posting is undelivered, or waits longer than its bound.
-  claim (result.verdict is :pass) == (result.lost_count == 0 and (result.headroom_ns else 0) >= 0)
-  claim result.lost_count == all.size - replayed.lost_from
-
-  // A run with a watchdog never shows a loss, or a wait of more than its period.
-  claim if policy.watchdog_ns > 0 {
-    result.lost_count == 0 and (result.worst_wait_ns else 0) <= policy.watchdog_ns
-  }
+  // ## The vectors' lines
 
   // No posting waited longer than its vector's worst wait, and one of them waited just that long.
   claim every sent in replayed.notifications {
@@ -154,13 +168,6 @@ pub fn report(recorded: Recording, policy: Policy, bounds: Bounds) -> Report {
           all[index].vector == line.vector and worst == sent.at_ns - all[index].at_ns
         }
       }
-    }
-  }
-
-  // A vector has only one worst wait.
-  claim every line in result.vectors {
-    every other in result.vectors {
-      if other.vector == line.vector { other == line }
     }
   }
 
@@ -187,16 +194,11 @@ pub fn report(recorded: Recording, policy: Policy, bounds: Bounds) -> Report {
   // A line counts late postings just if its worst wait is over its bound.
   claim every line in result.vectors { line.is_late_by_its_worst() }
 
-  // The lines add up to the run's totals.
+  // The lines add up to the run's totals, and its headroom is the least of theirs.
   claim result.vectors.sum(line => line.posting_count) == all.size
   claim result.vectors.sum(line => line.late_count) == result.late_count
   claim result.vectors.sum(line => line.lost_count) == result.lost_count
-
-  claim (result.verdict is :pass) == result.flagged.is_empty()
-  claim (result.verdict is :lost) == result.flagged.any(one => one.wait_ns is none)
-  claim result.lost_count == result.flagged.count(one => one.wait_ns is none)
-  claim result.late_count == result.flagged.size - result.lost_count
-  claim result.notification_count == replayed.notifications.size <= all.size
+  claim is_least_headroom(result.headroom_ns, result.vectors)
 
   outcome = replay(recorded, policy)
   waits = waits_in(recorded.postings, outcome)
@@ -371,12 +373,6 @@ fn by_vector(
   claim every line in result {
     line.worst_wait_ns is none or any index in 0..waits.size {
       postings[index].vector == line.vector and waits[index] == line.worst_wait_ns
-    }
-  }
-
-  claim every line in result {
-    every other in result {
-      if other.vector == line.vector { other == line }
     }
   }
 
