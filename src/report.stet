@@ -259,37 +259,30 @@ pub spec fn lost_among(flagged: [Flagged], vector: Vector) -> Int {
   flagged.count(one => one.posting.vector == vector and one.wait_ns is none)
 }
 
-// These count a vector's late and lost postings among the first `end`, by their waits.
-spec fn late_before(
+// Counts the postings among the first `end` whose waits earn that verdict. If `vector` is none, it
+// counts those of all vectors.
+spec fn count_judged(
+  verdict: Verdict,
   end: Int,
   postings: [Posting],
   waits: [Int?],
   bounds: Bounds,
-  vector: Vector,
+  vector: Vector?,
 ) -> Int {
   range_list(0, end).count(index => {
     postings.get(index) is some(posting)
-      and posting.vector == vector
-      and waits.get(index) is some(some(wait))
-      and wait > bounds.on(vector)
+      and (vector is none or vector == posting.vector)
+      and waits.get(index) is some(wait_ns)
+      and verdict_on(wait_ns, bounds.on(posting.vector)) == verdict
   })
 }
 
-spec fn lost_before(end: Int, postings: [Posting], waits: [Int?], vector: Vector) -> Int {
-  range_list(0, end).count(index => {
-    postings.get(index) is some(posting)
-      and posting.vector == vector
-      and waits.get(index) is some(none)
-  })
-}
-
-// Counts the late postings of all vectors among the first `end`.
-spec fn all_late_before(end: Int, postings: [Posting], waits: [Int?], bounds: Bounds) -> Int {
-  range_list(0, end).count(index => {
-    postings.get(index) is some(posting)
-      and waits.get(index) is some(some(wait))
-      and wait > bounds.on(posting.vector)
-  })
+// This checks `is_on_time`, so it mustn't call that.
+spec fn verdict_on(wait_ns: Int?, bound_ns: Span) -> Verdict {
+  match wait_ns {
+    some(wait) => if wait > bound_ns { :late } else { :pass }
+    none => :lost
+  }
 }
 
 // Returns how long each posting waited, or none for one that no notification carried.
@@ -318,6 +311,7 @@ fn waits_in(postings: [Posting], outcome: Replay) -> List<Int?> {
 }
 
 fn flag(postings: [Posting], waits: [Int?], bounds: Bounds) -> List<Flagged> {
+  proved require waits.size == postings.size
   claim every one in result {
     one.position < waits.size
       and one.posting == postings[one.position]
@@ -336,17 +330,20 @@ fn flag(postings: [Posting], waits: [Int?], bounds: Bounds) -> List<Flagged> {
 
   claim result.count(one => one.wait_ns is none) == waits.count(wait => wait is none)
   claim result.size
-    == waits.count(wait => wait is none) + all_late_before(waits.size, postings, waits, bounds)
+    == waits.count(wait => wait is none)
+      + count_judged(:late, waits.size, postings, waits, bounds, vector: none)
   claim every vector: Vector {
-    late_among(result, vector) == late_before(waits.size, postings, waits, bounds, vector)
-      and lost_among(result, vector) == lost_before(waits.size, postings, waits, vector)
+    late_among(result, vector) == count_judged(:late, waits.size, postings, waits, bounds, vector)
+      and lost_among(result, vector)
+        == count_judged(:lost, waits.size, postings, waits, bounds, vector)
   }
 
   var flagged = List<Flagged>()
   for position, wait_ns in waits {
     invariant every vector: Vector {
-      late_among(flagged, vector) == late_before(position, postings, waits, bounds, vector)
-        and lost_among(flagged, vector) == lost_before(position, postings, waits, vector)
+      late_among(flagged, vector) == count_judged(:late, position, postings, waits, bounds, vector)
+        and lost_among(flagged, vector)
+          == count_judged(:lost, position, postings, waits, bounds, vector)
     }
 
     if is_on_time(wait_ns, bounds.on(postings[position].vector)) { continue }
@@ -386,14 +383,15 @@ fn by_vector(
 
   claim every line in result {
     line.posting_count == postings.count(posting => posting.vector == line.vector) > 0
-      and line.late_count == late_before(waits.size, postings, waits, bounds, line.vector)
-      and line.lost_count == lost_before(waits.size, postings, waits, line.vector)
+      and line.late_count == count_judged(:late, waits.size, postings, waits, bounds, line.vector)
+      and line.lost_count == count_judged(:lost, waits.size, postings, waits, bounds, line.vector)
   }
 
   claim every line in result { line.shows(policy, bounds) }
   claim every line in result { line.is_late_by_its_worst() }
   claim result.sum(line => line.posting_count) == postings.size
-  claim result.sum(line => line.late_count) == all_late_before(waits.size, postings, waits, bounds)
+  claim result.sum(line => line.late_count)
+    == count_judged(:late, waits.size, postings, waits, bounds, vector: none)
   claim result.sum(line => line.lost_count) == waits.count(wait => wait is none)
 
   var lines = Map<Vector, VectorReport>()
@@ -404,13 +402,13 @@ fn by_vector(
     invariant every vector: Vector {
       line = lines.get(vector) else empty_line(vector, policy, bounds)
       line.posting_count == postings[..index].count(posting => posting.vector == vector)
-        and line.late_count == late_before(index, postings, waits, bounds, vector)
-        and line.lost_count == lost_before(index, postings, waits, vector)
+        and line.late_count == count_judged(:late, index, postings, waits, bounds, vector)
+        and line.lost_count == count_judged(:lost, index, postings, waits, bounds, vector)
     }
 
     invariant lines.values().sum(line => line.posting_count) == index
     invariant lines.values().sum(line => line.late_count)
-      == all_late_before(index, postings, waits, bounds)
+      == count_judged(:late, index, postings, waits, bounds, vector: none)
     invariant lines.values().sum(line => line.lost_count)
       == waits[..index].count(wait => wait is none)
     invariant every vector, line in lines { line.vector == vector and line.shows(policy, bounds) }
