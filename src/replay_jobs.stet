@@ -13,8 +13,9 @@ import ./replay { Policy }
 import ./report { Report, report }
 import ./run_details
 
-data Replay { run_id: Int }
-Replay is Json { is_saved = true }
+// What a job holds.
+data QueuedRun { run_id: Int }
+QueuedRun is Json { is_saved = true }
 
 // Small runs have their own queue and workers, so neither size ever waits for the other.
 const max_small_postings = 1_000
@@ -23,28 +24,29 @@ data SmallReplays {}
 
 SmallReplays is jobs_sql.Queue<Owner> {
   name = "small_replays"
-  Value = Replay
+  Value = QueuedRun
 }
 
-// This also has the runs of any size that an older build queued.
-data Replays {}
+// Saved jobs are found by their queue's `name`, so that can't change. Builds that had only this
+// queue put small runs in it too.
+data LargeReplays {}
 
-Replays is jobs_sql.Queue<Owner> {
+LargeReplays is jobs_sql.Queue<Owner> {
   name = "replays"
-  Value = Replay
+  Value = QueuedRun
 }
 
 pub fn add(edit tx: Tx, owner: Owner, run_id: Int, posting_count: Int) {
   claim if posting_count <= 1_000 {
     jobs_sql.Queue.add<SmallReplays, Owner>(_, _, owner, _, _, _) called
   } else {
-    jobs_sql.Queue.add<Replays, Owner>(_, _, owner, _, _, _) called
+    jobs_sql.Queue.add<LargeReplays, Owner>(_, _, owner, _, _, _) called
   }
 
   if posting_count <= max_small_postings {
-    SmallReplays {}.add(edit tx, owner, Replay { run_id })
+    SmallReplays {}.add(edit tx, owner, QueuedRun { run_id })
   } else {
-    Replays {}.add(edit tx, owner, Replay { run_id })
+    LargeReplays {}.add(edit tx, owner, QueuedRun { run_id })
   }
 }
 
@@ -53,7 +55,7 @@ pub fn add(edit tx: Tx, owner: Owner, run_id: Int, posting_count: Int) {
 pub const max_per_engineer = 200_000
 
 pub fn count(edit tx: Tx, owner: Owner) -> Int {
-  SmallReplays {}.count_for(edit tx, owner) + Replays {}.count_for(edit tx, owner)
+  SmallReplays {}.count_for(edit tx, owner) + LargeReplays {}.count_for(edit tx, owner)
 }
 
 // A job is never given up, since its run would stay queued for good. Each holds a whole trace in
@@ -61,12 +63,12 @@ pub fn count(edit tx: Tx, owner: Owner) -> Int {
 const options = jobs.Options { give_up: :not_ever, max_concurrent: 2, max_concurrent_per_owner: 1 }
 
 pub fn run_small() { SmallReplays {}.run(:exact, replay_run, save, options) }
-pub fn run_large() { Replays {}.run(:exact, replay_run, save, options) }
+pub fn run_large() { LargeReplays {}.run(:exact, replay_run, save, options) }
 
 data Inputs is Row { recording: json.AsText<Recording>, policy: Policy, bounds: Bounds }
 
 // Returns none if the run has been deleted.
-fn replay_run(owner: Owner, job: jobs.Job<Replay>) -> Report? {
+fn replay_run(owner: Owner, job: jobs.Job<QueuedRun>) -> Report? {
   claim if succeeds {
     any db.one<Inputs>(_) returned found {
       result == found.map(one => report(one.recording.value, one.policy, one.bounds))
@@ -85,7 +87,7 @@ fn replay_run(owner: Owner, job: jobs.Job<Replay>) -> Report? {
   report(inputs.recording.value, inputs.policy, inputs.bounds)
 }
 
-fn save(owner: Owner, edit tx: Tx, replay: Replay, answer: Report?) {
+fn save(owner: Owner, edit tx: Tx, queued: QueuedRun, answer: Report?) {
   // The job ends here, so it saves the report unless the update finds that its run has gone.
   claim if succeeds and answer is some(whole) {
     Tx.execute_one<Int>(_, _) returned none or run_details.save(_, owner, _, whole) returned _
@@ -94,13 +96,17 @@ fn save(owner: Owner, edit tx: Tx, replay: Replay, answer: Report?) {
   found = answer else return
 
   // This locks the run, unless it was deleted during the replay.
+  //
+  // The database refuses a report of a run with a watchdog unless it sets `knows_watchdog` and
+  // `skips_idle_ticks`. An older copy that would ignore the watchdog, or send its idle ticks,
+  // doesn't set both, so its job is left for a copy that gives the right answer.
   updated = tx.execute_one<Int>("""
     update {access.writable_runs(owner)}
     set verdict = {found.verdict}, notification_count = {found.notification_count},
       late_count = {found.late_count}, lost_count = {found.lost_count},
       worst_wait_ns = {found.worst_wait_ns}, headroom_ns = {found.headroom_ns},
       knows_watchdog = true, skips_idle_ticks = true
-    where id = {replay.run_id}
+    where id = {queued.run_id}
     returning id
     """)
   if updated is some(run_id) { run_details.save(edit tx, owner, run_id, found) }

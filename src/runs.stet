@@ -54,11 +54,14 @@ pub data Run {
 pub Run is Json { writes_null = true }
 pub Run is Row
 
-// Each `limit` makes Postgres look the row up by its id. With a plain join, it may go through all
-// of a new engineer's traces for each of their runs. test/rows_read.py would catch that.
-// A report that was saved with no headroom had one bound for all vectors, so its worst wait gives
-// it.
+// The engineer's runs as they're shown, with their traces' and policies' fields.
 pub fn runs_of(owner: Owner) -> sql.Rows<Run> {
+  // An older build saved no headroom. It had one bound for all vectors, so the worst wait gives it.
+  headroom: sql.Fragment<Runs> =
+    "coalesce(run.headroom_ns, run.latency_bound_ns - run.worst_wait_ns)"
+
+  // Each `limit` makes Postgres look the row up by its id. With a plain join, it may go through all
+  // of a new engineer's traces for each of their runs. test/rows_read.py would catch that.
   """
     select run.id, run.created_at,
       run.trace_id, trace.name as trace, trace.device, trace.posting_count,
@@ -67,7 +70,7 @@ pub fn runs_of(owner: Owner) -> sql.Rows<Run> {
       policy.watchdog_ns, run.latency_bound_ns,
       case when run.verdict is null then 'queued' else 'done' end as status,
       run.verdict, run.notification_count, run.late_count, run.lost_count, run.worst_wait_ns,
-      coalesce(run.headroom_ns, run.latency_bound_ns - run.worst_wait_ns) as headroom_ns
+      {headroom} as headroom_ns
     from {access.runs(owner)},
       lateral (select * from {access.traces(owner)} where id = run.trace_id limit 1) as trace,
       lateral (select * from {access.policies(owner)} where id = run.policy_id limit 1) as policy
