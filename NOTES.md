@@ -30,6 +30,7 @@
 - `POST /runs` queues all of its runs or none. An id that's listed twice counts once.
 - A queued run has a null verdict, and its vectors and flagged postings get 409, not an empty list.
 - Traces, policies and runs are listed newest first. `device` and `policy` in a search match exactly, case included. Nulls come last in a sort, whichever way it goes.
+- A page has at most 100 items, or 1,000 of a run's vectors or flagged postings. A larger `limit` gets 400.
 - Ids are counted across all engineers. So the gaps in one's own may show how many traces, policies and runs the others have added, though not what they hold.
 - An unknown query parameter is refused after the path, the method and the token have been checked, and before the id or the body is looked at. So a missing run with one gets 400, and so does `POST /login`, even with a wrong password, which isn't tried. If there are several, the error names the first.
 - Each copy of the server serves an engineer two reads, two changes, two revocations and two calls that add a key, log out or change their password at a time, and the rest wait. One that waits too long isn't done: an upload gets 429 or 503 after 2 minutes, or 401 if its key has ended, and the others get 503 after 30 s.
@@ -40,6 +41,6 @@
 - A trace has at most 200,000 postings, in a body of at most 40 MiB. One request compares at most 50 traces under 20 policies.
 - An engineer may keep 10,000 traces with 20 million postings in all, 1,000 policies, and 100,000 runs whose traces add up to 50 million postings. Past that, an addition gets 409.
 - A run that's deleted while it's queued keeps its place until its turn comes. `POST /runs` gets 429 if it would leave an engineer with over 200,000 places, counting runs of all sizes.
-- Each copy of the server replays two small runs and two larger ones at a time, and at most one of each size for an engineer. So reports needn't come in the order that their runs were started. A small run that an older build queued keeps its place among the larger ones.
-- Sign-up is open to anyone who can reach the service. Each limit above is for one account, and requests aren't rationed any further. The reply to a request with an `Idempotency-Key` is kept for a day outside the quotas, which is about 400 KB for a comparison of 1,000 runs. A repeat gets that reply as it was, so one from before an upgrade lacks any new fields.
-- Nothing but the service writes to its database, so it doesn't watch for changes by hand, such as a flagged posting that's deleted.
+- Each copy of the server replays two small runs and two larger ones at a time, and at most one of each size for an engineer. So reports needn't come in the order that their runs were started.
+- Requests aren't rationed beyond the limits above. The reply to a request with an `Idempotency-Key` is kept for a day outside the quotas, which is about 400 KB for a comparison of 1,000 runs.
+- A different request under the same `Idempotency-Key` gets 409 with the code `key_reused`.

@@ -1,16 +1,29 @@
 # Interrupt Posting Coalescer
 
-An HTTP service on Postgres for engineers who tune paravirtual devices. Upload traces of the interrupts that a device posted, and choose coalescing and suppression policies to compare. The service replays each trace under each policy in the background. It reports the worst wait per vector, how many notifications were sent, and each posting that was late or lost. A run is **small** if its trace has at most 1,000 postings. Small and larger runs have separate queues, so neither waits for the other.
+This is an HTTP service for engineers who tune paravirtual devices. It tells you whether another way of batching a device's interrupts would have kept their latency within bounds. You upload a record of the interrupts, and choose the settings to compare. The service replays the record under each, and reports the longest waits, how many notifications were sent, and each interrupt that was late or lost.
+
+## The words that it uses
+- A **posting** is one interrupt that the device raised. It has a name, a time and a vector.
+- A **vector** is a number that says which of the device's interrupts it was, such as 33 for "received" and 34 for "sent".
+- A **trace** is a record of one device's postings.
+- A **notification** wakes the guest, and delivers the postings that are **pending**, which are those that haven't been delivered yet. A posting's **wait** is the time until it's delivered.
+- A **window** is how long a posting is held back, so that later ones can share its notification. That sharing is called coalescing.
+- A **suppression** is a pause after each notification, during which others are held back.
+- A **policy** is a named choice of window, suppression and other settings.
+- A **run** is one trace, replayed under one policy and held to a **latency bound**, which is the longest that a posting may wait.
 
 ## Running it
-It needs Postgres 14 or later.
+It needs Postgres 14 or later to be installed. These commands build it and start it:
 
     stet build
     kit/bin/with-database tmp/main    # serves http://127.0.0.1:8080, on a development database
 
-In production, build it with `stet release`, and set `DATABASE_URL`, `HOST`, `PORT` and `HOSTS` (the names that it answers to). It creates its own tables, and several copies can share one database. Nothing else may write to it. While an older copy is still running, a run that has a watchdog or tunes a vector may stay queued, so stop those copies when you upgrade. An older copy doesn't replay the small runs that a newer one queued, either.
+In production, build it with `stet release`, and set `DATABASE_URL`, `HOST`, `PORT` and `HOSTS` (the names that it answers to). It creates its own tables, and several copies can share one database. Nothing else may write to it.
 
 **Keep it on a network that only trusted engineers can reach.** Anyone who can reach it may sign up, and each limit is for one account. So a stranger with several accounts could fill the disk, or take every connection to the database.
+
+## A first comparison
+With the server running on an empty database, run this in another terminal. It needs `jq`, and `curl` 7.82 or later. It signs up, uploads a trace of four postings, and compares two policies under a bound of 25,000 nanoseconds.
 
     url=http://127.0.0.1:8080
     token=$(curl -s $url/signup --json '{"name": "ann", "password": "correct horse 42"}' | jq -r .token)
@@ -29,14 +42,18 @@ In production, build it with `stet release`, and set `DATABASE_URL`, `HOST`, `PO
     api /runs/2/vectors                           # the worst waits are 90000 and 10000
     api /runs/2/flagged                           # rx-2 was late, and tx-2 was lost
 
+Under `short`, each posting waits for its window of 10,000, which is within the bound. Under `masked`, the first notification is at 10,000, and suppresses others until 60,000. `rx-2` comes in that time and is ignored, so it has to wait for `tx-1`'s notification, at 110,000. `tx-2` comes in the next suppression, and nothing ever delivers it.
+
+Runs are replayed in the background, which is why the example sleeps. A run's `status` is `queued` until its report is ready, and then it's `done`. A run is **small** if its trace has at most 1,000 postings. Small and larger runs have separate queues, so neither waits for the other.
+
 ## How a trace is replayed
-Times are whole nanoseconds. All vectors share one notification, which carries every posting that's pending when it's sent. A watchdog, below, can send one sooner than these rules do.
+Times are whole nanoseconds. All vectors share one notification, which carries every posting that's pending when it's sent. A policy can also have a timer that sends one sooner than these rules do (see "The watchdog").
 
 - A posting asks for a notification at the end of its vector's `window_ns`. But if its vector now has `max_pending` or more postings pending, itself included, it asks for one at once. A `max_pending` of 0 (the default) is no limit. Each vector is counted separately, and a notification empties every count.
 - The notification is sent at the earliest time that a pending posting asked for, or when the suppression ends if that's later. So a later posting can bring it forward, but never put it back. Postings at that very instant go with it, so it may carry more than `max_pending`.
 - Each notification suppresses others for `suppress_ns` (0 by default), on all vectors. `while_suppressed` says what a posting does in that time:
-  - `defer` (the default): it still asks for a notification.
-  - `ignore`: it asks for nothing, but counts as pending until a later posting asks. If none does, it's **lost**.
+  - Under `defer` (the default), it still asks for a notification.
+  - Under `ignore`, it asks for nothing, but counts as pending until a later posting asks. If none does, it's **lost**.
 - A posting is **late** if it waits longer than its vector's `latency_bound_ns`.
 - A run's `headroom_ns` is the least, over its delivered postings, of the posting's bound minus its wait. It's negative if one was late, and null while the run is queued or if nothing was delivered.
 - A run's verdict is `lost` if any posting was lost, else `late` if any was late, else `pass`.
@@ -79,8 +96,6 @@ A driver that can miss a wake-up runs a timer as a safety net. A policy's `watch
 - An **idle** tick, which finds nothing pending, does nothing, like a driver that polls an empty queue. It sends no notification, starts no suppression and doesn't move the later ticks. A posting at a tick's very instant is pending.
 
 **`notification_count` doesn't count how often the timer woke.** That's about (the trace's length ÷ `watchdog_ns`) times, so a shorter watchdog costs more wake-ups even where it sends no more notifications.
-
-**Start a run with a watchdog again if it was reported by a build whose idle ticks sent notifications.** Saved reports stay as they are, so its count, its waits and its verdict may differ from today's. A run that's still queued when you upgrade gets today's answers.
 
 Here, going on from the examples above, `masked` gets a watchdog, and `boot` loses nothing:
 
@@ -129,8 +144,19 @@ Signing up, logging in and changing your password each begin a session. It lasts
 
 Changing your password ends your keys too, but it may wait for your own changes to end, and so may logging out. Behind a long delete, either can get 503 and leave everything as it was.
 
+## Upgrading
+Start the new build on the same database. It updates the tables itself, and runs that were queued get their reports.
+
+**Stop the older copies.** While one is still running, a run that has a watchdog or tunes a vector may stay queued. A copy from before small runs had their own queue doesn't replay the small runs that a newer one queued, either. Those that it queued itself keep their places among the larger ones.
+
+**Start a run with a watchdog again if it was reported by a build whose idle ticks sent notifications.** Saved reports stay as they are, so its count, its waits and its verdict may differ from today's. A run that's still queued when you upgrade gets today's answers.
+
+A request that repeats an `Idempotency-Key` gets the first reply as it was, so a reply from before an upgrade lacks any new fields.
+
 ## What's proved, and what's tested
-**Proved** of the replay, for every trace and policy:
+What's proved holds for every input, and `stet prove` checks the proofs. What's only tested has been tried on examples and generated inputs, which `stet test --scripts` runs.
+
+These are **proved** of the replay, for every trace and policy:
 - Sorting a trace by time drops and repeats no posting, and ties keep their order. If two postings share a name, the check for that finds the first repeat.
 - Every posting is delivered in exactly one notification, or else it's reported as lost, and never both.
 - No posting is delivered before it was posted.
@@ -145,7 +171,7 @@ Changing your password ends your keys too, but it may wait for your own changes 
 - Under `ignore`, a posting is lost only if it came in the suppression after the last notification.
 - With a watchdog, no posting is lost, stays pending through a tick, or waits longer than `watchdog_ns`.
 
-**Proved** of that replay's report, for every set of bounds:
+These are **proved** of that replay's report, for every set of bounds:
 - Each late or lost posting is flagged by name, once and in order, and no other is. A late one shows its wait.
 - A run passes exactly when nothing is flagged, and its verdict is `lost` exactly when a posting was lost.
 - The worst wait of a run, or of a vector, is the longest that one of its delivered postings waited.
@@ -153,28 +179,28 @@ Changing your password ends your keys too, but it may wait for your own changes 
 - Each vector that was posted has one line, with the right counts, and the settings and bound that applied to it. The lines add up to the run's totals.
 - Working out a report always ends, and can't crash short of running out of memory.
 
-**Proved** of the server's steps. These proofs can't see what a SQL statement does, and they trust the library that runs background jobs:
+These are **proved** of the server's steps. The proofs can't see what a SQL statement does, and they trust the library that runs background jobs:
 - Each new run is saved together with a background job, which is in the small runs' queue if the database gave its trace at most 1,000 postings, and otherwise in the other. That the job names the right run is only tested.
 - Nothing else adds jobs, and new runs are refused if an engineer would have over 200,000 jobs. Counting the jobs is only tested.
 - A job works out the report above from the trace, policy and bounds that it read. It then goes on to save it, unless the database says that the run has gone.
 - Nothing else writes a run or its report, except by deleting the run or its trace.
 - Each route but the health check runs only after the check for unknown query parameters, and a search only after the check for wrong words. What those checks refuse is only tested.
 
-**Checked by the database** as each report is saved, and not proved:
+These aren't proved, but are **checked by the database** as each report is saved:
 - Its verdict follows from its totals, and they and its headroom agree with its vectors' lines. Those add up to the trace's number of postings, and their late and lost counts agree with the flagged postings, each of which is lost or waited longer than the bound on its vector's line.
 - A report with no headroom, as an older build would save, is refused if the run has postings and uses `max_pending`, `vectors` or `vector_bounds`.
 - A report from a build that has no watchdog, or whose idle ticks send notifications, is refused if the run's policy has a watchdog.
 - A run's verdict and totals are saved only once. Its vectors and flagged postings aren't checked again after that.
 
-**Only tested:**
-- That the report which the routes show is the proved one, field for field. They're compared on small generated traces, tunings, watchdogs and bounds, odd names and the largest times, and the largest trace goes through the built server.
-- That a policy's entries are filled in and sorted, and that a bad list, a bad `watchdog_ns` or a repeated vector is refused.
-- That policies and runs from before vectors could be tuned or there was a watchdog show the new fields, that reports which counted idle ticks stay as they are, and that runs which were queued get their reports.
-- That an accepted run is reported once and whole, through simulated crashes, lost replies and days of refused saves, and when one of two real servers is killed.
-- That small runs finish while larger ones are held up, and the other way round, and that 20 small runs take under 5 s behind 18 of the largest.
-- That engineers are kept apart on every route, and that what one is sent doesn't depend on another's traces, policies or reports. Ids are the exception (see NOTES.md).
-- That others are still served while one engineer's requests are held up, and that an engineer's work reads few rows, in a database that another has filled.
-- That a key is revoked within 5 s behind each kind of its engineer's requests, on two real servers, and that none of its uploads is saved after that.
-- That each route but the health check refuses a query parameter that it doesn't read, changes nothing then, and still gives 401 to a caller who may not use it.
-- That a filter with a wrong word is refused, and that others find the runs that match, on generated filters.
-- Reading uploads, search, sign-in, when sessions end, and each quota at its limit.
+These are **only tested**:
+- The report that the routes show is the proved one, field for field. They're compared on small generated traces, tunings, watchdogs and bounds, odd names and the largest times, and the largest trace goes through the built server.
+- A policy's entries are filled in and sorted, and a bad list, a bad `watchdog_ns` or a repeated vector is refused.
+- After an upgrade, old policies and runs show the new fields, reports that counted idle ticks stay as they are, and runs that were queued get their reports.
+- An accepted run is reported once and whole, through simulated crashes, lost replies and days of refused saves, and when one of two real servers is killed.
+- Small runs finish while larger ones are held up, and the other way round. Twenty small runs take under 5 s behind 18 of the largest.
+- Engineers are kept apart on every route, and what one is sent doesn't depend on another's traces, policies or reports. Ids are the exception (see NOTES.md).
+- Others are still served while one engineer's requests are held up, and an engineer's work reads few rows in a database that another has filled.
+- A key is revoked within 5 s behind each kind of its engineer's requests, on two real servers, and none of its uploads is saved after that.
+- Each route but the health check refuses a query parameter that it doesn't read, changes nothing then, and still gives 401 to a caller who may not use it.
+- A generated filter is refused if it has a wrong word, and otherwise finds the runs that match.
+- Uploads, repeated requests, search, sign-in and the end of a session work as described, and each quota holds at its limit.
