@@ -111,6 +111,7 @@ proof fn replays_agree(
   sent = ours.notifications[number]
   if are_after(sent.at_ns, one.postings, shared) and are_after(sent.at_ns, other.postings, shared) {
     if number > 0 {
+      // The one before it was sent earlier, so the postings that differ come after that too.
       prove ours.notifications[number - 1].at_ns < sent.at_ns
       replays_agree(ours, theirs, one, other, shared, policy, number - 1)
     }
